@@ -1,0 +1,67 @@
+// The things that a comparison is made of: needs, the vendors' lines, and the buyer's estimates.
+import json { Json }
+import ./billing { Billing, FreeMonths, Price, Term }
+
+// Which of the two quotes something belongs to.
+pub type Side = a | b
+Side is Json
+
+pub table Side.other(self) -> Side {
+  :a => :b
+  :b => :a
+}
+
+// One value for each quote.
+pub data Pair<T> { a: T, b: T }
+Pair<T: Json> is Json
+
+pub fn Pair.on(self, side: Side) -> edit T {
+  match side {
+    :a => @a
+    :b => @b
+  }
+}
+
+// What the buyer expects to pay for a need that a quote leaves out. It can't be free.
+pub data Estimate { low: Price, high: Price, billing: Billing = :once } where 0 < low <= high
+Estimate is Json
+
+pub fn Estimate.low_over(self, term: Term) -> Int {
+  claim result >= @low
+
+  @low * @billing.payments(term)
+}
+
+pub fn Estimate.high_over(self, term: Term) -> Int {
+  claim result >= @low_over(term)
+
+  @high * @billing.payments(term)
+}
+
+// An estimate is kept while a line covers the need, in case that changes, but it isn't counted.
+pub data Need { key id: Int, name: Text, estimates: Pair<Estimate?> = Pair { a: none, b: none } }
+Need is Json
+
+// One priced line of a quote. A line that covers several needs is a bundle.
+pub data Line {
+  key id: Int = 0,
+  side: Side,
+  name: Text,
+  price: Price,
+  billing: Billing = :once,
+  free_months: FreeMonths = 0,
+  need_ids: List<Int> = [],
+}
+
+Line is Json
+
+pub fn Line.covers(self, need: Need) -> Bool { @need_ids.has(need.id) }
+
+pub fn Line.payments(self, term: Term) -> Int {
+  claim if @billing == :once { result == 1 }
+  claim if @billing == :monthly { result == max(term - @free_months, 0) }
+
+  @billing.payments(max(term - @free_months, 0))
+}
+
+pub fn Line.cost_over(self, term: Term) -> Int { @price * @payments(term) }

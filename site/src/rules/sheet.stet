@@ -1,0 +1,108 @@
+// A sheet is all that the buyer has entered for one comparison. Everything else is worked out.
+import json { Json }
+import ./billing { Term }
+import ./quote { Estimate, Line, Need, Pair, Side }
+
+pub table Currency | code: Str {
+  usd              | "USD"
+  eur              | "EUR"
+  gbp              | "GBP"
+  cad              | "CAD"
+  aud              | "AUD"
+  chf              | "CHF"
+  inr              | "INR"
+}
+
+Currency is Json
+
+pub type Sheet {
+  pub title: Text = "",
+  pub currency: Currency = :usd,
+  pub term: Term = 36,
+  pub vendors: Pair<Text> = Pair { a: "", b: "" },
+  pub readonly needs: List<Need>,
+  pub readonly lines: List<Line>,
+  next_id: Int,
+}
+  claim @next_id > 0
+  claim every need in @needs { 0 < need.id < @next_id }
+  claim every line in @lines { 0 < line.id < @next_id }
+  // allow(slow-guard): a person enters these, so there are a few hundred at most.
+  claim every i, one in @needs {
+    every j, other in @needs { i == j or one.id != other.id }
+  }
+  // allow(slow-guard): a person enters these, so there are a few hundred at most.
+  claim every i, one in @lines {
+    every j, other in @lines { i == j or one.id != other.id }
+  }
+  // No line names a need that's yet to be added, so a new need always starts as a gap.
+  claim every line in @lines {
+    every id in line.need_ids { id < @next_id }
+  }
+
+pub Sheet is Json
+
+pub fn Sheet.new() -> Sheet { Sheet { needs: [], lines: [], next_id: 1 } }
+
+pub fn Sheet.vendor(self, side: Side) -> Text {
+  name = @vendors.on(side).trim()
+  if not name.is_empty() { return name }
+  if side == :a { "Vendor A" } else { "Vendor B" }
+}
+
+pub fn Sheet.lines_of(self, side: Side) -> List<Line> { @lines.filter(line => line.side == side) }
+
+pub fn Sheet.needs_of(self, line: Line) -> List<Need> { @needs.filter(need => line.covers(need)) }
+
+// A gap is a need that none of a quote's lines covers, whether it's excluded or never mentioned.
+pub fn Sheet.is_gap(self, side: Side, need: Need) -> Bool {
+  claim result == every line in @lines { line.side != side or not line.need_ids.has(need.id) }
+
+  not @lines.any(line => line.side == side and line.covers(need))
+}
+
+pub fn Sheet.gaps(self, side: Side) -> List<Need> { @needs.filter(need => @is_gap(side, need)) }
+
+// Returns the new need's id.
+pub fn Sheet.add_need(edit self, name: Str) -> ignorable Int {
+  claim @needs == old @needs + [Need { id: result, name }]
+  claim every side: Side { @is_gap(side, Need { id: result, name }) }
+
+  @needs.push(Need { id: @next_id, name })
+  @next_id += 1
+  @next_id - 1
+}
+
+pub fn Sheet.rename_need(edit self, id: Int, name: Str) {
+  at = @needs.find_where(need => need.id == id) else return
+  @needs[at].name = name
+}
+
+// The lines that covered the need are still quoted, so they stay.
+pub fn Sheet.remove_need(edit self, id: Int) {
+  claim identical(@lines, old @lines)
+
+  at = @needs.find_where(need => need.id == id) else return
+  _ = @needs.remove(at)
+}
+
+pub fn Sheet.set_estimate(edit self, side: Side, need_id: Int, estimate: Estimate?) {
+  at = @needs.find_where(need => need.id == need_id) else return
+  @needs[at].estimates.on(side) = estimate
+}
+
+// Replaces the line that has this one's id, or else adds it under a new id.
+pub fn Sheet.save_line(edit self, take line: Line) {
+  line.need_ids.retain(id => id < @next_id)
+  if @lines.find_where(other => other.id == line.id) is some(at) {
+    @lines[at] = line
+  } else {
+    @lines.push(Line { ..line, id: @next_id })
+    @next_id += 1
+  }
+}
+
+pub fn Sheet.remove_line(edit self, id: Int) {
+  at = @lines.find_where(line => line.id == id) else return
+  _ = @lines.remove(at)
+}

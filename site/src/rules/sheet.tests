@@ -1,0 +1,41 @@
+fn roofing() -> Sheet {
+  var sheet = Sheet()
+  tiles = sheet.add_need("Tiles")
+  gutters = sheet.add_need("Gutters")
+  sheet.save_line(Line { side: :a, name: "Roof", price: 900, need_ids: [tiles, gutters] })
+  sheet.save_line(Line { side: :b, name: "Tiling", price: 700, need_ids: [tiles] })
+  sheet
+}
+
+fn gap_names(sheet: Sheet, side: Side) -> List<Text> { sheet.gaps(side).map(need => need.name) }
+
+test "one vendor's line doesn't fill the other's gap" {
+  expect gap_names(roofing(), :a).is_empty()
+  expect gap_names(roofing(), :b) == ["Gutters"]
+}
+
+test "removing a line opens gaps where it was" {
+  var sheet = roofing()
+  sheet.remove_line(sheet.lines[0].id)
+  expect gap_names(sheet, :a) == ["Tiles", "Gutters"]
+}
+
+test "saving a line again changes it, and doesn't add another" {
+  var sheet = roofing()
+  sheet.save_line(Line { ..sheet.lines[0], price: 950 })
+  expect sheet.lines.map(line => line.price) == [950, 700]
+}
+
+test "a need that's removed and added again isn't covered by the old lines" {
+  var sheet = roofing()
+  sheet.remove_need(sheet.needs[1].id)
+  sheet.add_need("Gutters")
+  expect gap_names(sheet, :a) == ["Gutters"]
+}
+
+test "a saved sheet reads back, unless its ids clash" {
+  saved = json.encode(roofing())
+  expect json.try_decode<Sheet>(saved) == roofing()
+  expect json.try_decode<Sheet>(saved.replace(`"id":2`, `"id":1`)) is none
+  expect json.try_decode<Sheet>("\{}") is none
+}
