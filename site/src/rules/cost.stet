@@ -1,0 +1,62 @@
+// What a quote, or a part of one, really costs once its gaps are priced in.
+import ./billing { Term }
+import ./quote { Line, Need, Side }
+import ./sheet { Sheet }
+
+// `gaps_low` and `gaps_high` add up the estimates, and `unpriced` counts the gaps that have none.
+pub data Cost { quoted: Int, gaps_low: Int, gaps_high: Int, unpriced: Int }
+
+// While a gap is unpriced, the real cost is more than this.
+pub fn Cost.low(self) -> Int { @quoted + @gaps_low }
+
+// A gap with no estimate could cost anything, so then there's no upper end.
+pub fn Cost.high(self) -> Int? {
+  claim (result is none) == (@unpriced > 0)
+
+  if @unpriced > 0 { none } else { @quoted + @gaps_high }
+}
+
+// Whether this range lies wholly below the other. Ranges that only touch still overlap.
+pub fn Cost.is_below(self, other: Cost) -> Bool { @high() is some(high) and high < other.low() }
+
+pub fn quoted_for(line: Line, side: Side, term: Term) -> Int {
+  if line.side == side { line.cost_over(term) } else { 0 }
+}
+
+// What one need adds to a quote's price.
+pub fn gap_cost(sheet: Sheet, side: Side, need: Need, term: Term) -> Cost {
+  claim 0 <= result.gaps_low <= result.gaps_high and result.unpriced >= 0
+
+  // A gap is never free, and a need that's covered is never paid for again.
+  claim sheet.is_gap(side, need) == (result.gaps_low > 0 or result.unpriced > 0)
+  claim sheet.is_gap(side, need) or result.gaps_high == 0
+
+  nothing = Cost { quoted: 0, gaps_low: 0, gaps_high: 0, unpriced: 0 }
+  if not sheet.is_gap(side, need) { return nothing }
+  estimate = need.estimates.on(side) else return Cost { ..nothing, unpriced: 1 }
+  Cost { ..nothing, gaps_low: estimate.low_over(term), gaps_high: estimate.high_over(term) }
+}
+
+// The cost of some of the sheet's needs and lines.
+pub fn of_part(sheet: Sheet, side: Side, term: Term, needs: [Need], lines: [Line]) -> Cost {
+  Cost {
+    quoted: lines.sum(line => quoted_for(line, side, term)),
+    gaps_low: needs.sum(need => gap_cost(sheet, side, need, term).gaps_low),
+    gaps_high: needs.sum(need => gap_cost(sheet, side, need, term).gaps_high),
+    unpriced: needs.sum(need => gap_cost(sheet, side, need, term).unpriced),
+  }
+}
+
+pub fn total(sheet: Sheet, side: Side, term: Term) -> Cost {
+  // Each of the vendor's lines counts once, however many needs it covers, even if that's none.
+  claim result.quoted
+    == sheet.lines.filter(line => line.side == side).sum(line => line.cost_over(term))
+  claim 0 <= result.gaps_low <= result.gaps_high
+  claim (result.unpriced > 0)
+    == any need in sheet.needs { sheet.is_gap(side, need) and need.estimates.on(side) is none }
+  claim every need in sheet.needs {
+    if sheet.is_gap(side, need) { result.gaps_low > 0 or result.unpriced > 0 }
+  }
+
+  of_part(sheet, side, term, sheet.needs, sheet.lines)
+}

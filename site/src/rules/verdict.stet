@@ -1,0 +1,76 @@
+// Whether either quote can be called the cheaper one.
+import ./billing { Term }
+import ./cost { Cost }
+import ./quote { Need, Side }
+import ./sheet { Sheet }
+
+pub type Verdict = incomplete | overlap | winner(Side)
+
+// A quote with no lines would look free, and with no needs there would be no gaps to find.
+pub fn is_complete(sheet: Sheet) -> Bool {
+  not sheet.needs.is_empty()
+    and sheet.lines.any(line => line.side == :a)
+    and sheet.lines.any(line => line.side == :b)
+}
+
+pub fn cheaper(a: Cost, b: Cost) -> Side? {
+  if a.is_below(b) { :a } else if b.is_below(a) { :b } else { none }
+}
+
+spec fn ends_before(one: Cost, other: Cost) -> Bool {
+  one.unpriced <= 0 and one.quoted + one.gaps_high < other.quoted + other.gaps_low
+}
+
+pub fn judge(sheet: Sheet, term: Term) -> Verdict {
+  spec total_a = cost.total(sheet, :a, term)
+  spec total_b = cost.total(sheet, :b, term)
+  claim (result == :incomplete) == not is_complete(sheet)
+  claim (result == :winner(:a)) == (is_complete(sheet) and ends_before(total_a, total_b))
+  claim (result == :winner(:b)) == (is_complete(sheet) and ends_before(total_b, total_a))
+
+  if not is_complete(sheet) { return :incomplete }
+  side = cheaper(cost.total(sheet, :a, term), cost.total(sheet, :b, term)) else return :overlap
+  :winner(side)
+}
+
+// Whether a buyer who took this quote could end up paying `extra` for this need.
+spec fn could_pay(sheet: Sheet, side: Side, term: Term, need: Need, extra: Int) -> Bool {
+  if any line in sheet.lines { line.side == side and line.need_ids.has(need.id) } {
+    return extra == 0
+  }
+
+  estimate = (if side == :a { need.estimates.a } else { need.estimates.b }) else return extra > 0
+  payments = estimate.billing.payments(term)
+  estimate.low * payments <= extra <= estimate.high * payments
+}
+
+spec fn paid(sheet: Sheet, side: Side, term: Term, extra: fn(Need) -> Int) -> Int {
+  own_lines = sheet.lines.filter(line => line.side == side)
+  own_lines.sum(line => line.cost_over(term)) + sheet.needs.sum(extra)
+}
+
+// The harm to rule out is that someone signs with the winner, and pays more than they would have
+// with the other. That can't happen, whatever each gap comes to within its estimate.
+pub proof fn the_winner_really_costs_less(
+  sheet: Sheet,
+  term: Term,
+  winner: Side,
+  with_winner: fn(Need) -> Int,
+  with_loser: fn(Need) -> Int,
+) {
+  require judge(sheet, term) == :winner(winner)
+  require every need in sheet.needs { could_pay(sheet, winner, term, need, with_winner(need)) }
+  require every need in sheet.needs {
+    could_pay(sheet, winner.other(), term, need, with_loser(need))
+  }
+
+  claim paid(sheet, winner, term, with_winner) < paid(sheet, winner.other(), term, with_loser)
+
+  loser = winner.other()
+  (winning, losing) = (cost.total(sheet, winner, term), cost.total(sheet, loser, term))
+  prove ends_before(winning, losing)
+  sum_le(sheet.needs, with_winner, need => cost.gap_cost(sheet, winner, need, term).gaps_high)
+  prove paid(sheet, winner, term, with_winner) <= winning.quoted + winning.gaps_high
+  sum_le(sheet.needs, need => cost.gap_cost(sheet, loser, need, term).gaps_low, with_loser)
+  prove losing.quoted + losing.gaps_low <= paid(sheet, loser, term, with_loser)
+}
