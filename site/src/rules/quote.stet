@@ -57,11 +57,16 @@ Line is Json
 
 pub fn Line.covers(self, need: Need) -> Bool { @need_ids.has(need.id) }
 
-pub fn Line.payments(self, term: Term) -> Int {
-  claim if @billing == :once { result == 1 }
-  claim if @billing == :monthly { result == max(term - @free_months, 0) }
+pub fn Line.payments(self, term: Term) -> Int { @billing.payments(max(term - @free_months, 0)) }
 
-  @billing.payments(max(term - @free_months, 0))
+pub fn Line.cost_over(self, term: Term) -> Int {
+  spec paid_months = max(term - @free_months, 0)
+  claim match @billing {
+    :once => result == @price
+    :monthly => result == @price * paid_months
+    :quarterly => result == @price * ((paid_months + 2) / 3)
+    :yearly => result == @price * ((paid_months + 11) / 12)
+  }
+
+  @price * @payments(term)
 }
-
-pub fn Line.cost_over(self, term: Term) -> Int { @price * @payments(term) }

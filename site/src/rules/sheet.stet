@@ -80,6 +80,7 @@ pub fn Sheet.rename_need(edit self, id: Int, name: Str) {
 
 // The lines that covered the need are still quoted, so they stay.
 pub fn Sheet.remove_need(edit self, id: Int) {
+  claim every need in @needs { need.id != id }
   claim identical(@lines, old @lines)
 
   at = @needs.find_where(need => need.id == id) else return
