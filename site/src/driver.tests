@@ -1,0 +1,15 @@
+// Steps that the page tests share.
+import json
+import test_tabs { BrowserTab, css, open_tab }
+import ./rules/sheet { Sheet }
+
+pub fn open_with(sheet: Sheet) -> BrowserTab {
+  tab = open_tab("/")
+  tab.store(:local, "sheet", json.encode(sheet))
+  tab.reload()
+  tab
+}
+
+pub fn headline(tab: BrowserTab) -> Text { tab.texts(css(".verdict h2")).join("") }
+
+pub fn totals(tab: BrowserTab) -> List<Text> { tab.texts(css(".range strong")) }
