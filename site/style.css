@@ -11,6 +11,7 @@
 }
 
 body { background: var(--paper); overflow-wrap: anywhere }
+h1, h2, h3, p { margin: 0 }
 h1, h2, h3 { font-family: var(--font-heading) }
 h2 { font-size: 1.45rem }
 h3 { font-size: 1.2rem }
@@ -26,6 +27,8 @@ h3 { font-size: 1.2rem }
   border-radius: 12px;
   background: var(--card);
 }
+
+.lead { color: var(--muted-foreground) }
 
 .eyebrow {
   color: var(--muted-foreground);

@@ -1,4 +1,5 @@
 import ./state
+import ./views/side_by_side { SideBySide }
 import ./views/summary { Summary }
 
 view Page() {
@@ -6,6 +7,7 @@ view Page() {
     <main>
       <h1>{state.sheet.title}</h1>
       <Summary/>
+      <SideBySide/>
     </main>
   </div>
 }

@@ -1,5 +1,6 @@
 // Sheets for the other tests to use.
-import ./quote { Estimate, Line }
+import ./billing { Billing, Term }
+import ./quote { Estimate, Line, Side }
 import ./sheet { Sheet }
 
 pub const tiles = 1
@@ -27,5 +28,41 @@ pub fn roof() -> Sheet {
 pub fn roof_with_upkeep(estimate: Estimate) -> Sheet {
   var sheet = roof()
   sheet.set_estimate(:a, upkeep, estimate)
+  sheet
+}
+
+// The numbers are small, so that generated bundles often overlap and totals often tie.
+pub type NeedId = Int where 1 <= it <= 4
+pub type Small = Int where 0 <= it <= 40
+
+pub type Entry =
+  | line(side: Side, price: Small, billing: Billing, covered: List<NeedId>)
+  | estimate(side: Side, need: NeedId, low: Small, spread: Small, billing: Billing)
+  | no_estimate(side: Side, need: NeedId)
+
+// A sheet of four needs, each of which starts with an estimate for both quotes.
+pub fn generated(term: Term, entries: [Entry]) -> Sheet {
+  var sheet = Sheet()
+  sheet.term = term
+  for id in 1..=4 {
+    sheet.add_need("Need {id}")
+    for side in Side.all {
+      sheet.set_estimate(side, id, Estimate { low: id, high: 2 * id })
+    }
+  }
+
+  for entry in entries {
+    match entry {
+      :line(side, price, billing, covered) => {
+        need_ids = covered[..covered.size % 3].map(id => Int(id))
+        sheet.save_line(Line { side, name: "Line", price: price - 5, billing, need_ids })
+      }
+      :estimate(side, need, low, spread, billing) => {
+        sheet.set_estimate(side, need, Estimate { low: low + 1, high: low + 1 + spread, billing })
+      }
+      :no_estimate(side, need) => sheet.set_estimate(side, need, none)
+    }
+  }
+
   sheet
 }

@@ -1,7 +1,7 @@
 // The verdict and the two ranges of total cost, which stay in view at every step.
 import ../rules/quote { Side }
 import ../state
-import ./words { cost_range, money, money_range, months, vendor }
+import ./words { cost_range, money, months, saving, vendor }
 
 pub view Summary() {
   <section class="summary panel" aria-label="Verdict">
@@ -18,7 +18,7 @@ pub view Summary() {
         }
         :winner(side) => {
           <h2 class="side-{side.name}">"{vendor(side)} is cheaper"</h2>
-          <p>"{on_paper()} {saving(side)}"</p>
+          <p>"{on_paper()} {all_told(side)}"</p>
         }
       }
     </div>
@@ -54,16 +54,10 @@ fn why_undecided() -> Text {
   "With the gaps, the ranges overlap, so either could cost less."
 }
 
-fn saving(winner: Side) -> Text {
+fn all_told(winner: Side) -> Text {
   (won, lost) = (state.totals.on(winner), state.totals.on(winner.other()))
-  least = lost.low() - (won.high() else panic("a winner has no unpriced gap"))
-  amount = match lost.high() {
-    some(high) => money_range(least, high - won.low())
-    none => "more than {money(least)}"
-  }
-
   caveat = if won.gaps_high + lost.gaps_high > 0 { ", if your estimates hold" } else { "" }
-  "All told, {vendor(winner)} saves you {amount}{caveat}."
+  "All told, {vendor(winner)} saves you {saving(won, lost)}{caveat}."
 }
 
 // Both bars start at zero and share a scale, which leaves room for one that has no upper end.

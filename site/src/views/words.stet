@@ -1,7 +1,7 @@
 // How sums and names are written, wherever they're shown.
 import locale
 import ../rules/cost { Cost }
-import ../rules/quote { Side }
+import ../rules/quote { Estimate, Line, Side }
 import ../state
 
 pub fn vendor(side: Side) -> Text { state.sheet.vendor(side) }
@@ -23,3 +23,21 @@ pub fn cost_range(range: Cost) -> Text {
 }
 
 pub fn months(count: Int) -> Text { count.with_noun("month", "months") }
+
+// A line's price as the vendor gave it, as in "$5,400 a year from month 13".
+pub fn quoted_price(line: Line) -> Text {
+  is_delayed = line.billing != :once and line.free_months > 0
+  start = if is_delayed { " from month {line.free_months + 1}" } else { "" }
+  "{money(line.price)}{line.billing.suffix}{start}"
+}
+
+pub fn estimated_price(estimate: Estimate) -> Text {
+  "{money_range(estimate.low, estimate.high)}{estimate.billing.suffix}"
+}
+
+// How much less the lower of two ranges comes to.
+pub fn saving(lower: Cost, higher: Cost) -> Text {
+  least = higher.low() - (lower.high() else panic("the lower range has an upper end"))
+  most = higher.high() else return "more than {money(least)}"
+  money_range(least, most - lower.low())
+}
