@@ -53,3 +53,24 @@ h3 { font-size: 1.2rem }
 @media (max-width: 800px) {
   .panel { padding: 0.9rem }
 }
+
+/* The steps are numbered, since there's an order to them. */
+[role=tablist] { counter-reset: step }
+[role=tab] { font-size: 0.95rem; overflow-wrap: normal }
+[role=tab]::before {
+  counter-increment: step;
+  content: counter(step) / "";
+  display: inline-grid;
+  flex: none;
+  place-content: center;
+  width: 1.35rem;
+  height: 1.35rem;
+  border: 1px solid;
+  border-radius: 50%;
+  font-size: 0.75rem;
+}
+[role=tab][aria-selected=true]::before { border: 0; background: var(--foreground); color: var(--card) }
+
+/* A field that reads as plain text until it's pointed at. */
+input.seamless { min-width: 0; font: inherit; color: inherit; text-overflow: ellipsis }
+input.seamless:not(:hover, :focus) { border-color: transparent; background: none; box-shadow: none }

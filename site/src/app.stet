@@ -1,13 +1,69 @@
+import icons { Icon }
+import widgets/shortcuts
+import widgets/tabs
+import widgets/toasts
+import widgets/tooltips
 import ./state
+import ./steps { Step }
+import ./views/heading { Heading }
+import ./views/needs { Needs }
 import ./views/side_by_side { SideBySide }
 import ./views/summary { Summary }
+import ./views/toolbar { Toolbar }
+
+type Shortcut = undo | redo
+
+const commands: List<shortcuts.Command<Shortcut>> = [
+  shortcuts.Command { id: :undo, label: "Undo", keys: "mod+z" },
+  shortcuts.Command { id: :redo, label: "Redo", keys: "mod+shift+z" },
+]
 
 view Page() {
-  <div class="app">
+  var listener = shortcuts.Listener()
+
+  fn press(key: KeyEvent) {
+    match @listener.press(key, commands) else return {
+      :undo => state.undo()
+      :redo => state.redo()
+    }
+  }
+
+  <div class="app" on.keydown={press(event)}>
+    <Toolbar/>
     <main>
-      <h1>{state.sheet.title}</h1>
+      <Heading/>
       <Summary/>
-      <SideBySide/>
+      <Steps/>
     </main>
+    <toasts.ToastList/>
+    <tooltips.Tooltips/>
   </div>
+}
+
+view Steps() {
+  fn go_on_to(step: Step) {
+    steps.go_to(step)
+    Window.scroll_into_view("steps")
+  }
+
+  <tabs.Tabs
+    id="steps"
+    aria-label="Steps"
+    items={Step.all}
+    selected={steps.current}
+    on.select={steps.go_to(value)}
+  >
+    view label(step) { {step.label} }
+  </tabs.Tabs>
+  <tabs.Panel id="steps" class="step">
+    match steps.current {
+      :needs => <Needs/>
+      :side_by_side => <SideBySide/>
+    }
+    if Step.all.get(Int(steps.current) + 1) is some(next) {
+      <button class="next" on.click={go_on_to(next)}>
+        "Next: {next.label}" <Icon name={icons.arrow_right}/>
+      </button>
+    }
+  </tabs.Panel>
 }

@@ -1,5 +1,6 @@
 import test_tabs { css, open_tab }
-import ./driver { headline, totals }
+import ./driver { enter, headline, open_with, totals }
+import ./rules/samples { roof }
 
 with test_tabs
 
@@ -8,4 +9,40 @@ test "a first visit shows the example, where the lower quote isn't the winner" {
   expect headline(tab) == "No winner yet"
   expect tab.texts(css(".range .muted")) == ["quotes $75,100", "quotes $94,853.50"]
   expect totals(tab) == ["$89,200 – $106,220", "$95,853.50 – $97,353.50"]
+}
+
+test "a new term changes the totals, is saved, and can be undone and redone" {
+  tab = open_with(roof())
+  enter(tab, "Contract term in months", "6")
+  expect headline(tab) == "Birch is cheaper" and totals(tab)[1] == "$9,600"
+  tab.click("Undo")
+  expect totals(tab)[1] == "$12,600" and tab.is_disabled("Undo")
+  tab.click("Needs")
+  tab.press("ctrl+shift+z")
+  tab.reload()
+  expect totals(tab)[1] == "$9,600"
+}
+
+test "a term that's out of range is turned down" {
+  tab = open_with(roof())
+  enter(tab, "Contract term in months", each("0", "121", "", "three"))
+  expect totals(tab)[1] == "$12,600"
+}
+
+test "the currency changes the sign, and converts nothing" {
+  tab = open_with(roof())
+  tab.type("Currency", "EUR")
+  expect totals(tab)[1] == "€12,600"
+}
+
+test "two tabs keep each other's changes, and neither can undo the other's" {
+  first = open_with(roof())
+  second = open_tab("/")
+  first.type("Title", "New roof")
+  enter(second, "Contract term in months", "6")
+  first.press("enter")
+  expect second.value("Title") == "New roof" and totals(first)[1] == "$9,600"
+  expect second.is_disabled("Undo")
+  first.click("Undo")
+  expect second.value("Title") == "" and totals(second)[1] == "$9,600"
 }

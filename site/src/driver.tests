@@ -13,3 +13,8 @@ pub fn open_with(sheet: Sheet) -> BrowserTab {
 pub fn headline(tab: BrowserTab) -> Text { tab.texts(css(".verdict h2")).join("") }
 
 pub fn totals(tab: BrowserTab) -> List<Text> { tab.texts(css(".range strong")) }
+
+pub fn enter(tab: BrowserTab, field: Str, text: Str) {
+  tab.type(field, text)
+  tab.press("enter")
+}

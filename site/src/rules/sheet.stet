@@ -1,5 +1,6 @@
 // A sheet is all that the buyer has entered for one comparison. Everything else is worked out.
 import json { Json }
+import unicode
 import ./billing { Term }
 import ./quote { Estimate, Line, Need, Pair, Side }
 
@@ -63,6 +64,12 @@ pub fn Sheet.is_gap(self, side: Side, need: Need) -> Bool {
 
 pub fn Sheet.gaps(self, side: Side) -> List<Need> { @needs.filter(need => @is_gap(side, need)) }
 
+// Returns the id of the need that has this name, in upper or lower case.
+pub fn Sheet.need_named(self, name: Str) -> Int? {
+  wanted = unicode.name_key(name)
+  @needs.first_where(need => unicode.name_key(need.name) == wanted)?.id
+}
+
 // Returns the new need's id.
 pub fn Sheet.add_need(edit self, name: Str) -> ignorable Int {
   claim @needs == old @needs + [Need { id: result, name }]
@@ -76,6 +83,14 @@ pub fn Sheet.add_need(edit self, name: Str) -> ignorable Int {
 pub fn Sheet.rename_need(edit self, id: Int, name: Str) {
   at = @needs.find_where(need => need.id == id) else return
   @needs[at].name = name
+}
+
+pub fn Sheet.move_need(edit self, id: Int, to: Size) {
+  claim is_permutation(@needs, old @needs)
+
+  from = @needs.find_where(need => need.id == id) else return
+  moved = @needs.remove(from)
+  @needs.insert(min(to, @needs.size), moved)
 }
 
 // The lines that covered the need are still quoted, so they stay.

@@ -1,0 +1,10 @@
+// The parts of the page, in the order that a buyer works through them.
+
+pub table Step | label: Str {
+  needs        | "Needs"
+  side_by_side | "Side by side"
+}
+
+pub var current = Step.side_by_side
+
+pub fn go_to(step: Step) { @current = step }

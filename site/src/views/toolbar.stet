@@ -1,0 +1,27 @@
+// The bar along the top of the page.
+import icons { Icon }
+import ../state
+
+pub view Toolbar() {
+  <header>
+    <p class="product"><Icon name={icons.scale}/>"Two Quotes Made Comparable"</p>
+    <button
+      class="ghost icon"
+      aria-label="Undo"
+      data-tip="Undo"
+      disabled={not state.can_undo}
+      on.click={state.undo()}
+    >
+      <Icon name={icons.undo_2}/>
+    </button>
+    <button
+      class="ghost icon"
+      aria-label="Redo"
+      data-tip="Redo"
+      disabled={not state.can_redo}
+      on.click={state.redo()}
+    >
+      <Icon name={icons.redo_2}/>
+    </button>
+  </header>
+}
