@@ -22,6 +22,7 @@ h3 { font-size: 1.2rem }
 .side-a, .side-b { --side-wash: color-mix(in srgb, var(--side) 9%, var(--card)) }
 
 .panel {
+  --background: var(--card);
   padding: 1.25rem;
   border: 1px solid var(--border);
   border-radius: 12px;
@@ -74,3 +75,6 @@ h3 { font-size: 1.2rem }
 /* A field that reads as plain text until it's pointed at. */
 input.seamless { min-width: 0; font: inherit; color: inherit; text-overflow: ellipsis }
 input.seamless:not(:hover, :focus) { border-color: transparent; background: none; box-shadow: none }
+
+.field-row { display: grid; grid-auto-columns: minmax(0, 1fr); grid-auto-flow: column; align-items: end; gap: 0.6rem }
+dialog h2 { margin-bottom: 1rem }

@@ -6,7 +6,9 @@ import widgets/tooltips
 import ./state
 import ./steps { Step }
 import ./views/heading { Heading }
+import ./views/line_dialog { LineDialog }
 import ./views/needs { Needs }
+import ./views/quotes { Quotes }
 import ./views/side_by_side { SideBySide }
 import ./views/summary { Summary }
 import ./views/toolbar { Toolbar }
@@ -35,6 +37,7 @@ view Page() {
       <Summary/>
       <Steps/>
     </main>
+    <LineDialog/>
     <toasts.ToastList/>
     <tooltips.Tooltips/>
   </div>
@@ -58,6 +61,7 @@ view Steps() {
   <tabs.Panel id="steps" class="step">
     match steps.current {
       :needs => <Needs/>
+      :quotes => <Quotes/>
       :side_by_side => <SideBySide/>
     }
     if Step.all.get(Int(steps.current) + 1) is some(next) {

@@ -2,6 +2,7 @@
 
 pub table Step | label: Str {
   needs        | "Needs"
+  quotes       | "Quotes"
   side_by_side | "Side by side"
 }
 

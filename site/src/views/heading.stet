@@ -22,7 +22,7 @@ pub view Heading() {
           value={state.sheet.term}
           on.change={state.change(sheet => sheet.term = value)}
         />
-        "months"
+        <span>"months"</span>
       </span>
     </label>
     <select

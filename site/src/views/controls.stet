@@ -1,0 +1,78 @@
+// Fields that several forms use.
+import locale
+import text_search
+import unicode
+import widgets/combobox { Option }
+import ../rules/amounts { read_amount }
+import ../rules/billing { Billing, Price }
+import ../rules/quote { Line }
+import ../rules/sheet { Sheet }
+import ../state
+
+pub fn typed_amount(text: Str) -> Price? { read_amount(text, locale.decimal_mark()) }
+
+pub view BillingField(edit billing: Billing) {
+  <label>
+    "Paid"
+    <select value={edit @billing}>
+      for choice in Billing.all { <option value={choice.name}>{choice.label}</option> }
+    </select>
+  </label>
+}
+
+// An option's value is a need's id, or this and then the name of a need that's yet to be added.
+const new_prefix = "new "
+
+pub fn picked_needs(line: Line) -> List<Option> {
+  state.sheet.needs_of(line).map(need => Option { value: "{need.id}", label: need.name })
+}
+
+pub fn save_with_needs(line: Line, picked: [Option]) {
+  state.change(sheet => {
+    need_ids = add_picked(edit sheet, picked)
+    sheet.save_line(Line { ..line, need_ids })
+  })
+}
+
+// Adds any of the picked needs that are new, and returns the ids of them all.
+fn add_picked(edit sheet: Sheet, picked: [Option]) -> List<Int> {
+  var ids = List<Int>()
+  for option in picked {
+    ids.push(
+      option.value.to_int() else sheet.need_named(option.label) else sheet.add_need(option.label)
+    )
+  }
+
+  ids
+}
+
+fn needs_matching(search: Str) -> List<Option> {
+  found = state.sheet.needs.filter(need => text_search.contains(need.name, search))
+  var options = found.map(need => Option { value: "{need.id}", label: need.name })
+  if not search.is_empty() and state.sheet.need_named(search) is none {
+    options.push(Option { value: "{new_prefix}{search}", label: search })
+  }
+
+  options
+}
+
+pub view NeedPicker(label: Str, picked: [Option], on.change: List<Option>) {
+  var search = ""
+
+  <combobox.MultiSelect
+    aria-label={label}
+    placeholder={if picked.is_empty() { "Pick needs…" } else { "" }}
+    chosen={picked}
+    options={needs_matching(unicode.trim(@search))}
+    on.search={@search = value}
+    on.change={on.change(value)}
+  >
+    view row(option) {
+      if option.value.starts_with(new_prefix) {
+        "Add “{option.label}” as a new need"
+      } else {
+        {option.label}
+      }
+    }
+  </combobox.MultiSelect>
+}

@@ -1,0 +1,89 @@
+// The form that adds a line to a quote, or changes one.
+import widgets/dialog
+import ../rules/amounts { write_amount }
+import ../rules/billing { FreeMonths, max_months }
+import ../rules/quote { Line, Need, Side }
+import ../state
+import ./controls { BillingField, NeedPicker, picked_needs, save_with_needs, typed_amount }
+import ./words { vendor }
+
+// What the form starts with. A line that hasn't been saved has the id 0.
+var opened: Line? = none
+
+pub fn edit_line(line: Line) { @opened = line }
+
+pub fn add_line(side: Side) { @opened = Line { side, name: "", price: 0 } }
+
+// For when a vendor gives a price for something that they'd left out.
+pub fn add_line_for(side: Side, need: Need) {
+  @opened = Line { side, name: need.name, price: 0, need_ids: [need.id] }
+}
+
+pub view LineDialog() {
+  line = @opened else return
+  title = if line.id == 0 {
+    "Add a line to {vendor(line.side)}'s quote"
+  } else {
+    "Change {vendor(line.side)}'s line"
+  }
+
+  // A stray click outside doesn't close this kind of dialog, so nothing typed is lost by one.
+  <dialog.AlertDialog aria-label={title} on.close={@opened = none}>
+    <h2>{title}</h2>
+    <LineForm key={line.id} line={line}/>
+  </dialog.AlertDialog>
+}
+
+view LineForm(line: Line) {
+  var name = line.name
+  var price = if line.id == 0 { "" } else { write_amount(line.price) }
+  var billing = line.billing
+  var free_months = "{line.free_months}"
+  var picked = picked_needs(line)
+  var problem: Text? = none
+
+  fn typed_free_months() -> FreeMonths? {
+    if @billing == :once or @free_months.is_blank() { return 0 }
+    FreeMonths.of(try @free_months.trim().to_int())
+  }
+
+  fn refuse(reason: Text) { @problem = reason }
+
+  fn save() {
+    if @name.is_blank() { return refuse("Say what the line is for.") }
+    cents =
+      typed_amount(@price) else return refuse("Enter the price as a number, such as 1250 or 99.50.")
+    free = typed_free_months() else return refuse("From 0 to {max_months - 1} months can be free.")
+    entered = Line {
+      ..line,
+      name: @name.trim(),
+      price: cents,
+      billing: @billing,
+      free_months: free,
+    }
+
+    save_with_needs(entered, @picked)
+    @opened = none
+  }
+
+  <form on.submit={save()}>
+    <label>"Description" <input autofocus={line.name.is_empty()} value={edit @name}/></label>
+    <div class="field-row">
+      <label>"Price" <input autofocus={not line.name.is_empty()} value={edit @price}/></label>
+      <BillingField billing={edit @billing}/>
+      if @billing != :once {
+        <label>"Free months" <input inputmode="numeric" value={edit @free_months}/></label>
+      }
+    </div>
+    <small class="muted">"Enter the whole line's price. Put a minus before a discount."</small>
+    <fieldset>
+      <legend>"Needs that it covers"</legend>
+      <NeedPicker label="Pick a need" picked={@picked} on.change={@picked = value}/>
+    </fieldset>
+    if @problem is some(reason) { <p class="danger" role="alert">{reason}</p> }
+    <footer>
+      <button type="button" on.click={@opened = none}>"Cancel"</button>
+      <button class="primary">"Save line"</button>
+    </footer>
+  </form>
+}

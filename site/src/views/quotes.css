@@ -1,0 +1,7 @@
+.quote { border-top: 3px solid var(--side) }
+header { display: flex; flex-wrap: wrap; align-items: center; gap: 0.5rem }
+h2 { flex: 1 1 12rem; color: var(--side) }
+h2 input { width: 100%; max-width: 24rem; padding-inline: 0.4rem; margin-inline-start: -0.45rem }
+.quote :global(.multi-select:not(:hover, :focus-within)) { border-color: var(--border) }
+.quote :global(.chip) { background: var(--side-wash); color: var(--side) }
+.check { text-align: end }

@@ -1,0 +1,69 @@
+import test_tabs { BrowserTab, css, role }
+import ../driver { enter, headline, open_with, totals }
+import ../rules/samples { roof }
+
+with test_tabs
+
+fn open_quotes() -> BrowserTab {
+  tab = open_with(roof())
+  tab.click("Quotes")
+  tab
+}
+
+test "each quote lists its own lines, and what they add up to" {
+  tab = open_quotes()
+  expect tab.texts(css(".side-b td strong")) == ["$7,000", "$2,000", "$3,600"]
+  expect tab.texts(css(".check strong"))
+    == ["1 line, for $10,000 once", "3 lines, for $9,000 once and $100 a month"]
+}
+
+test "connecting a line closes a gap, and doesn't count the line again" {
+  tab = open_quotes()
+  tab.type("Needs covered by New roof", "upk")
+  tab.click(role(:option, "Upkeep"))
+  enter(tab, "Name of vendor A", "Alder")
+  expect totals(tab) == ["$10,000", "$12,600"] and headline(tab) == "Alder is cheaper"
+}
+
+test "a fee is added with its free months, and a new need, as one step" {
+  tab = open_quotes()
+  tab.click("Add a line for Birch")
+  tab.type("Description", "Inspections")
+  tab.type("Price", "$1,000.25")
+  tab.type("Paid", "Yearly")
+  tab.type("Free months", "12")
+  tab.type("Pick a need", "Warranty")
+  tab.click(role(:option, "Add “Warranty” as a new need"))
+  tab.click("Save line")
+  expect totals(tab)[1] == "$14,600.50" and tab.has_text(css(".verdict"), "2 gaps have")
+  tab.click("Undo")
+  expect totals(tab)[1] == "$12,600" and tab.has_text(css(".verdict"), "1 gap has")
+}
+
+test "a half-filled line isn't saved, and the next starts afresh" {
+  tab = open_quotes()
+  tab.click("Add a line for Birch")
+  tab.click("Save line")
+  expect tab.is_visible("Say what the line is for.")
+  enter(tab, "Description", "Skip hire")
+  expect tab.is_visible("Enter the price as a number, such as 1250 or 99.50.")
+  tab.type("Price", "5")
+  tab.type("Paid", "Monthly")
+  enter(tab, "Free months", "-1")
+  expect tab.is_visible("From 0 to 119 months can be free.")
+  tab.click("Cancel")
+  tab.click("Add a line for Ash")
+  expect tab.value("Description") == "" and totals(tab)[1] == "$12,600"
+}
+
+test "a line can be changed, removed and put back" {
+  tab = open_quotes()
+  tab.click("Change Care plan")
+  expect tab.value("Price") == "100"
+  enter(tab, "Price", "50")
+  expect totals(tab)[1] == "$10,800"
+  tab.click("Remove Guttering")
+  expect totals(tab)[1] == "More than $8,800"
+  tab.click("Put it back")
+  expect totals(tab)[1] == "$10,800"
+}
