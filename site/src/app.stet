@@ -5,6 +5,7 @@ import widgets/toasts
 import widgets/tooltips
 import ./state
 import ./steps { Step }
+import ./views/gaps { Gaps }
 import ./views/heading { Heading }
 import ./views/line_dialog { LineDialog }
 import ./views/needs { Needs }
@@ -44,6 +45,8 @@ view Page() {
 }
 
 view Steps() {
+  live unpriced = state.totals.a.unpriced + state.totals.b.unpriced
+
   fn go_on_to(step: Step) {
     steps.go_to(step)
     Window.scroll_into_view("steps")
@@ -56,12 +59,18 @@ view Steps() {
     selected={steps.current}
     on.select={steps.go_to(value)}
   >
-    view label(step) { {step.label} }
+    view label(step) {
+      {step.label}
+      if step == :gaps and @unpriced > 0 {
+        <span class="badge warning">"{@unpriced} to price"</span>
+      }
+    }
   </tabs.Tabs>
   <tabs.Panel id="steps" class="step">
     match steps.current {
       :needs => <Needs/>
       :quotes => <Quotes/>
+      :gaps => <Gaps/>
       :side_by_side => <SideBySide/>
     }
     if Step.all.get(Int(steps.current) + 1) is some(next) {

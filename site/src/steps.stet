@@ -3,6 +3,7 @@
 pub table Step | label: Str {
   needs        | "Needs"
   quotes       | "Quotes"
+  gaps         | "Gaps"
   side_by_side | "Side by side"
 }
 

@@ -6,6 +6,8 @@ import ../rules/groups { Group }
 import ../rules/quote { Line, Need, Pair, Side }
 import ../rules/verdict { cheaper }
 import ../state
+import ./gaps { show_gap }
+import ./line_dialog { edit_line }
 import ./words { cost_range, estimated_price, money, months, quoted_price, saving, vendor }
 
 // A row in a vendor's column is one of their lines, or a need that they leave out.
@@ -50,7 +52,7 @@ pub view SideBySide() {
 
   <p class="lead">
     "Each group is the smallest set of needs that can be compared without splitting anyone's "
-    "bundle. Prices are for {months(state.term)}."
+    "bundle. Prices are for {months(state.term)}. Pick a line or a gap to change it."
   </p>
   if @groups.is_empty() {
     <p class="empty">"Add some needs and lines, and they'll be matched up here."</p>
@@ -120,8 +122,17 @@ fn without_winner(costs: Pair<cost.Cost>) -> Str {
 }
 
 view RowBox(row: Row, side: Side, is_marked: Bool) {
-  <div
-    class="box"
+  fn open() {
+    @pointed = none
+    match row {
+      :line(line) => edit_line(line)
+      :gap(need) => show_gap(side, need)
+    }
+  }
+
+  <button
+    class="plain box"
+    on.click={open()}
     class.gap={row is :gap(_)}
     class.lit={is_marked}
     on.pointerenter={@pointed = row.id()}
@@ -145,7 +156,7 @@ view RowBox(row: Row, side: Side, is_marked: Bool) {
         }
       }
     }
-  </div>
+  </button>
 }
 
 // A column's rows are all one height, so each one's middle is known without measuring the page.

@@ -49,3 +49,12 @@ test "pointing at a need or a line lights what it's connected to" {
   tab.hover(css(".name", text: "New roof"))
   expect tab.texts(css(".need.lit")) == ["Tiles", "Gutters"]
 }
+
+test "a line on the map can be changed there, and the groups follow" {
+  tab = open_with(roof())
+  tab.click(css(".name", text: "New roof"))
+  tab.press_in("Pick a need", "backspace")
+  tab.click("Save line")
+  expect tab.texts(css(".finding"))
+    == ["Birch saves $3,000", "Needs an estimate", "Needs an estimate"]
+}

@@ -1,0 +1,154 @@
+// Asks for a low and a high estimate for each need that a quote leaves out.
+import widgets/menus
+import ../rules/amounts { write_amount }
+import ../rules/billing { Billing }
+import ../rules/cost { gap_cost }
+import ../rules/quote { Estimate, Line, Need, Side }
+import ../state
+import ../steps
+import ./controls { BillingField, typed_amount }
+import ./line_dialog { add_line_for }
+import ./words { cost_range, estimated_price, money, months, vendor }
+
+pub fn show_gap(side: Side, need: Need) {
+  steps.go_to(:gaps)
+  Window.focus("low-{side.name}-{need.id}")
+}
+
+pub view Gaps() {
+  <p class="lead">
+    "You'll still have to pay for whatever a quote leaves out. Give the least and the most that each "
+    "could cost. Until you do, that quote can't win."
+  </p>
+  <div class="sides">
+    for side in Side.all {
+      gaps = state.sheet.gaps(side)
+      <section class="stack side-{side.name}" tabindex="-1">
+        count = if gaps.is_empty() { "nothing" } else { gaps.size.with_noun("need", "needs") }
+        <h2>"{vendor(side)} leaves out {count}"</h2>
+        if state.sheet.needs.is_empty() {
+          <p class="panel muted">"List your needs first, and any gaps will show here."</p>
+        } else if gaps.is_empty() {
+          <p class="panel muted">"This quote covers everything on your list."</p>
+        }
+        for need in gaps { <GapCard key={need.id} side={side} need={need}/> }
+      </section>
+    }
+  </div>
+}
+
+view GapCard(side: Side, need: Need) {
+  live estimate = need.estimates.on(side)
+  live own_lines = state.sheet.lines_of(side)
+
+  fn include_in(line: Line) {
+    state.change(sheet => sheet.save_line(Line { ..line, need_ids: line.need_ids + [need.id] }))
+  }
+
+  <article
+    id="gap-{side.name}-{need.id}"
+    class="panel gap-card"
+    class.unpriced={@estimate is none}
+    aria-label="{need.name}, left out by {vendor(side)}"
+  >
+    <header>
+      <h3>{need.name}</h3>
+      <strong>
+        if @estimate is none {
+          "Needs an estimate"
+        } else {
+          "Adds {cost_range(gap_cost(state.sheet, side, need, state.term))}"
+        }
+      </strong>
+    </header>
+    <EstimateFields
+      side={side}
+      need_id={need.id}
+      saved={@estimate}
+      hint={yardstick(side.other(), need)}
+    />
+    <div class="row">
+      <button class="small" on.click={add_line_for(side, need)}>"They've given a price"</button>
+      <menus.Menu class="small" disabled={@own_lines.is_empty()}>
+        view label() { "It's already in a line…" }
+        for line in @own_lines {
+          <menus.MenuItem on.click={include_in(line)}>{line.name}</menus.MenuItem>
+        }
+      </menus.Menu>
+    </div>
+  </article>
+}
+
+// The other quote is a guide only if it prices the need by itself. A share of a bundle is a guess.
+fn yardstick(other: Side, need: Need) -> Text {
+  lines = state.sheet.lines_of(other).filter(line => line.covers(need))
+  if lines.is_empty() { return "{vendor(other)} leaves this out too." }
+  if lines.first_where(line => state.sheet.needs_of(line).size > 1) is some(bundle) {
+    return "{vendor(other)} bundles this in “{bundle.name}”, so it has no price of its own there."
+  }
+
+  price = money(lines.sum(line => line.cost_over(state.term)))
+  "{vendor(other)} charges {price} for this alone, over {months(state.term)}."
+}
+
+table Problem  | text: Str {
+  half_filled  | "Enter both a low and a high."
+  not_a_number | "Enter numbers, such as 1250 or 99.50."
+  free         | "A gap is never free, so the low has to be above zero."
+  upside_down  | "The low can't be more than the high."
+}
+
+// Two blank fields mean that there's no estimate.
+fn read_estimate(typed_low: Str, typed_high: Str, billing: Billing) -> Estimate? {
+  if typed_low.is_blank() and typed_high.is_blank() { return none }
+  if typed_low.is_blank() or typed_high.is_blank() { fail Problem.half_filled }
+  low = typed_amount(typed_low) else fail Problem.not_a_number
+  high = typed_amount(typed_high) else fail Problem.not_a_number
+  if low <= 0 { fail Problem.free }
+  if low > high { fail Problem.upside_down }
+  Estimate { low, high, billing }
+}
+
+// The estimate is saved whenever a field is left, if all three make sense together.
+view EstimateFields(side: Side, need_id: Int, saved: Estimate?, hint: Str) {
+  var low = ""
+  var high = ""
+  var billing = Billing.once
+  var problem: Problem? = none
+
+  task show_saved {
+    restart on saved
+
+    @low = saved.map(estimate => write_amount(estimate.low)) else ""
+    @high = saved.map(estimate => write_amount(estimate.high)) else ""
+    @billing = saved?.billing else :once
+    @problem = none
+  }
+
+  fn save() {
+    estimate = read_estimate(@low, @high, @billing) catch reason {
+      @problem = reason
+      return
+    }
+
+    @problem = none
+    state.change(sheet => sheet.set_estimate(side, need_id, estimate))
+  }
+
+  <div class="field-row" on.change={save()}>
+    <label>
+      "Low" <input id="low-{side.name}-{need_id}" name="low" inputmode="decimal" value={edit @low}/>
+    </label>
+    <label>"High" <input name="high" inputmode="decimal" value={edit @high}/></label>
+    <BillingField billing={edit @billing}/>
+  </div>
+  if @problem is some(reason) {
+    // Everyone is halfway through a first estimate at some point, so that isn't shown as a mistake.
+    <p class.danger={reason != :half_filled or saved is not none} role="alert">
+      {reason.text}
+      if saved is some(estimate) { " The totals still use {estimated_price(estimate)}." }
+    </p>
+  } else {
+    <p class="hint muted">{hint}</p>
+  }
+}

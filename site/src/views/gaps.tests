@@ -1,0 +1,76 @@
+import test_tabs { BrowserTab, css, open_tab, role }
+import ../driver { enter, headline, open_with, totals }
+import ../rules/samples { roof }
+
+with test_tabs
+
+fn open_gaps() -> BrowserTab {
+  tab = open_with(roof())
+  tab.click(css(".box.gap"))
+  tab
+}
+
+fn estimate(tab: BrowserTab, low: Str, high: Str) {
+  tab.type("Low", low)
+  enter(tab, "High", high)
+}
+
+test "a gap on the map leads to its estimate, which settles the winner" {
+  tab = open_gaps()
+  expect tab.is_focused("Low") and tab.is_visible("1 to price")
+  expect tab.is_visible("Birch charges $3,600 for this alone, over 36 months.")
+  estimate(tab, "80", "90")
+  expect headline(tab) == "Ash is cheaper" and not tab.is_visible("1 to price")
+  tab.type("Paid", "Monthly")
+  expect tab.is_visible("Adds $2,880 – $3,240") and headline(tab) == "Birch is cheaper"
+}
+
+test "an estimate that's free, upside down or unfinished isn't counted" {
+  (low, high, reason) = each(
+    ("0", "0", "never free"),
+    ("0", "50", "never free"),
+    ("-5", "50", "never free"),
+    ("60", "50", "can't be more"),
+    ("", "50", "Enter both"),
+    ("5k", "9k", "Enter numbers"),
+  )
+  tab = open_gaps()
+  estimate(tab, low, high)
+  expect tab.has_text(css(".gap-card [role=alert]"), reason)
+  expect totals(tab)[0] == "More than $10,000"
+}
+
+test "the fields say when they aren't what's counted, and follow Undo" {
+  tab = open_gaps()
+  estimate(tab, "80", "90")
+  enter(tab, "Low", "95")
+  expect tab.has_text(css(".gap-card"), "The totals still use $80 – $90.")
+  estimate(tab, "", "")
+  expect totals(tab)[0] == "More than $10,000"
+  tab.click("Undo")
+  expect tab.value("Low") == "80" and totals(tab)[0] == "$10,080 – $10,090"
+}
+
+test "a firm price takes the place of the estimate" {
+  tab = open_gaps()
+  estimate(tab, "80", "90")
+  tab.click("They've given a price")
+  enter(tab, "Price", "500")
+  expect totals(tab)[0] == "$10,500" and tab.is_visible("Ash leaves out nothing")
+}
+
+test "a gap can turn out to be in a line already" {
+  tab = open_gaps()
+  tab.click("It's already in a line…")
+  tab.click("New roof")
+  expect totals(tab)[0] == "$10,000"
+}
+
+test "a bundle is never offered as a guide to a price" {
+  tab = open_tab("/")
+  tab.click("Gaps")
+  expect tab.texts(css(".hint"))[1..3] == [
+    "Kestrel bundles this in “Managed service”, so it has no price of its own there.",
+    "Kestrel charges $5,350 for this alone, over 36 months.",
+  ]
+}
