@@ -9,6 +9,7 @@ import ./views/gaps { Gaps }
 import ./views/heading { Heading }
 import ./views/line_dialog { LineDialog }
 import ./views/needs { Needs }
+import ./views/over_time { OverTime }
 import ./views/quotes { Quotes }
 import ./views/side_by_side { SideBySide }
 import ./views/summary { Summary }
@@ -72,6 +73,7 @@ view Steps() {
       :quotes => <Quotes/>
       :gaps => <Gaps/>
       :side_by_side => <SideBySide/>
+      :over_time => <OverTime/>
     }
     if Step.all.get(Int(steps.current) + 1) is some(next) {
       <button class="next" on.click={go_on_to(next)}>

@@ -5,6 +5,7 @@ pub table Step | label: Str {
   quotes       | "Quotes"
   gaps         | "Gaps"
   side_by_side | "Side by side"
+  over_time    | "Over time"
 }
 
 pub var current = Step.side_by_side

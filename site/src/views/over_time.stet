@@ -1,0 +1,75 @@
+// The totals over the contract, and who would win if it were shorter or longer.
+import ../rules/billing { Term, max_months }
+import ../rules/quote { Side }
+import ../rules/timeline { Stretch, stretches }
+import ../state
+import ./chart { Chart }
+import ./words { months, vendor }
+
+pub view OverTime() {
+  live longest: Term = if state.term <= 48 { 60 } else { max_months }
+  live runs = stretches(state.sheet, max_months)
+
+  if state.outcome == :incomplete {
+    <p class="empty">
+      "Once both quotes are in, this shows who wins a shorter or a longer contract."
+    </p>
+    return
+  }
+  <p class="lead">
+    "Each band is the range of a quote's total, if the contract ended in that month. A quarter or a "
+    "year that has begun is paid in full."
+  </p>
+  <section class="panel stack">
+    <ul class="legend">
+      for side in Side.all { <li class="side-{side.name}"><i></i>{vendor(side)}</li> }
+    </ul>
+    <div class="plot">
+      <Chart longest={@longest}/>
+      <div class="strip" aria-hidden="true">
+        for run in @runs {
+          if run.first > @longest { continue }
+          <i class={tone(run)} style.flex-grow={min(run.last, @longest) - run.first + 1}></i>
+        }
+      </div>
+      <div class="years" aria-hidden="true">
+        for year in 1..=@longest / 12 {
+          <span><span class="wide-only">"Year "</span>"{year}"</span>
+        }
+      </div>
+    </div>
+    <h3>"Who wins, by the length of the contract"</h3>
+    <div class="runs">
+      for run in @runs { <Run run={run}/> }
+    </div>
+  </section>
+}
+
+fn tone(run: Stretch) -> Literal {
+  match run.verdict {
+    :winner(:a) => "side-a"
+    :winner(:b) => "side-b"
+    :overlap | :incomplete => "undecided"
+  }
+}
+
+// Picking a run moves the term to the nearest month that's in it.
+view Run(run: Stretch) {
+  <button
+    class="plain run {tone(run)}"
+    aria-pressed={run.first <= state.term <= run.last}
+    data-tip="Change the term to see this"
+    on.click={state.change(sheet => sheet.term = sheet.term.clamp(run.first, run.last))}
+  >
+    <span>
+      if run.first == run.last {
+        "{months(run.first)}"
+      } else {
+        "{run.first} to {months(run.last)}"
+      }
+    </span>
+    <strong>
+      if run.verdict is :winner(side) { "{vendor(side)}" } else { "No winner" }
+    </strong>
+  </button>
+}

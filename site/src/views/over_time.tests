@@ -1,0 +1,36 @@
+import test_tabs { BrowserTab, css, role }
+import ../driver { headline, open_with }
+import ../rules/quote { Estimate }
+import ../rules/samples { roof, roof_with_upkeep }
+
+with test_tabs
+
+fn points(tab: BrowserTab, side: Str) -> Text {
+  tab.attribute(css("polygon.side-{side}"), "points") else ""
+}
+
+test "the bands are drawn from each term's totals" {
+  tab = open_with(roof_with_upkeep(Estimate { low: 400_00, high: 2_000_00 }))
+  tab.click("Over time")
+  expect tab.texts(css(".grid-line")) == ["$8,000", "$10,000", "$12,000", "$14,000", "$16,000"]
+
+  // Ash stays between $10,400 and $12,000, and Birch climbs from $9,100 to $15,000.
+  expect points(tab, "a").starts_with("0,700 1,700") and points(tab, "a").contains("60,700 60,500")
+  expect points(tab, "b").contains(" 9,750 10,750") and points(tab, "b").contains("60,125 60,125")
+  expect tab.attribute(css(".strip .side-a"), "style") == "flex-grow: 30;"
+}
+
+test "a band with an unpriced gap runs off the top" {
+  tab = open_with(roof())
+  tab.click("Over time")
+  expect points(tab, "a").contains("60,750 60,-50")
+}
+
+test "the terms that each vendor wins are listed, and can be tried" {
+  tab = open_with(roof_with_upkeep(Estimate { low: 400_00, high: 2_000_00 }))
+  tab.click("Over time")
+  expect tab.texts(css(".run span")) == ["1 to 13 months", "14 to 30 months", "31 to 120 months"]
+  expect tab.texts(css(".run strong")) == ["Birch", "No winner", "Ash"]
+  tab.click(css(".run.side-b"))
+  expect tab.texts(css(".now")) == ["13 months"] and headline(tab) == "Birch is cheaper"
+}
