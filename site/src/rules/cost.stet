@@ -19,6 +19,15 @@ pub fn Cost.high(self) -> Int? {
 // Whether this range lies wholly below the other. Ranges that only touch still overlap.
 pub fn Cost.is_below(self, other: Cost) -> Bool { @high() is some(high) and high < other.low() }
 
+pub fn Cost.without(self, part: Cost) -> Cost {
+  Cost {
+    quoted: @quoted - part.quoted,
+    gaps_low: @gaps_low - part.gaps_low,
+    gaps_high: @gaps_high - part.gaps_high,
+    unpriced: @unpriced - part.unpriced,
+  }
+}
+
 pub fn quoted_for(line: Line, side: Side, term: Term) -> Int {
   if line.side == side { line.cost_over(term) } else { 0 }
 }

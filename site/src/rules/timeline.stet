@@ -6,6 +6,8 @@ import ./verdict { Verdict, judge }
 // A run of contract terms that all have one verdict.
 pub data Stretch { key first: Term, last: Term, verdict: Verdict }
 
+pub fn Stretch.months_from(self, term: Term) -> Int { (term.clamp(@first, @last) - term).abs() }
+
 pub fn stretches(sheet: Sheet, longest: Term) -> List<Stretch> {
   var found = List<Stretch>()
   for term in 1..=longest {
