@@ -10,6 +10,7 @@ import ./views/heading { Heading }
 import ./views/line_dialog { LineDialog }
 import ./views/needs { Needs }
 import ./views/over_time { OverTime }
+import ./views/questions { Questions }
 import ./views/quotes { Quotes }
 import ./views/side_by_side { SideBySide }
 import ./views/summary { Summary }
@@ -74,6 +75,7 @@ view Steps() {
       :gaps => <Gaps/>
       :side_by_side => <SideBySide/>
       :over_time => <OverTime/>
+      :questions => <Questions/>
     }
     if Step.all.get(Int(steps.current) + 1) is some(next) {
       <button class="next" on.click={go_on_to(next)}>

@@ -4,6 +4,7 @@ import extra/undo { History }
 import widgets/toasts
 import ./rules/cost
 import ./rules/example
+import ./rules/questions { rank_questions }
 import ./rules/quote { Pair }
 import ./rules/sheet { Sheet }
 import ./rules/verdict { judge }
@@ -17,6 +18,7 @@ pub live sheet = @saved.value
 pub live term = @sheet.term
 pub live totals = Pair { a: cost.total(@sheet, :a, @term), b: cost.total(@sheet, :b, @term) }
 pub live outcome = judge(@sheet, @term)
+pub live to_ask = rank_questions(@sheet)
 
 pub live can_undo = @history.can_undo()
 pub live can_redo = @history.can_redo()

@@ -6,6 +6,7 @@ pub table Step | label: Str {
   gaps         | "Gaps"
   side_by_side | "Side by side"
   over_time    | "Over time"
+  questions    | "Questions"
 }
 
 pub var current = Step.side_by_side

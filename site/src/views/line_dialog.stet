@@ -14,9 +14,11 @@ pub fn edit_line(line: Line) { @opened = line }
 
 pub fn add_line(side: Side) { @opened = Line { side, name: "", price: 0 } }
 
-// For when a vendor gives a price for something that they'd left out.
+// For when a vendor gives a price for something that they'd left out. It starts out billed as the
+// estimate was, or a monthly fee could be taken for the whole price.
 pub fn add_line_for(side: Side, need: Need) {
-  @opened = Line { side, name: need.name, price: 0, need_ids: [need.id] }
+  billing = need.estimates.on(side)?.billing else :once
+  @opened = Line { side, name: need.name, price: 0, billing, need_ids: [need.id] }
 }
 
 pub view LineDialog() {

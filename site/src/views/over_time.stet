@@ -4,7 +4,7 @@ import ../rules/quote { Side }
 import ../rules/timeline { Stretch, stretches }
 import ../state
 import ./chart { Chart }
-import ./words { months, vendor }
+import ./words { terms, vendor }
 
 pub view OverTime() {
   live longest: Term = if state.term <= 48 { 60 } else { max_months }
@@ -61,13 +61,7 @@ view Run(run: Stretch) {
     data-tip="Change the term to see this"
     on.click={state.change(sheet => sheet.term = sheet.term.clamp(run.first, run.last))}
   >
-    <span>
-      if run.first == run.last {
-        "{months(run.first)}"
-      } else {
-        "{run.first} to {months(run.last)}"
-      }
-    </span>
+    <span>{terms(run)}</span>
     <strong>
       if run.verdict is :winner(side) { "{vendor(side)}" } else { "No winner" }
     </strong>

@@ -8,6 +8,16 @@
 
 .verdict { display: grid; gap: 0.5rem; justify-items: start }
 .verdict h2 { font-size: 2.3rem; line-height: 1.1; color: var(--side, inherit) }
+.next-question {
+  display: block;
+  margin-top: 0.25rem;
+  padding: 0.5rem 0.75rem;
+  border-radius: 6px;
+  background: var(--gap-wash);
+  text-align: start;
+}
+.next-question b { color: var(--gap-ink) }
+.next-question:hover { box-shadow: 0 0 0 1px var(--gap-ink) }
 
 .ranges { display: grid; gap: 0.9rem }
 .range-head { display: flex; flex-wrap: wrap; align-items: baseline; gap: 0 0.5rem; margin-bottom: 0.3rem }

@@ -1,6 +1,8 @@
 // The verdict and the two ranges of total cost, which stay in view at every step.
 import ../rules/quote { Side }
 import ../state
+import ../steps
+import ./questions { whom_to_ask, wording }
 import ./words { cost_range, money, months, saving, vendor }
 
 pub view Summary() {
@@ -20,6 +22,11 @@ pub view Summary() {
           <h2 class="side-{side.name}">"{vendor(side)} is cheaper"</h2>
           <p>"{on_paper()} {all_told(side)}"</p>
         }
+      }
+      if state.to_ask.first() is some(question) and question.weight != :long_shot {
+        <button class="plain next-question" on.click={steps.go_to(:questions)}>
+          <b>"Next, ask {whom_to_ask(question.subject)}: "</b>{wording(question.subject)}
+        </button>
       }
     </div>
     <div class="ranges">

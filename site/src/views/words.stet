@@ -2,6 +2,7 @@
 import locale
 import ../rules/cost { Cost }
 import ../rules/quote { Estimate, Line, Side }
+import ../rules/timeline { Stretch }
 import ../state
 
 pub fn vendor(side: Side) -> Text { state.sheet.vendor(side) }
@@ -23,6 +24,10 @@ pub fn cost_range(range: Cost) -> Text {
 }
 
 pub fn months(count: Int) -> Text { count.with_noun("month", "months") }
+
+pub fn terms(run: Stretch) -> Text {
+  if run.first == run.last { months(run.first) } else { "{run.first} to {months(run.last)}" }
+}
 
 // A line's price as the vendor gave it, as in "$5,400 a year from month 13".
 pub fn quoted_price(line: Line) -> Text {

@@ -1,0 +1,64 @@
+import test_tabs { css, open_tab }
+import ../driver { enter, headline, open_with }
+import ../rules/quote { Estimate, Line }
+import ../rules/samples { roof, roof_with_upkeep }
+
+with test_tabs
+
+test "the verdict leads to the questions, each with its tipping prices" {
+  tab = open_tab("/")
+  expect tab.has_text(css(".next-question"), "Off-site backup")
+  tab.click(css(".next-question"))
+  expect tab.texts(css(".consequence")) == [
+    "Under $132.05 a month, Harbor wins. Over $326.48 a month, Kestrel wins.",
+    "On a contract of 25 to 27 months, Kestrel wins.",
+    "Over $12,153.50 in all, Kestrel wins.",
+    "Over $14,653.50 in all, Kestrel wins.",
+    "Over $11,366.50 in all, Harbor wins.",
+  ]
+}
+
+test "an answer does what its question said, to the cent" {
+  (price, verdict) = each(
+    ("132.04", "Harbor is cheaper"),
+    ("132.05", "No winner yet"),
+    ("326.48", "No winner yet"),
+    ("326.49", "Kestrel is cheaper"),
+  )
+  tab = open_tab("/")
+  tab.click("Questions")
+  tab.click(css(".question:first-child button", text: "Enter their price"))
+  enter(tab, "Price", price)
+  expect headline(tab) == verdict
+}
+
+test "a vendor is sent only their own questions, with no figures" {
+  tab = open_tab("/")
+  tab.click("Questions")
+  tab.click("Copy questions for Kestrel")
+  expect tab.copied() == "- What's your firm price to include “Staff training”?"
+}
+
+test "the gauge shows the tipping price against the estimate" {
+  tab = open_with(roof_with_upkeep(Estimate { low: 1_000_00, high: 4_000_00 }))
+  tab.click("Questions")
+  expect tab.attribute(css(".wins.side-a"), "style") == "width: 52%;"
+  expect tab.attribute(css(".loses.side-b"), "style") == "left: 52%;"
+  expect tab.attribute(css(".scale b"), "style") == "left: 20%; width: 60%;"
+}
+
+test "an extra that decides the winner is asked about" {
+  var sheet = roof_with_upkeep(Estimate { low: 3_000_00, high: 3_100_00 })
+  sheet.save_line(Line { side: :b, name: "Weathervane", price: 900_00 })
+  tab = open_with(sheet)
+  tab.click("Questions")
+  expect tab.is_visible("It costs $900, and covers none of your needs. Without it, Birch wins.")
+}
+
+test "there may be nothing worth asking" {
+  var sheet = roof()
+  sheet.term = 6
+  tab = open_with(sheet)
+  tab.click("Questions")
+  expect tab.is_visible("No gap, extra line or other term would give you a different winner.")
+}
