@@ -1,14 +1,13 @@
 // Both quotes as their vendors wrote them, where each line is connected to the needs it covers.
 import fields { Fields }
 import icons { Icon }
-import locale
 import extra/data_table { column }
-import ../rules/billing { Billing }
 import ../rules/quote { Line, Side }
 import ../state
 import ./controls { NeedPicker, picked_needs, save_with_needs }
 import ./line_dialog { add_line, edit_line }
-import ./words { money, months, quoted_price, vendor }
+import ./paste_dialog { PasteDialog }
+import ./words { as_quoted, money, months, quoted_price, vendor }
 
 pub view Quotes() {
   <p class="lead">
@@ -22,6 +21,7 @@ data LineRow { id: Int, name: Text, total: Int }
 pub LineRow is Fields
 
 view Quote(side: Side) {
+  var is_pasting = false
   live lines = state.sheet.lines_of(side)
   live rows =
     @lines.map(line => LineRow { id: line.id, name: line.name, total: line.cost_over(state.term) })
@@ -45,6 +45,9 @@ view Quote(side: Side) {
           on.change={state.change(sheet => sheet.vendors.on(side) = value.trim())}
         />
       </h2>
+      <button aria-label="Paste lines for {vendor(side)}" on.click={@is_pasting = true}>
+        <Icon name={icons.clipboard_paste}/>"Paste lines"
+      </button>
       <button aria-label="Add a line for {vendor(side)}" on.click={add_line(side)}>
         <Icon name={icons.plus}/>"Add a line"
       </button>
@@ -65,19 +68,9 @@ view Quote(side: Side) {
       </p>
     }
   </section>
-}
-
-// The sums that the vendor's own paper should end with.
-fn as_quoted(lines: [Line]) -> Text {
-  var sums = List<Text>()
-  for billing in Billing.all {
-    billed = lines.filter(line => line.billing == billing)
-    if billed.is_empty() { continue }
-    suffix = if billing == :once { " once" } else { billing.suffix }
-    sums.push("{money(billed.sum(line => line.price))}{suffix}")
+  if @is_pasting {
+    <PasteDialog side={side} on.close={@is_pasting = false}/>
   }
-
-  "{lines.size.with_noun("line", "lines")}, for {locale.list(sums)}"
 }
 
 view LineCell(line: Line, field: Str) {

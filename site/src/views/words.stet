@@ -1,5 +1,6 @@
 // How sums and names are written, wherever they're shown.
 import locale
+import ../rules/billing { Billing }
 import ../rules/cost { Cost }
 import ../rules/quote { Estimate, Line, Side }
 import ../rules/timeline { Stretch }
@@ -45,4 +46,17 @@ pub fn saving(lower: Cost, higher: Cost) -> Text {
   least = higher.low() - (lower.high() else panic("the lower range has an upper end"))
   most = higher.high() else return "more than {money(least)}"
   money_range(least, most - lower.low())
+}
+
+// The sums that the vendor's own paper should end with.
+pub fn as_quoted(lines: [Line]) -> Text {
+  var sums = List<Text>()
+  for billing in Billing.all {
+    billed = lines.filter(line => line.billing == billing)
+    if billed.is_empty() { continue }
+    suffix = if billing == :once { " once" } else { billing.suffix }
+    sums.push("{money(billed.sum(line => line.price))}{suffix}")
+  }
+
+  "{lines.size.with_noun("line", "lines")}, for {locale.list(sums)}"
 }

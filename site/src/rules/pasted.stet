@@ -1,0 +1,92 @@
+// Reads a quote's lines from text that was copied out of a spreadsheet, a PDF or an email.
+import ./amounts { read_amount, with_plain_spaces, without_currency }
+import ./billing { Billing }
+import ./quote { Line, Side }
+
+pub type Row =
+  | priced(Line)
+  // A total repeats the lines above it, so adding it too would count them twice.
+  | total(Line)
+  | unread(Text)
+
+// Every row that isn't blank gives one result, so that none can go missing unseen.
+pub fn read_rows(text: Str, side: Side, decimal_mark: Str) -> List<Row> {
+  rows =
+    with_plain_spaces(text).lines().filter(row => not row.is_blank()).map(row => Text(row.trim()))
+  rows.map(row => match read_line(row, side, decimal_mark) {
+    some(line) if is_total(line.name) => Row.total(line)
+    some(line) => Row.priced(line)
+    none => Row.unread(row)
+  })
+}
+
+// A row is a description, a price, and perhaps how often that's paid.
+fn read_line(row: Str, side: Side, decimal_mark: Str) -> Line? {
+  (priced, ending) = cut_after_price(row)
+  (description, amount) = try cut_before_price(priced)
+  spaced = description.words().list().join(" ")
+  name = spaced.strip_suffix(" -") else spaced.strip_suffix(":") else spaced
+  if name.is_empty() { return none }
+  billing = if ending.is_blank() { billing_in_name(name) } else { try billing_after_price(ending) }
+  price = try read_amount(amount, decimal_mark)
+
+  // Quotes often print a discount with no minus, and it mustn't be added as a charge.
+  if price > 0 and words_in(name).any(word => word is "discount" | "rebate") { return none }
+  Line { side, name, price, billing }
+}
+
+fn cut_after_price(text: Str) -> (Text, Text) {
+  last = text.bytes.find_last_where(byte => byte.is_digit()) else return (text, "")
+  end = if text.bytes.get(last + 1) == ')' { last + 2 } else { last + 1 }
+  (text.bytes[..end].utf8_lossy(), without_currency(text.bytes[end..].utf8_lossy()))
+}
+
+// A spreadsheet's tab says where the price begins. Otherwise it's the last word, unless the word
+// before could belong to it, as in "1 200".
+fn cut_before_price(text: Str) -> (Text, Text)? {
+  if text.cut_last('\t') is (description, some(amount)) { return (description, amount) }
+  var words = text.words().list()
+  var amount = Text(try words.pop())
+  if words.last() is some(sign) and sign != "-" and without_currency(sign) is "" | "-" | "(" {
+    amount = "{try words.pop()}{amount}"
+  }
+
+  follows_number = without_currency(try words.last()).to_int() is not none
+  could_be_hundreds = amount.size >= 3 and amount.bytes[..3].all(byte => byte.is_digit())
+  if follows_number and could_be_hundreds { return none }
+  (words.join(" "), amount)
+}
+
+table billing_called(period: Str) -> Billing? {
+  "once" or "one time"              => :once
+  "mo" or "month" or "monthly"      => :monthly
+  "qtr" or "quarter" or "quarterly" => :quarterly
+  "yr" or "year" or "yearly" or "annual" or "annually" => :yearly
+  _                                 => none
+}
+
+fn billing_after_price(ending: Str) -> Billing? {
+  words = words_in(ending).filter(word => word is not "a" | "per")
+  billing_called(words.join(" "))
+}
+
+// "Monthly fee" and "Support per year" recur, but "3 year warranty" doesn't.
+fn billing_in_name(name: Str) -> Billing {
+  words = words_in(name)
+  for at, word in words {
+    is_rate = word.ends_with("ly") or word == "annual" or (at > 0 and words[at - 1] == "per")
+    if is_rate and billing_called(word) is some(billing) { return billing }
+  }
+
+  :once
+}
+
+fn is_total(name: Str) -> Bool {
+  words_in(name).any(word => word is "total" | "subtotal" | "due")
+}
+
+fn words_in(text: Str) -> List<Text> {
+  var plain = text.lower_ascii().replace("/", " per ")
+  for mark in ["(", ")", ":", ",", ".", "-"] { plain = plain.replace(mark, " ") }
+  plain.words().list().map(word => Text(word))
+}

@@ -1,0 +1,36 @@
+test "a row is a description, a price and perhaps a period" {
+  (row, name, price, billing) = each(
+    ("96 cable runs  $9,120.00", "96 cable runs", 9_120_00, Billing.once),
+    ("Switches\t3\t1,990\t5 970,50 €", "Switches 3 1,990", 5_970_50, Billing.once),
+    ("Hosting USD 85/mo.", "Hosting", 85_00, Billing.monthly),
+    ("Café license 400 € per year", "Café license", 400_00, Billing.yearly),
+    ("Service (quarterly) 120", "Service (quarterly)", 120_00, Billing.quarterly),
+    ("Support per month\t60", "Support per month", 60_00, Billing.monthly),
+    ("3 year warranty $300", "3 year warranty", 300_00, Billing.once),
+    ("Cabling - $250", "Cabling", 250_00, Billing.once),
+    ("Discount ($250)", "Discount", -250_00, Billing.once),
+    ("Discount -$ 250", "Discount", -250_00, Billing.once),
+  )
+  expect read_rows(row, :b, ".") == [:priced(Line { side: :b, name, price, billing })]
+}
+
+test "a row whose price is in doubt is left unread" {
+  row = each(
+    "Hardware",
+    "1200",
+    "Cabling 1 200",
+    "Labor $90/hour",
+    "Seats $12 per user per month",
+    "Tax 20%",
+    "Discount - $250",
+  )
+  expect read_rows("\n{row}\n \n", :a, ".") == [:unread(row)]
+}
+
+test "a total is told from a line" {
+  expect read_rows(each("TOTAL: $5", "Sub-total 5", "Amount due 5"), :a, ".") is [:total(_)]
+}
+
+test "any text can be pasted" (text: Text) {
+  expect read_rows("Setup $5\n{text}", :a, ".") is [:priced(_), ..]
+}

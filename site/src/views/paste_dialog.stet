@@ -1,0 +1,87 @@
+// Adds many lines at once from pasted text, and shows how each row was read before it's added.
+import locale
+import widgets/dialog
+import ../rules/pasted { Row, read_rows }
+import ../rules/quote { Line, Side }
+import ../state
+import ./words { as_quoted, quoted_price, vendor }
+
+pub view PasteDialog(side: Side, on.close) {
+  var text = ""
+
+  // The rows whose tick the buyer has reversed, by their position in the text.
+  var reversed = Set<Int>()
+  live rows = read_rows(@text, side, locale.decimal_mark())
+  live chosen = List.filled_by(@rows.size, at => at).filter_map(at => line_to_add(at))
+  live unread = @rows.count(row => row is :unread(_))
+
+  fn line_to_add(at: Int) -> Line? {
+    match @rows[at] {
+      :priced(line) if not @reversed.has(at) => line
+      :total(line) if @reversed.has(at) => line
+      else => none
+    }
+  }
+
+  fn reverse_tick(at: Int) {
+    if @reversed.has(at) { @reversed.swap_remove(at) } else { @reversed.add(at) }
+  }
+
+  fn add() {
+    lines = copy @chosen
+    state.change(sheet => for line in lines { sheet.save_line(line) })
+    on.close()
+  }
+
+  <dialog.AlertDialog class="paste" aria-label="Paste lines" on.close={on.close()}>
+    <h2>"Paste lines from {vendor(side)}'s quote"</h2>
+    <form on.submit={add()}>
+      <label>
+        "One on each row, with its price last"
+        <textarea
+          autofocus
+          placeholder="Installation  $2,400\nSupport  $85 a month"
+          value={edit @text}
+          on.input={@reversed.clear()}
+        ></textarea>
+      </label>
+      <ul hidden={@rows.is_empty()}>
+        for at, row in @rows key at {
+          <li>
+            <PastedRow
+              row={row}
+              is_ticked={line_to_add(at) is not none}
+              on.tick={reverse_tick(at)}
+            />
+          </li>
+        }
+      </ul>
+      <p class="tally" role="status" hidden={@rows.is_empty()}>
+        if not @chosen.is_empty() { <strong>"{as_quoted(@chosen)}. "</strong> }
+        if @unread > 0 {
+          "{@unread.with_noun("row has", "rows have")} no clear price, and won't be added."
+        }
+      </p>
+      <footer>
+        <button type="button" on.click={on.close()}>"Cancel"</button>
+        <button class="primary" disabled={@chosen.is_empty()}>
+          "Add {@chosen.size.with_noun("line", "lines")}"
+        </button>
+      </footer>
+    </form>
+  </dialog.AlertDialog>
+}
+
+view PastedRow(row: Row, is_ticked: Bool, on.tick) {
+  match row {
+    :priced(line) | :total(line) => {
+      <label><input type="checkbox" checked={is_ticked} on.change={on.tick()}/>{line.name}</label>
+      if row is :total(_) { <span class="badge warning">"Looks like a total"</span> }
+      <span class="price">{quoted_price(line)}</span>
+    }
+    :unread(text) => {
+      <span class="muted">{text}</span>
+      <span class="badge danger">"No clear price"</span>
+    }
+  }
+}
