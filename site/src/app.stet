@@ -1,4 +1,5 @@
 import icons { Icon }
+import widgets/dialog
 import widgets/shortcuts
 import widgets/tabs
 import widgets/toasts
@@ -36,11 +37,17 @@ view Page() {
   <div class="app" on.keydown={press(event)}>
     <Toolbar/>
     <main>
+      if state.is_unreadable {
+        <p class="alert warning">
+          "What was saved in this browser couldn't be read, so this is the example."
+        </p>
+      }
       <Heading/>
       <Summary/>
       <Steps/>
     </main>
     <LineDialog/>
+    <dialog.ConfirmDialog/>
     <toasts.ToastList/>
     <tooltips.Tooltips/>
   </div>

@@ -20,6 +20,7 @@ pub live totals = Pair { a: cost.total(@sheet, :a, @term), b: cost.total(@sheet,
 pub live outcome = judge(@sheet, @term)
 pub live to_ask = rank_questions(@sheet)
 
+pub live is_unreadable = @saved.is_unreadable
 pub live can_undo = @history.can_undo()
 pub live can_redo = @history.can_redo()
 

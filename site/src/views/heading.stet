@@ -1,4 +1,5 @@
 // What's being bought, for how long, and in which currency.
+import ../documents
 import ../rules/sheet { Currency }
 import ../state
 
@@ -13,6 +14,7 @@ pub view Heading() {
         on.change={state.change(sheet => sheet.title = value.trim())}
       />
     </h1>
+    if documents.is_example { <span class="badge">"A made-up example"</span> }
     <label>
       "Contract term"
       <span class="input">

@@ -1,5 +1,7 @@
 // The bar along the top of the page.
 import icons { Icon }
+import uploads
+import ../documents
 import ../state
 
 pub view Toolbar() {
@@ -23,5 +25,25 @@ pub view Toolbar() {
     >
       <Icon name={icons.redo_2}/>
     </button>
+    <div class="files">
+      <uploads.FileButton
+        class="ghost"
+        accept=".json"
+        multiple={false}
+        data-tip="Open a saved file"
+        on.files={for file in value { documents.open_file(file) }}
+      >
+        "Open"
+      </uploads.FileButton>
+      <button class="ghost" data-tip="Save to a file" on.click={documents.save_file()}>
+        "Save"
+      </button>
+      if documents.is_example {
+        <button class="primary" on.click={documents.start_afresh()}>"Start your own"</button>
+      } else {
+        <button class="ghost" on.click={documents.open_example()}>"Example"</button>
+        <button on.click={documents.start_afresh()}>"New"</button>
+      }
+    </div>
   </header>
 }

@@ -1,0 +1,73 @@
+import test_tabs { css, open_tab }
+import ./driver { enter, headline, open_with, totals }
+import ./rules/samples { roof }
+
+with test_tabs
+
+test "a buyer goes from a blank page to a winner" {
+  tab = open_tab("/")
+  tab.click("Start your own")
+  expect tab.is_focused("New need")
+  for need in ["Design", "Hosting"] { enter(tab, "New need", need) }
+  tab.click("Next: Quotes")
+  for (vendor, price, billing, need) in [
+    ("A", "5000", "One time", "Design"),
+    ("B", "4000", "One time", "Design"),
+    ("B", "40", "Monthly", "Hosting"),
+  ] {
+    tab.click("Add a line for Vendor {vendor}")
+    tab.type("Description", "{need} by {vendor}")
+    tab.type("Price", price)
+    tab.type("Paid", billing)
+    enter(tab, "Pick a need", need)
+    tab.click("Save line")
+  }
+
+  expect headline(tab) == "No winner yet"
+  tab.click("Next: Gaps")
+  tab.type("Paid", "Yearly")
+  tab.type("Low", "200")
+  enter(tab, "High", "400")
+  expect totals(tab) == ["$5,600 – $6,200", "$5,440"] and headline(tab) == "Vendor B is cheaper"
+}
+
+test "a buyer's own work is replaced only if they agree, and Undo brings it back" {
+  tab = open_with(roof())
+  tab.click("New")
+  tab.click("Cancel")
+  expect headline(tab) == "No winner yet"
+  tab.click("Example")
+  tab.click("Replace")
+  expect tab.value("Title") == "IT for the new office"
+  tab.click("Undo")
+  expect totals(tab)[1] == "$12,600"
+}
+
+test "a saved file opens again, and any other file changes nothing" {
+  tab = open_with(roof())
+  tab.click("Save")
+  [saved] = tab.downloads() else panic("one file should have been saved")
+  other = open_tab("/", browser: "colleague")
+  other.add_file("notes.json", "application/json", `{"title":"Notes"}`.bytes)
+  other.add_file("roof.json", "application/json", saved.body)
+  other.type(css("input[type=file]"), "notes.json")
+  expect other.is_visible("That file isn't a comparison that this page can open.")
+  expect other.value("Title") == "IT for the new office"
+  other.type(css("input[type=file]"), "roof.json")
+  expect totals(other) == ["More than $10,000", "$12,600"]
+}
+
+test "saved work that can't be read is owned up to" {
+  tab = open_tab("/")
+  tab.store(:local, "sheet", "broken")
+  tab.reload()
+  expect tab.has_text(css(".alert"), "couldn't be read")
+}
+
+test "the work goes on when the browser can't save it" {
+  tab = open_with(roof())
+  tab.set_storage_full(true)
+  enter(tab, "Contract term in months", "6")
+  tab.type("Currency", "EUR")
+  expect totals(tab)[1] == "€9,600"
+}
