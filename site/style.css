@@ -10,7 +10,7 @@
   --gap-wash: light-dark(#fdf3df, #33270f);
 }
 
-body { background: var(--paper); overflow-wrap: anywhere }
+html, body { background: var(--paper); overflow-wrap: anywhere }
 h1, h2, h3, p { margin: 0 }
 h1, h2, h3 { font-family: var(--font-heading) }
 h2 { font-size: 1.45rem }
@@ -51,10 +51,6 @@ h3 { font-size: 1.2rem }
 .legend li { display: flex; align-items: center; gap: 0.4rem; margin: 0 }
 .legend i { flex: none; width: 1.1rem; height: 0.75rem; border-radius: 2px }
 
-@media (max-width: 800px) {
-  .panel { padding: 0.9rem }
-}
-
 /* The steps are numbered, since there's an order to them. */
 [role=tablist] { counter-reset: step }
 [role=tab] { font-size: 0.95rem; overflow-wrap: normal }
@@ -78,3 +74,9 @@ input.seamless:not(:hover, :focus) { border-color: transparent; background: none
 
 .field-row { display: grid; grid-auto-columns: minmax(0, 1fr); grid-auto-flow: column; align-items: end; gap: 0.6rem }
 dialog h2 { margin-bottom: 1rem }
+
+@media (max-width: 800px) {
+  .panel { padding: 0.9rem }
+  [role=tablist] { display: grid; grid-template-columns: repeat(3, auto); gap: 0 0.5rem }
+  [role=tab] { justify-content: start; font-size: 0.9rem }
+}

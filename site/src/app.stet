@@ -56,11 +56,6 @@ view Page() {
 view Steps() {
   live unpriced = state.totals.a.unpriced + state.totals.b.unpriced
 
-  fn go_on_to(step: Step) {
-    steps.go_to(step)
-    Window.scroll_into_view("steps")
-  }
-
   <tabs.Tabs
     id="steps"
     aria-label="Steps"
@@ -85,7 +80,7 @@ view Steps() {
       :questions => <Questions/>
     }
     if Step.all.get(Int(steps.current) + 1) is some(next) {
-      <button class="next" on.click={go_on_to(next)}>
+      <button class="next" on.click={steps.go_to(next)}>
         "Next: {next.label}" <Icon name={icons.arrow_right}/>
       </button>
     }

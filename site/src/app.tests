@@ -46,3 +46,23 @@ test "two tabs keep each other's changes, and neither can undo the other's" {
   first.click("Undo")
   expect second.value("Title") == "" and totals(second)[1] == "$9,600"
 }
+
+test "every step fits a phone, and Next brings its top into view" {
+  tab = open_tab("/")
+  tab.resize(360, 700)
+  tab.click("Needs")
+  for step in Step.all[1..] {
+    expect not tab.overflows_horizontally(css("html"))
+    tab.click("Next: {step.label}")
+    expect -1.0 <= tab.bounding_box(css("[role=tablist]")).y < 700.0
+  }
+
+  expect not tab.overflows_horizontally(css("html"))
+}
+
+test "no run of clicks and typing breaks the page" {
+  set_time_limit(4m)
+  tab = open_with(roof())
+  tab.click(css("[role=tab]:nth-child({each(1..=6)})"))
+  tab.run_random_steps(20)
+}

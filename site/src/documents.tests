@@ -33,7 +33,7 @@ test "a buyer goes from a blank page to a winner" {
 
 test "a buyer's own work is replaced only if they agree, and Undo brings it back" {
   tab = open_with(roof())
-  tab.click("New")
+  tab.click("New comparison")
   tab.click("Cancel")
   expect headline(tab) == "No winner yet"
   tab.click("Example")

@@ -11,4 +11,7 @@ pub table Step | label: Str {
 
 pub var current = Step.side_by_side
 
-pub fn go_to(step: Step) { @current = step }
+pub fn go_to(step: Step) {
+  @current = step
+  Window.scroll_into_view("steps")
+}

@@ -4,4 +4,3 @@ h1 input { width: 100%; padding-inline: 0.4rem; margin-inline-start: -0.4rem }
 label { display: flex; align-items: center; gap: 0.5rem; white-space: nowrap }
 .input { width: 7.25rem }
 select { width: auto }
-.badge { margin-inline-end: 0.75rem }

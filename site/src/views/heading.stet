@@ -1,5 +1,4 @@
 // What's being bought, for how long, and in which currency.
-import ../documents
 import ../rules/sheet { Currency }
 import ../state
 
@@ -14,7 +13,6 @@ pub view Heading() {
         on.change={state.change(sheet => sheet.title = value.trim())}
       />
     </h1>
-    if documents.is_example { <span class="badge">"A made-up example"</span> }
     <label>
       "Contract term"
       <span class="input">

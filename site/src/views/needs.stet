@@ -37,6 +37,7 @@ pub view Needs() {
       items={state.sheet.needs}
       id={need => need.id}
       name={need => need.name}
+      hidden={state.sheet.needs.is_empty()}
       label="Your needs"
       by_handle_only={true}
       on.move={state.change(sheet => sheet.move_need(value.id, value.to.index))}

@@ -34,7 +34,9 @@ pub view OverTime() {
       </div>
       <div class="years" aria-hidden="true">
         for year in 1..=@longest / 12 {
-          <span><span class="wide-only">"Year "</span>"{year}"</span>
+          <span>
+            <span class="wide-only">"Year "</span><span class="narrow-only">"Y"</span>"{year}"
+          </span>
         }
       </div>
     </div>

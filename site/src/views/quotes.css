@@ -5,3 +5,10 @@ h2 input { width: 100%; max-width: 24rem; padding-inline: 0.4rem; margin-inline-
 .quote :global(.multi-select:not(:hover, :focus-within)) { border-color: var(--border) }
 .quote :global(.chip) { background: var(--side-wash); color: var(--side) }
 .check { text-align: end }
+.actions { display: flex }
+.actions button { flex: none; margin: 0 }
+.quote :global(.multi-select input) { flex-basis: 2rem; min-width: 2rem; width: 2rem }
+
+@media (max-width: 800px) {
+  h2 { flex-basis: 100% }
+}

@@ -88,13 +88,13 @@ view LineCell(line: Line, field: Str) {
     />
     "price" => "{quoted_price(line)}"
     "total" => <strong>{money(line.cost_over(state.term))}</strong>
-    else => {
+    else => <div class="actions">
       <button class="ghost icon" aria-label="Change {line.name}" on.click={edit_line(line)}>
         <Icon name={icons.pencil}/>
       </button>
       <button class="ghost icon" aria-label="Remove {line.name}" on.click={remove()}>
         <Icon name={icons.trash_2}/>
       </button>
-    }
+    </div>
   }
 }

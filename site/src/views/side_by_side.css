@@ -36,7 +36,7 @@ li { display: grid; align-items: center; margin: 0; padding-block: 2px }
 .box {
   display: flex;
   flex-wrap: wrap;
-  align-content: center;
+  place-content: center end;
   gap: 0 0.75rem;
   height: 100%;
   padding: 0.2rem 0.7rem;

@@ -3,7 +3,9 @@
   grid-template-columns: minmax(0, 5fr) minmax(0, 8fr);
   gap: 1.25rem 3rem;
   align-items: center;
-  padding: 1.5rem 1.75rem;
+  /* Leaving a field can change the verdict, which shouldn't move the button being pressed. */
+  min-height: 14.75rem;
+  padding: 1rem 1.75rem;
 }
 
 .verdict { display: grid; gap: 0.5rem; justify-items: start }

@@ -8,4 +8,4 @@ header {
 }
 
 .product { display: flex; align-items: center; gap: 0.5rem; margin-inline-end: auto; font-weight: 600 }
-.files { display: flex; gap: 0.25rem }
+.files { display: flex; flex-wrap: wrap; align-items: center; gap: 0.25rem }

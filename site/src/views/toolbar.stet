@@ -26,6 +26,11 @@ pub view Toolbar() {
       <Icon name={icons.redo_2}/>
     </button>
     <div class="files">
+      if documents.is_example {
+        <span class="badge">"Made-up example"</span>
+      } else {
+        <button class="ghost" on.click={documents.open_example()}>"Example"</button>
+      }
       <uploads.FileButton
         class="ghost"
         accept=".json"
@@ -38,12 +43,9 @@ pub view Toolbar() {
       <button class="ghost" data-tip="Save to a file" on.click={documents.save_file()}>
         "Save"
       </button>
-      if documents.is_example {
-        <button class="primary" on.click={documents.start_afresh()}>"Start your own"</button>
-      } else {
-        <button class="ghost" on.click={documents.open_example()}>"Example"</button>
-        <button on.click={documents.start_afresh()}>"New"</button>
-      }
+      <button class.primary={documents.is_example} on.click={documents.start_afresh()}>
+        if documents.is_example { "Start your own" } else { "New comparison" }
+      </button>
     </div>
   </header>
 }
