@@ -8,6 +8,7 @@ import ../rules/verdict { cheaper }
 import ../state
 import ./gaps { show_gap }
 import ./line_dialog { edit_line }
+import ./reckoning { Reckoning }
 import ./words { cost_range, estimated_price, money, months, quoted_price, saving, vendor }
 
 // A row in a vendor's column is one of their lines, or a need that they leave out.
@@ -56,8 +57,10 @@ pub view SideBySide() {
   </p>
   if @groups.is_empty() {
     <p class="empty">"Add some needs and lines, and they'll be matched up here."</p>
+    return
   }
   for at, group in @groups key at { <GroupCard group={group}/> }
+  <Reckoning shown={@groups}/>
 }
 
 view GroupCard(group: Group) {

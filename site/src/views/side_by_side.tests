@@ -1,5 +1,5 @@
 import test_tabs { css, open_tab }
-import ../driver { open_with }
+import ../driver { open_with, totals }
 import ../rules/samples { roof }
 
 with test_tabs
@@ -57,4 +57,13 @@ test "a line on the map can be changed there, and the groups follow" {
   tab.click("Save line")
   expect tab.texts(css(".finding"))
     == ["Birch saves $3,000", "Needs an estimate", "Needs an estimate"]
+}
+
+test "the foot of the map adds the groups up to the totals in the verdict" {
+  tab = open_tab("/")
+  expect tab.texts(css(".reckoning dt"))
+    == ["4 lines quoted", "3 gaps", "Harbor", "31 lines quoted", "1 gap", "Kestrel"]
+  expect tab.texts(css(".reckoning .side-a dd"))
+    == ["$75,100", "$14,100 – $31,120", "$89,200 – $106,220"]
+  expect tab.texts(css("dd.sum")) == totals(tab)
 }
