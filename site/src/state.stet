@@ -5,7 +5,6 @@ import widgets/toasts
 import ./rules/cost
 import ./rules/example
 import ./rules/questions { rank_questions }
-import ./rules/quote { Pair }
 import ./rules/sheet { Sheet }
 import ./rules/verdict { judge }
 
@@ -16,7 +15,7 @@ live saved = storage.slot("sheet", example.office(), on.outside_change: forget_h
 
 pub live sheet = @saved.value
 pub live term = @sheet.term
-pub live totals = Pair { a: cost.total(@sheet, :a, @term), b: cost.total(@sheet, :b, @term) }
+pub live totals = cost.totals(@sheet)
 pub live outcome = judge(@sheet, @term)
 pub live to_ask = rank_questions(@sheet)
 

@@ -1,6 +1,6 @@
 // What a quote, or a part of one, really costs once its gaps are priced in.
 import ./billing { Term }
-import ./quote { Line, Need, Side }
+import ./quote { Line, Need, Pair, Side }
 import ./sheet { Sheet }
 
 // `gaps_low` and `gaps_high` add up the estimates, and `unpriced` counts the gaps that have none.
@@ -48,11 +48,16 @@ pub fn gap_cost(sheet: Sheet, side: Side, need: Need, term: Term) -> Cost {
 
 // The cost of some of the sheet's needs and lines.
 pub fn of_part(sheet: Sheet, side: Side, term: Term, needs: [Need], lines: [Line]) -> Cost {
+  claim result.gaps_low == needs.sum(need => gap_cost(sheet, side, need, term).gaps_low)
+  claim result.gaps_high == needs.sum(need => gap_cost(sheet, side, need, term).gaps_high)
+  claim result.unpriced == needs.sum(need => gap_cost(sheet, side, need, term).unpriced)
+
+  gaps = needs.map(need => gap_cost(sheet, side, need, term))
   Cost {
     quoted: lines.sum(line => quoted_for(line, side, term)),
-    gaps_low: needs.sum(need => gap_cost(sheet, side, need, term).gaps_low),
-    gaps_high: needs.sum(need => gap_cost(sheet, side, need, term).gaps_high),
-    unpriced: needs.sum(need => gap_cost(sheet, side, need, term).unpriced),
+    gaps_low: gaps.sum(gap => gap.gaps_low),
+    gaps_high: gaps.sum(gap => gap.gaps_high),
+    unpriced: gaps.sum(gap => gap.unpriced),
   }
 }
 
@@ -68,4 +73,8 @@ pub fn total(sheet: Sheet, side: Side, term: Term) -> Cost {
   }
 
   of_part(sheet, side, term, sheet.needs, sheet.lines)
+}
+
+pub fn totals(sheet: Sheet) -> Pair<Cost> {
+  Pair { a: total(sheet, :a, sheet.term), b: total(sheet, :b, sheet.term) }
 }

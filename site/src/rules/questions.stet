@@ -1,11 +1,11 @@
 // Finds the questions whose answers could change the winner, and puts the likeliest first.
 import ./billing { Billing, max_months }
-import ./cost { gap_cost }
-import ./quote { Estimate, Line, Need, Side }
+import ./cost { Cost, gap_cost }
+import ./quote { Estimate, Line, Need, Pair, Side }
 import ./sheet { Sheet }
 import ./timeline { Stretch, stretches }
 import ./tipping { Tipping, tipping_points }
-import ./verdict { Verdict, judge }
+import ./verdict { Verdict, compare, judge }
 
 // A term that's within this many months of the buyer's own is one that they might really choose.
 const nearby_months = 12
@@ -36,20 +36,21 @@ pub data Question { subject: Subject, weight: Weight, stake: Int = 0 }
 pub fn rank_questions(sheet: Sheet) -> List<Question> {
   now = judge(sheet, sheet.term)
   if now == :incomplete { return [] }
+  totals = cost.totals(sheet)
   var found = List<Question>()
   for side in Side.all {
-    found.append(gaps_of(sheet, side).filter_map(gap => ask_about_gap(sheet, now, gap)))
+    found.append(gaps_of(sheet, totals, side).filter_map(gap => ask_about_gap(sheet, now, gap)))
   }
 
-  found.append(sheet.lines.filter_map(line => ask_about_extra(sheet, now, line)))
+  found.append(sheet.lines.filter_map(line => ask_about_extra(sheet, totals, line)))
   if ask_about_term(sheet, now) is some(question) { found.push(question) }
   found.sort_by(question => (Int(question.weight), -question.stake))
   found
 }
 
-fn gaps_of(sheet: Sheet, side: Side) -> List<Gap> {
+fn gaps_of(sheet: Sheet, totals: Pair<Cost>, side: Side) -> List<Gap> {
   term = sheet.term
-  (own, rival) = (cost.total(sheet, side, term), cost.total(sheet, side.other(), term))
+  (own, rival) = (totals.on(side), totals.on(side.other()))
   sheet.gaps(side).map(need => {
     billing = need.estimates.on(side)?.billing else :once
     rest = own.without(gap_cost(sheet, side, need, term))
@@ -79,13 +80,14 @@ fn ask_about_gap(sheet: Sheet, now: Verdict, gap: Gap) -> Question? {
   Question { subject, weight, stake: high - low }
 }
 
-fn ask_about_extra(sheet: Sheet, now: Verdict, line: Line) -> Question? {
+fn ask_about_extra(sheet: Sheet, totals: Pair<Cost>, line: Line) -> Question? {
   stake = line.cost_over(sheet.term)
   if stake <= 0 or not sheet.needs_of(line).is_empty() { return none }
-  var trimmed = copy sheet
-  trimmed.remove_line(line.id)
-  without = judge(trimmed, sheet.term)
-  if without == now or without == :incomplete { return none }
+  if sheet.lines.count(other => other.side == line.side) == 1 { return none }
+  var trimmed = copy totals
+  trimmed.on(line.side).quoted -= stake
+  without = compare(trimmed.a, trimmed.b)
+  if without == compare(totals.a, totals.b) { return none }
   Question { subject: :extra(line, without), weight: :new_deal, stake }
 }
 

@@ -13,8 +13,8 @@ pub fn is_complete(sheet: Sheet) -> Bool {
     and sheet.lines.any(line => line.side == :b)
 }
 
-pub fn cheaper(a: Cost, b: Cost) -> Side? {
-  if a.is_below(b) { :a } else if b.is_below(a) { :b } else { none }
+pub fn compare(a: Cost, b: Cost) -> Verdict {
+  if a.is_below(b) { :winner(:a) } else if b.is_below(a) { :winner(:b) } else { :overlap }
 }
 
 spec fn ends_before(one: Cost, other: Cost) -> Bool {
@@ -29,8 +29,7 @@ pub fn judge(sheet: Sheet, term: Term) -> Verdict {
   claim (result == :winner(:b)) == (is_complete(sheet) and ends_before(total_b, total_a))
 
   if not is_complete(sheet) { return :incomplete }
-  side = cheaper(cost.total(sheet, :a, term), cost.total(sheet, :b, term)) else return :overlap
-  :winner(side)
+  compare(cost.total(sheet, :a, term), cost.total(sheet, :b, term))
 }
 
 // Whether a buyer who took this quote could end up paying `extra` for this need.

@@ -4,7 +4,7 @@ import ../rules/arrange { arrange }
 import ../rules/cost
 import ../rules/groups { Group }
 import ../rules/quote { Line, Need, Pair, Side }
-import ../rules/verdict { cheaper }
+import ../rules/verdict { compare }
 import ../state
 import ./gaps { show_gap }
 import ./line_dialog { edit_line }
@@ -80,7 +80,7 @@ view GroupCard(group: Group) {
       }
       if group.needs.is_empty() {
         <h3 class="finding">"Not tied to any need"</h3>
-      } else if cheaper(@costs.a, @costs.b) is some(side) {
+      } else if compare(@costs.a, @costs.b) is :winner(side) {
         <h3 class="finding side-{side.name}">
           "{vendor(side)} saves {saving(@costs.on(side), @costs.on(side.other()))}"
         </h3>
