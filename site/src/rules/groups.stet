@@ -55,18 +55,7 @@ pub fn gather(needs: [Need], lines: [Line]) -> List<Group> {
   }
 
   var groups = one_for_each(needs)
-  for at, line in lines {
-    invariant is_permutation(needs_in(groups), needs)
-    invariant is_permutation(lines_in(groups), lines[..at])
-    invariant every group in groups { is_whole(group, needs) }
-    invariant every part: Set<Int> {
-      if every spared in lines { spares_line(part, spared, needs) } {
-        every group in groups { spares_group(part, group) }
-      }
-    }
-
-    groups = join_by(line, groups, needs)
-  }
+  for line in lines { groups = join_by(line, groups, needs) }
 
   groups
 }
@@ -76,16 +65,13 @@ fn one_for_each(needs: [Need]) -> List<Group> {
   claim every group in result { group.needs.size == 1 and group.lines.is_empty() }
 
   var groups = List<Group>()
-  for at, need in needs {
-    invariant identical(needs_in(groups), needs[..at]) and lines_in(groups).size == 0
-
-    groups.push(Group { needs: [need], lines: [] })
-  }
+  for need in needs { groups.push(Group { needs: [need], lines: [] }) }
 
   groups
 }
 
-// Makes one group of the line and all the groups that it reaches into.
+// Makes one group of the line and all the groups that it reaches into. `needs` is only for the
+// claims, which say that this keeps each of the things that `gather` promises.
 fn join_by(line: Line, groups: [Group], needs: [Need]) -> List<Group> {
   proved require is_permutation(needs_in(groups), needs)
   proved require every group in groups { is_whole(group, needs) }
@@ -112,6 +98,7 @@ fn join_by(line: Line, groups: [Group], needs: [Need]) -> List<Group> {
       if line.covers(need) { joined.needs.has(need) }
     }
 
+    // All that has been joined is on the same side of any clean cut as the line's own needs are.
     invariant every part: Set<Int> {
       if spares_line(part, line, needs) and every spared in groups { spares_group(part, spared) } {
         spares_group(part, joined) and every one in joined.needs {
