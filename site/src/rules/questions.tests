@@ -63,3 +63,15 @@ test "entering a firm price gives the verdict that its question promised" (
     }
   }
 }
+
+test "a question is decisive even if it can only settle it one way" {
+  sheet = roof_with_upkeep(Estimate { low: 1_000_00, high: 2_600_00 })
+  expect topics(sheet) == ["decisive: Upkeep", "new_deal: 37 to 120 months"]
+}
+
+test "the winner's largest high estimate is the likeliest to upset the verdict" {
+  var sheet = roof_with_upkeep(Estimate { low: 200_00, high: 300_00 })
+  skip_hire = sheet.add_need("Skip hire")
+  sheet.set_estimate(:a, skip_hire, Estimate { low: 10_00, high: 500_00 })
+  expect topics(sheet) == ["long_shot: Skip hire", "long_shot: Upkeep"]
+}

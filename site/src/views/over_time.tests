@@ -34,3 +34,12 @@ test "the terms that each vendor wins are listed, and can be tried" {
   tab.click(css(".run.side-b"))
   expect tab.texts(css(".now")) == ["13 months"] and headline(tab) == "Birch is cheaper"
 }
+
+test "a long contract gets a ten-year chart, with its own term marked" {
+  var sheet = roof()
+  sheet.term = 80
+  tab = open_with(sheet)
+  tab.click("Over time")
+  expect tab.count(css(".years > span")) == 10
+  expect tab.attribute(css(".now"), "style") == "left: 66.25%;"
+}

@@ -53,6 +53,8 @@ test "an extra that decides the winner is asked about" {
   tab = open_with(sheet)
   tab.click("Questions")
   expect tab.is_visible("It costs $900, and covers none of your needs. Without it, Birch wins.")
+  tab.click("Copy questions for Birch")
+  expect tab.copied() == "- Can you take “Weathervane” off the quote?"
 }
 
 test "there may be nothing worth asking" {

@@ -1,4 +1,4 @@
-import test_tabs { BrowserTab, css, role }
+import test_tabs { BrowserTab, css, open_tab, role }
 import ../driver { enter, headline, open_with, totals }
 import ../rules/samples { roof }
 
@@ -66,4 +66,11 @@ test "a line can be changed, removed and put back" {
   expect totals(tab)[1] == "More than $8,800"
   tab.click("Put it back")
   expect totals(tab)[1] == "$10,800"
+}
+
+test "opening a line and saving it changes nothing" {
+  tab = open_tab("/")
+  tab.click(css(".name", text: each("Support contract", "Delivery", "Volume discount")))
+  tab.click("Save line")
+  expect not tab.is_visible("Save line") and tab.is_disabled("Undo")
 }
