@@ -26,6 +26,8 @@ test "a new term changes the totals, is saved, and can be undone and redone" {
 test "a term that's out of range is turned down" {
   tab = open_with(roof())
   enter(tab, "Contract term in months", each("0", "121", "", "three"))
+  expect tab.is_visible("A contract runs for 1 to 120 months.")
+  expect tab.value("Contract term in months") == "36"
   expect totals(tab)[1] == "$12,600"
 }
 

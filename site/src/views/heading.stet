@@ -1,6 +1,16 @@
 // What's being bought, for how long, and in which currency.
+import widgets/toasts
+import ../rules/billing { Term, max_months }
 import ../rules/sheet { Currency }
 import ../state
+
+fn set_term(typed: Str) {
+  if typed.trim().to_int() is some(number) and Term.of(number) is some(term) {
+    state.change(sheet => sheet.term = term)
+  } else {
+    toasts.show("A contract runs for 1 to {max_months} months.", kind: :warning)
+  }
+}
 
 pub view Heading() {
   <div class="heading">
@@ -19,8 +29,8 @@ pub view Heading() {
         <input
           aria-label="Contract term in months"
           inputmode="numeric"
-          value={state.sheet.term}
-          on.change={state.change(sheet => sheet.term = value)}
+          value="{state.term}"
+          on.change={set_term(value)}
         />
         <span>"months"</span>
       </span>

@@ -22,7 +22,14 @@ pub view OverTime() {
   </p>
   <section class="panel stack">
     <ul class="legend">
-      for side in Side.all { <li class="side-{side.name}"><i></i>{vendor(side)}</li> }
+      for side in Side.all {
+        <li class="side-{side.name}">
+          <i></i>
+          {vendor(side)} if state.totals.on(side).unpriced > 0 {
+            ", with no upper end until its gaps are priced"
+          }
+        </li>
+      }
     </ul>
     <div class="plot">
       <Chart longest={@longest}/>

@@ -24,6 +24,7 @@ test "a band with an unpriced gap runs off the top" {
   tab = open_with(roof())
   tab.click("Over time")
   expect points(tab, "a").contains("60,750 60,-50")
+  expect tab.is_visible("Ash, with no upper end until its gaps are priced")
 }
 
 test "the terms that each vendor wins are listed, and can be tried" {

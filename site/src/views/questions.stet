@@ -14,7 +14,7 @@ pub view Questions() {
   if state.outcome == :incomplete {
     <p class="empty">"Once both quotes are in, this shows what's worth asking."</p>
   } else if state.to_ask.is_empty() {
-    <p class="empty">"No gap, extra line or other term would give you a different winner."</p>
+    <p class="empty">"No single answer would give you a different winner."</p>
   } else {
     <div class="row">
       <p class="lead">"The likeliest to change the winner come first."</p>

@@ -62,5 +62,5 @@ test "there may be nothing worth asking" {
   sheet.term = 6
   tab = open_with(sheet)
   tab.click("Questions")
-  expect tab.is_visible("No gap, extra line or other term would give you a different winner.")
+  expect tab.is_visible("No single answer would give you a different winner.")
 }

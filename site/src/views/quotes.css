@@ -11,4 +11,5 @@ h2 input { width: 100%; max-width: 24rem; padding-inline: 0.4rem; margin-inline-
 
 @media (max-width: 800px) {
   h2 { flex-basis: 100% }
+  .quote :global(td:has(.multi-select)) { grid-column: 1 / -1; flex-basis: 100% }
 }
