@@ -7,7 +7,10 @@ import ./sheet { Sheet }
 pub type Verdict = incomplete | overlap | winner(Side)
 
 // A quote with no lines would look free, and with no needs there would be no gaps to find.
-pub fn is_complete(sheet: Sheet) -> Bool {
+fn is_complete(sheet: Sheet) -> Bool {
+  spec from_a = sheet.lines.count(line => line.side == :a)
+  claim result == (sheet.needs.size > 0 and 0 < from_a < sheet.lines.size)
+
   not sheet.needs.is_empty()
     and sheet.lines.any(line => line.side == :a)
     and sheet.lines.any(line => line.side == :b)
