@@ -1,12 +1,62 @@
 # Two Quotes Made Comparable
 
-A web page, written in Stet. Its tests and `stet run` need Node 22.15 or later.
+One vendor quotes a lump sum with exclusions, and the other thirty lines and a monthly fee. This page maps both onto one list of needs, prices in what each leaves out, and says which is really cheaper, or what to ask before anyone can tell.
 
-    stet run --watch    # serves it at http://127.0.0.1:8080, and shows each change that you save
-    stet test           # checks the code and runs its tests
-    stet release        # writes the site to site/dist
+It runs in the browser, with no server. It's written in Stet, whose pages are experimental, and it has only been tried in Chromium.
 
-- site/ is the page. There, src/app.stet is its code, src/app.tests has its tests, index.html has its title and style.css has its styles.
-- `stet new src server` adds a server, if you need one. `stet run --watch` then serves the app at http://127.0.0.1:8081, and the release is out/main.
-- package.stet limits what the page can access.
-- AGENTS.md has instructions for coding agents. `stet doc first page` prints the guide to the language and to pages.
+## Using it
+
+A first visit shows a made-up example. Press **Start your own**, and work through the steps. The verdict above them follows each change.
+
+1. **Needs.** List everything that you'll have to pay for.
+2. **Quotes.** Type or paste each vendor's lines, and pick the needs that each one covers.
+3. **Gaps.** Give a low and a high estimate for each need that a quote leaves out.
+4. **Side by side.** See the smallest groups that can be compared like for like.
+5. **Over time.** See who would win a shorter or a longer contract.
+6. **Questions.** See what's likeliest to change the winner, and at what price it would. Each vendor's questions can be copied without your estimates.
+
+The browser keeps one comparison. **Save** and **Open** keep others in files. The last 200 changes can be undone, until the page is reloaded, or another tab makes one.
+
+## The rules, and what's proved
+
+The rules are in site/src/rules, which has no vars or views. These are proved for every comparison, whenever the calculation returns.
+
+| Rule | What's proved | File |
+|-|-|-|
+| Every quoted cent is counted exactly once | A quote's own total is the sum of its lines over the term, however many needs each covers. Each line and each need is in exactly one group, and the groups add up to the total. | quote, cost, groups |
+| A bundle is never divided | A line's group has every need that the line covers. No group's needs could be split without dividing a line. | groups |
+| An excluded need is never free | A need that a quote doesn't cover either adds more than zero to both ends of its range, or leaves that range with no upper end. A covered need adds no estimate. | sheet, cost |
+| There's no winner while the ranges overlap | Once there's a need and a line from each quote, a winner is named exactly when its highest total is below the other's lowest. It then costs less, whatever each gap comes to within its estimate. | verdict |
+
+It's also proved that a question's tipping prices are exact to the cent, given the two costs that they're worked out from. Finding those costs is only tested.
+
+**These are only tested:** which questions are asked and in what order; putting the groups in order for the screen; the list of who wins each term; reading typed amounts and pasted lines; editing, saving, files and undo; and all that's drawn. Page tests read the figures, bars, wires and bands back, and compare them with sums worked out by hand.
+
+Nothing can check that you've connected the lines correctly, or that your estimates are good.
+
+## Decisions where the brief is silent
+
+- Ranges that only touch count as overlapping, so a tie has no winner.
+- An estimate's low has to be above zero. If a vendor includes something at no charge, connect it to one of their lines, or add a line for 0.
+- A quote with an unpriced gap can't win. It can lose, if it already costs more without that gap.
+- A need is a gap whether the vendor excludes it or just doesn't mention it. Any connected line covers it in full, so make two needs of one that's partly covered.
+- A line that covers no need, such as delivery or a discount, still counts, and is shown apart.
+- A quarter or a year that has begun is paid in full. A fee can start after some free months.
+- Terms run from 1 to 120 months, and a price is under ten billion. There's no tax, inflation or discounting, and changing the currency converts nothing.
+- Questions are ranked by a rule, and not by probabilities. First come unpriced gaps; then gaps where a price within your estimate would settle it; then dropping an unconnected line, or a term within a year of yours; then the widest other estimates; and last the long shots.
+- A pasted row that looks like a total starts unticked. One whose price is in doubt is marked, and isn't added.
+
+## Working on it
+
+    stet run --watch                 # serves the page, and shows each change
+    stet prove --thorough
+    stet test --thorough --scripts   # some tests need Chromium
+    stet release                     # writes the site to site/dist
+
+In site/src, rules/ has the sums, state.stet has the saved comparison and its history, and views/ has each part of the page with its styles and tests.
+
+The page uses Stet's look, data_table, sortable, undo, uploads, icons, dialog, toasts, tabs, menus, tooltips, shortcuts and MultiSelect. It leaves out these:
+
+- **data_table for the side-by-side map,** since a lump sum faces many lines, and the two sides share no rows.
+- **data_table's grid,** since its cell cursor would compete for the keys with the picker in each row, and pasted quotes need a preview.
+- **panes,** since the steps are shown one at a time.
