@@ -32,3 +32,9 @@ test "the buyer has the last word on which rows are lines" {
   tab.click("Add 2 lines")
   expect totals(tab)[1] == "$12,945"
 }
+
+test "the tally counts every row that won't be added" {
+  tab = paste_extras()
+  tab.click("Skip hire")
+  expect tab.texts(css(".tally")) == ["1 line, for $10 a month. 4 rows won't be added."]
+}
