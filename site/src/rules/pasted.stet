@@ -9,8 +9,18 @@ pub type Row =
   | total(Line)
   | unread(Text)
 
+// How the row was read, which is what's added if it's ticked.
+pub fn Row.line(self) -> Line? {
+  match self {
+    :priced(line) | :total(line) => line
+    :unread(_) => none
+  }
+}
+
 // Every row that isn't blank gives one result, so that none can go missing unseen.
 pub fn read_rows(text: Str, side: Side, decimal_mark: Str) -> List<Row> {
+  claim result.size == with_plain_spaces(text).lines().count(row => not row.is_blank())
+
   rows =
     with_plain_spaces(text).lines().filter(row => not row.is_blank()).map(row => Text(row.trim()))
   rows.map(row => match read_line(row, side, decimal_mark) {

@@ -2,7 +2,8 @@
 import locale
 import widgets/dialog
 import ../rules/pasted { Row, read_rows }
-import ../rules/quote { Line, Side }
+import ../rules/preview { preview_of }
+import ../rules/quote { Side }
 import ../state
 import ./words { as_quoted, quoted_price, vendor }
 
@@ -12,16 +13,8 @@ pub view PasteDialog(side: Side, on.close) {
   // The rows whose tick the buyer has reversed, by their position in the text.
   var reversed = Set<Int>()
   live rows = read_rows(@text, side, locale.decimal_mark())
-  live chosen = List.filled_by(@rows.size, at => at).filter_map(at => line_to_add(at))
-  live unread = @rows.count(row => row is :unread(_))
-
-  fn line_to_add(at: Int) -> Line? {
-    match @rows[at] {
-      :priced(line) if not @reversed.has(at) => line
-      :total(line) if @reversed.has(at) => line
-      else => none
-    }
-  }
+  live shown = preview_of(@rows, @reversed)
+  live chosen = @shown.to_add
 
   fn reverse_tick(at: Int) {
     if @reversed.has(at) { @reversed.swap_remove(at) } else { @reversed.add(at) }
@@ -48,18 +41,14 @@ pub view PasteDialog(side: Side, on.close) {
       <ul hidden={@rows.is_empty()}>
         for at, row in @rows key at {
           <li>
-            <PastedRow
-              row={row}
-              is_ticked={line_to_add(at) is not none}
-              on.tick={reverse_tick(at)}
-            />
+            <PastedRow row={row} is_ticked={@shown.ticks[at]} on.tick={reverse_tick(at)}/>
           </li>
         }
       </ul>
       <p class="tally" role="status" hidden={@rows.is_empty()}>
         if not @chosen.is_empty() { <strong>"{as_quoted(@chosen)}. "</strong> }
-        if @unread > 0 {
-          "{@unread.with_noun("row has", "rows have")} no clear price, and won't be added."
+        if @shown.left_out > 0 {
+          "{@shown.left_out.with_noun("row has", "rows have")} no clear price, and won't be added."
         }
       </p>
       <footer>

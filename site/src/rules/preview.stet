@@ -1,0 +1,34 @@
+// Which of the pasted rows will be added.
+import ./pasted { Row }
+import ./quote { Line }
+
+// `ticks` has a place for each row, and `left_out` counts the rows that won't be added.
+pub data Preview { ticks: List<Bool>, to_add: List<Line>, left_out: Int }
+
+// `reversed` has the positions of the rows whose tick the buyer has reversed.
+pub fn preview_of(rows: [Row], reversed: Set<Int>) -> Preview {
+  // Only a plainly priced row is ever ticked without the buyer's doing.
+  claim result.ticks.size == rows.size
+  claim every at, row in rows { reversed.has(at) or result.ticks[at] == (row is :priced(_)) }
+
+  // What's added is exactly the lines that the ticked rows show.
+  claim result.to_add.map(line => some(line))
+    == range_list(0, rows.size).filter(at => result.ticks[at]).map(at => rows[at].line())
+
+  // No row goes missing unseen.
+  claim result.to_add.size + result.left_out == rows.size
+
+  var ticks = List<Bool>(), to_add = List<Line>(), left_out = 0
+  for at, row in rows {
+    is_wanted = (row is :priced(_)) != reversed.has(at)
+    if is_wanted and row.line() is some(line) {
+      ticks.push(true)
+      to_add.push(line)
+    } else {
+      ticks.push(false)
+      if row is :unread(_) { left_out += 1 }
+    }
+  }
+
+  Preview { ticks, to_add, left_out }
+}
