@@ -30,6 +30,8 @@ The rules are in site/src/rules, which has no vars or views. These are proved fo
 
 It's also proved that a question's tipping prices are exact to the cent, given the two costs that they're worked out from. Finding those costs is only tested.
 
+For a paste, it's proved that a marked row is never ticked unless you tick it, that the lines to add are exactly those of the ticked rows, and that every row that isn't blank is either one of those or counted as left out (pasted, preview). Deciding which rows to mark, and putting the lines into the comparison, are only tested.
+
 **These are only tested:** which questions are asked and in what order; putting the groups in order for the screen; the list of who wins each term; reading typed amounts and pasted lines; editing, saving, files and undo; and all that's drawn. Page tests read the figures, bars, wires and bands back, and compare them with sums worked out by hand.
 
 Nothing can check that you've connected the lines correctly, or that your estimates are good.
@@ -44,7 +46,10 @@ Nothing can check that you've connected the lines correctly, or that your estima
 - A quarter or a year that has begun is paid in full. A fee can start after some free months.
 - Terms run from 1 to 120 months, and a price is under ten billion. There's no tax, inflation or discounting, and changing the currency converts nothing.
 - Questions are ranked by a rule, and not by probabilities. First come unpriced gaps; then gaps where a price within your estimate would settle it; then dropping an unconnected line, or a term within a year of yours; then the widest other estimates; and last the long shots.
-- A pasted row that looks like a total starts unticked. One whose price is in doubt is marked, and isn't added.
+
+## Pasting a quote
+
+Each row is read as a description, a price, which is its last number, and perhaps a period. A row that looks like a total starts unticked. One that can't be read that way, such as "Extras" or "Labor $90/hour", is marked "No clear price", and can't be ticked. The sentence under the preview counts every row that won't be added, whatever the reason.
 
 ## Working on it
 

@@ -18,17 +18,19 @@ pub fn preview_of(rows: [Row], reversed: Set<Int>) -> Preview {
   // No row goes missing unseen.
   claim result.to_add.size + result.left_out == rows.size
 
-  var ticks = List<Bool>(), to_add = List<Line>(), left_out = 0
+  ticks = List.filled_by(rows.size, at => is_ticked(rows[at], reversed.has(at)))
+  var to_add = List<Line>()
   for at, row in rows {
-    is_wanted = (row is :priced(_)) != reversed.has(at)
-    if is_wanted and row.line() is some(line) {
-      ticks.push(true)
-      to_add.push(line)
-    } else {
-      ticks.push(false)
-      if row is :unread(_) { left_out += 1 }
-    }
+    if ticks[at] and row.line() is some(line) { to_add.push(line) }
   }
 
-  Preview { ticks, to_add, left_out }
+  Preview { ticks, to_add, left_out: rows.size - to_add.size }
+}
+
+fn is_ticked(row: Row, is_reversed: Bool) -> Bool {
+  match row {
+    :priced(_) => not is_reversed
+    :total(_) => is_reversed
+    :unread(_) => false
+  }
 }

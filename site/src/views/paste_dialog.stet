@@ -47,9 +47,7 @@ pub view PasteDialog(side: Side, on.close) {
       </ul>
       <p class="tally" role="status" hidden={@rows.is_empty()}>
         if not @chosen.is_empty() { <strong>"{as_quoted(@chosen)}. "</strong> }
-        if @shown.left_out > 0 {
-          "{@shown.left_out.with_noun("row has", "rows have")} no clear price, and won't be added."
-        }
+        if @shown.left_out > 0 { "{@shown.left_out.with_noun("row", "rows")} won't be added." }
       </p>
       <footer>
         <button type="button" on.click={on.close()}>"Cancel"</button>

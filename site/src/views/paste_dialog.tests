@@ -18,7 +18,7 @@ fn paste_extras() -> BrowserTab {
 test "pasted lines are added in one step, without their total" {
   tab = paste_extras()
   expect tab.texts(css(".tally"))
-    == ["2 lines, for $300 once and $10 a month. 1 row has no clear price, and won't be added."]
+    == ["2 lines, for $300 once and $10 a month. 3 rows won't be added."]
   tab.click("Add 2 lines")
   expect totals(tab) == ["More than $10,000", "$13,260"]
   tab.click("Undo")
