@@ -1,3 +1,10 @@
+import ./preview { preview_of }
+
+// What a paste adds if the buyer touches no tick.
+fn added(text: Str) -> List<(Int, Billing)> {
+  preview_of(read_rows(text, :a, "."), Set()).to_add.map(line => (Int(line.price), line.billing))
+}
+
 test "a row is a description, a price and perhaps a period" {
   (row, name, price, billing) = each(
     ("96 cable runs  $9,120.00", "96 cable runs", 9_120_00, Billing.once),
@@ -33,4 +40,28 @@ test "a total is told from a line" {
 
 test "any text can be pasted" (text: Text) {
   expect read_rows("Setup $5\n{text}", :a, ".") is [:priced(_), ..]
+}
+
+test "a row whose period is in doubt isn't added" {
+  row = each(
+    "Weekly cleaning $150",
+    "Cleaning per week $150",
+    "Semi-annual maintenance $600",
+    "Biannual inspection $300",
+    "One-time setup of monthly reporting $500",
+    "Annual license, billed monthly $99",
+  )
+  expect added(row) == []
+}
+
+test "a row with one clear period is added at that period" {
+  (row, price, billing) = each(
+    ("Support every month $85", 85_00, Billing.monthly),
+    ("License per annum $850", 850_00, Billing.yearly),
+    ("Monthly fee $450 a month", 450_00, Billing.monthly),
+    ("3 year warranty $300", 300_00, Billing.once),
+    ("Handover day $1,500", 1_500_00, Billing.once),
+    ("Bi-fold doors $900", 900_00, Billing.once),
+  )
+  expect added(row) == [(price, billing)]
 }
