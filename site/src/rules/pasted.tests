@@ -65,3 +65,55 @@ test "a row with one clear period is added at that period" {
   )
   expect added(row) == [(price, billing)]
 }
+
+// What some words of a description tell a person about how often it's paid.
+type Meaning = nothing | period(Billing) | other_rate
+
+fn phrases() -> List<(Text, Meaning)> {
+  var all = List<(Text, Meaning)>()
+  for (texts, meaning) in [
+    ("3 year|for a day|24 hour|bi-fold|semi-detached|combi|each room|twice over", Meaning.nothing),
+    ("one-time|one time|once|one-off", Meaning.period(:once)),
+    ("monthly|(monthly)|per month|each month|every month|/mo", Meaning.period(:monthly)),
+    ("quarterly|per qtr|each quarter", Meaning.period(:quarterly)),
+    ("annual|annually|yearly|per annum|every year", Meaning.period(:yearly)),
+    ("hourly|daily|weekly|fortnightly|[weekly]|daily*|once a week", Meaning.other_rate),
+    ("per hour|per day|per-week|each day|every week|/hour|/hr", Meaning.other_rate),
+    ("twice a year|twice per month|twice each quarter|twice/year", Meaning.other_rate),
+  ] {
+    for text in texts.split('|') { all.push((text, meaning)) }
+  }
+
+  for prefix in ["bi", "semi", "twice"] {
+    for joint in ["", "-", " ", "\u{2011}"] {
+      for period in ["weekly", "monthly", "annual"] {
+        all.push(("{prefix}{joint}{period}", :other_rate))
+      }
+    }
+  }
+
+  all
+}
+
+test "a row is added only at the one period that all its words agree on" {
+  (ending, last) = each(
+    ("", Meaning.nothing),
+    (" once", Meaning.period(:once)),
+    (" a month", Meaning.period(:monthly)),
+    (" every quarter", Meaning.period(:quarterly)),
+    (" per annum", Meaning.period(:yearly)),
+  )
+  for (one, first) in phrases() {
+    for (other, second) in phrases() {
+      row = "Our {one} care, {other.upper_ascii()} plan $60{ending}"
+      said = [first, second, last].filter(meaning => meaning != :nothing)
+      expected: List<(Int, Billing)> = match said.first() {
+        none => [(60_00, :once)]
+        some(:period(billing)) if said.all(meaning => meaning == said[0]) => [(60_00, billing)]
+        else => []
+      }
+
+      expect (row, added(row)) == (row, expected)
+    }
+  }
+}
