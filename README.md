@@ -51,6 +51,13 @@ Nothing can check that you've connected the lines correctly, or that your estima
 
 Each row is read as a description, a price, which is its last number, and perhaps a period. A row that looks like a total starts unticked. One that can't be read that way, such as "Extras" or "Labor $90/hour", is marked "No clear price", and can't be ticked. The sentence under the preview counts every row that won't be added, whatever the reason.
 
+A row in doubt starts unticked, and shows how it was read and why it's held back. If you tick it, it's added as shown. A row is in doubt when any of these is true:
+
+- It names two different periods, or one that it wasn't read at, as "Support [monthly] $85" does. One-time ("once", "one-off") counts as a period, but the year in "3 year warranty" doesn't.
+- It names a rate that the page can't bill: hourly, daily, weekly or fortnightly; per hour (hr), day, week (wk) or fortnight; or a period with bi, semi or twice before it, with or without a hyphen or space.
+
+"Each" and "every" before a period mean "per", and so does a slash, or the "a" in "once a week" and "twice a year". "Per annum" means yearly. Upper and lower case are alike.
+
 ## Working on it
 
     stet run --watch                 # serves the page, and shows each change

@@ -1,18 +1,25 @@
 // Reads a quote's lines from text that was copied out of a spreadsheet, a PDF or an email.
 import ./amounts { read_amount, with_plain_spaces, without_currency }
-import ./billing { Billing }
+import ./periods { billing_after_price, billing_in_name, words_in }
 import ./quote { Line, Side }
+
+// Why a row may not mean what it was read as.
+pub table Doubt   | reason: Str {
+  unbillable_rate | "Can't bill at this rate"
+  unclear_period  | "Unclear period"
+}
 
 pub type Row =
   | priced(Line)
+  | doubtful(Line, Doubt)
   // A total repeats the lines above it, so adding it too would count them twice.
-  | total(Line)
+  | total(Line, Doubt?)
   | unread(Text)
 
 // How the row was read, which is what's added if it's ticked.
 pub fn Row.line(self) -> Line? {
   match self {
-    :priced(line) | :total(line) => line
+    :priced(line) | :doubtful(line, _) | :total(line, _) => line
     :unread(_) => none
   }
 }
@@ -23,11 +30,19 @@ pub fn read_rows(text: Str, side: Side, decimal_mark: Str) -> List<Row> {
 
   rows =
     with_plain_spaces(text).lines().filter(row => not row.is_blank()).map(row => Text(row.trim()))
-  rows.map(row => match read_line(row, side, decimal_mark) {
-    some(line) if is_total(line.name) => Row.total(line)
-    some(line) => Row.priced(line)
-    none => Row.unread(row)
+  rows.map(row => {
+    line = read_line(row, side, decimal_mark) else return Row.unread(row)
+    found = doubt_about(row, line)
+    if is_total(line.name) { return Row.total(line, found) }
+    if found is some(doubt) { Row.doubtful(line, doubt) } else { Row.priced(line) }
   })
+}
+
+// `line` is how the row was read.
+fn doubt_about(row: Str, line: Line) -> Doubt? {
+  if periods.names_unbillable_rate(row) { return :unbillable_rate }
+  if periods.billings_named(row).any(named => named != line.billing) { return :unclear_period }
+  none
 }
 
 // A row is a description, a price, and perhaps how often that's paid.
@@ -67,36 +82,6 @@ fn cut_before_price(text: Str) -> (Text, Text)? {
   (words.join(" "), amount)
 }
 
-table billing_called(period: Str) -> Billing? {
-  "once" or "one time"              => :once
-  "mo" or "month" or "monthly"      => :monthly
-  "qtr" or "quarter" or "quarterly" => :quarterly
-  "yr" or "year" or "yearly" or "annual" or "annually" => :yearly
-  _                                 => none
-}
-
-fn billing_after_price(ending: Str) -> Billing? {
-  words = words_in(ending).filter(word => word is not "a" | "per")
-  billing_called(words.join(" "))
-}
-
-// "Monthly fee" and "Support per year" recur, but "3 year warranty" doesn't.
-fn billing_in_name(name: Str) -> Billing {
-  words = words_in(name)
-  for at, word in words {
-    is_rate = word.ends_with("ly") or word == "annual" or (at > 0 and words[at - 1] == "per")
-    if is_rate and billing_called(word) is some(billing) { return billing }
-  }
-
-  :once
-}
-
 fn is_total(name: Str) -> Bool {
   words_in(name).any(word => word is "total" | "subtotal" | "due")
-}
-
-fn words_in(text: Str) -> List<Text> {
-  var plain = text.lower_ascii().replace("/", " per ")
-  for mark in ["(", ")", ":", ",", ".", "-"] { plain = plain.replace(mark, " ") }
-  plain.words().list().map(word => Text(word))
 }

@@ -1,4 +1,5 @@
 import ./preview { preview_of }
+import ./billing { Billing }
 
 // What a paste adds if the buyer touches no tick.
 fn added(text: Str) -> List<(Int, Billing)> {
@@ -21,13 +22,16 @@ test "a row is a description, a price and perhaps a period" {
   expect read_rows(row, :b, ".") == [:priced(Line { side: :b, name, price, billing })]
 }
 
-test "a row whose price is in doubt is left unread" {
+test "a row with no clear price is left unread" {
   row = each(
     "Hardware",
     "1200",
     "Cabling 1 200",
     "Labor $90/hour",
     "Seats $12 per user per month",
+    "Seats $12 each per month",
+    "Seats $12 each, monthly",
+    "Cables $5 each",
     "Tax 20%",
     "Discount - $250",
   )
@@ -35,7 +39,7 @@ test "a row whose price is in doubt is left unread" {
 }
 
 test "a total is told from a line" {
-  expect read_rows(each("TOTAL: $5", "Sub-total 5", "Amount due 5"), :a, ".") is [:total(_)]
+  expect read_rows(each("TOTAL: $5", "Sub-total 5", "Amount due 5"), :a, ".") is [:total(_, none)]
 }
 
 test "any text can be pasted" (text: Text) {
@@ -50,6 +54,7 @@ test "a row whose period is in doubt isn't added" {
     "Biannual inspection $300",
     "One-time setup of monthly reporting $500",
     "Annual license, billed monthly $99",
+    "Support [monthly] $85",
   )
   expect added(row) == []
 }

@@ -30,7 +30,7 @@ pub fn preview_of(rows: [Row], reversed: Set<Int>) -> Preview {
 fn is_ticked(row: Row, is_reversed: Bool) -> Bool {
   match row {
     :priced(_) => not is_reversed
-    :total(_) => is_reversed
+    :doubtful(_, _) | :total(_, _) => is_reversed
     :unread(_) => false
   }
 }

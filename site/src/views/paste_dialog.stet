@@ -61,9 +61,12 @@ pub view PasteDialog(side: Side, on.close) {
 
 view PastedRow(row: Row, is_ticked: Bool, on.tick) {
   match row {
-    :priced(line) | :total(line) => {
+    :priced(line) | :doubtful(line, _) | :total(line, _) => {
       <label><input type="checkbox" checked={is_ticked} on.change={on.tick()}/>{line.name}</label>
-      if row is :total(_) { <span class="badge warning">"Looks like a total"</span> }
+      if row is :total(_, _) { <span class="badge warning">"Looks like a total"</span> }
+      if row is :doubtful(_, doubt) | :total(_, some(doubt)) {
+        <span class="badge warning">{doubt.reason}</span>
+      }
       <span class="price">{quoted_price(line)}</span>
     }
     :unread(text) => {

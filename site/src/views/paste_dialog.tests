@@ -4,15 +4,17 @@ import ../rules/samples { roof }
 
 with test_tabs
 
-fn paste_extras() -> BrowserTab {
+// Birch's quote comes to $12,600 over 36 months before anything is added.
+fn paste(text: Str) -> BrowserTab {
   tab = open_with(roof())
   tab.click("Quotes")
   tab.click("Paste lines for Birch")
-  tab.type(
-    css("textarea"),
-    "Extras\nSkip hire $300\nAlarm 10/mo\nTotal care pack 45\nSubtotal $345",
-  )
+  tab.type(css("textarea"), text)
   tab
+}
+
+fn paste_extras() -> BrowserTab {
+  paste("Extras\nSkip hire $300\nAlarm 10/mo\nTotal care pack 45\nSubtotal $345")
 }
 
 test "pasted lines are added in one step, without their total" {
@@ -37,4 +39,34 @@ test "the tally counts every row that won't be added" {
   tab = paste_extras()
   tab.click("Skip hire")
   expect tab.texts(css(".tally")) == ["1 line, for $10 a month. 4 rows won't be added."]
+}
+
+test "a row in doubt shows how it was read and why, and is added that way if it's ticked" {
+  tab = paste("Weekly cleaning $150\nOne-time setup of monthly reporting $500\nTotal daily care $9")
+  expect tab.texts(css(".paste .price")) == ["$150", "$500 a month", "$9"]
+  expect tab.texts(css(".paste .badge")) == [
+    "Can't bill at this rate",
+    "Unclear period",
+    "Looks like a total",
+    "Can't bill at this rate",
+  ]
+  expect tab.texts(css(".tally")) == ["3 rows won't be added."]
+  expect tab.count(css(".paste :checked")) == 0 and tab.is_disabled("Add 0 lines")
+  tab.click("One-time setup of monthly reporting")
+  tab.click("Add 1 line")
+  expect totals(tab)[1] == "$30,600"
+}
+
+test "rows with one clear period are all ticked" {
+  tab = paste("""
+    Support every month $85
+    License per annum $850
+    Monthly fee $450 a month
+    3 year warranty $300
+    Handover day $1,500
+    Bi-fold doors $900
+    """)
+  expect tab.texts(css(".tally")) == ["6 lines, for $2,700 once, $535 a month, and $850 a year."]
+  tab.click("Add 6 lines")
+  expect totals(tab)[1] == "$37,110"
 }

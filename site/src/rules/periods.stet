@@ -1,0 +1,97 @@
+// What the words of a pasted row say about how often it's paid.
+import unicode
+import ./billing { Billing }
+
+table billing_called(period: Str) -> Billing? {
+  "once" or "one time"              => :once
+  "mo" or "month" or "monthly"      => :monthly
+  "qtr" or "quarter" or "quarterly" => :quarterly
+  "yr" or "year" or "annum" or "yearly" or "annual" or "annually" => :yearly
+  _                                 => none
+}
+
+pub fn billing_after_price(ending: Str) -> Billing? {
+  words = words_in(ending).filter(word => word is not "a" | "per")
+  billing_called(words.join(" "))
+}
+
+pub fn billing_in_name(name: Str) -> Billing {
+  rates_in(words_in(name)).filter_map(rate => billing_called(rate)).first() else :once
+}
+
+// Every period that the row names and the page can bill.
+pub fn billings_named(row: Str) -> List<Billing> {
+  words = bare_words_in(row)
+  var named = rates_in(words).filter_map(rate => billing_called(rate))
+  if words.has("once") or words_after("one", words).any(word => word is "time" | "off") {
+    named.push(:once)
+  }
+
+  named
+}
+
+pub fn names_unbillable_rate(row: Str) -> Bool {
+  words = bare_words_in(row)
+  multiplied = words_after("bi", words)
+    + words_after("semi", words)
+    + words_after("twice", words.filter(word => word != "per"))
+  rates_in(words).any(rate => is_short_period(rate)) or multiplied.any(word => is_period(word))
+}
+
+fn is_short_period(word: Str) -> Bool {
+  word is "hr" | "hour" | "day" | "wk" | "week" | "fortnight"
+    or word is "hourly" | "daily" | "weekly" | "fortnightly"
+}
+
+fn is_period(word: Str) -> Bool {
+  is_short_period(word) or billing_called(word) is some(:monthly | :quarterly | :yearly)
+}
+
+// "Monthly" is a rate by itself, but "month" isn't.
+fn needs_per(period: Str) -> Bool { not period.ends_with("ly") and period != "annual" }
+
+// "Monthly fee" and "Support per year" recur, but "3 year warranty" doesn't.
+fn rates_in(words: [Text]) -> List<Text> {
+  var rates = List<Text>()
+  for at, word in words {
+    follows_per = at > 0 and words[at - 1] == "per"
+    if is_period(word) and (follows_per or not needs_per(word)) { rates.push(word) }
+  }
+
+  rates
+}
+
+// What comes next after each use of a prefix, in the same word or in the one that follows.
+fn words_after(prefix: Str, words: [Text]) -> List<Text> {
+  var found = List<Text>()
+  for at, word in words {
+    if at > 0 and words[at - 1] == prefix { found.push(word) }
+    if word.strip_prefix(prefix) is some(rest) { found.push(rest) }
+  }
+
+  found
+}
+
+// To hold a row back, a period counts whatever marks surround it, and so does "twice a year".
+fn bare_words_in(text: Str) -> List<Text> {
+  var words = words_in(unicode.split_where(text, c => c != '/' and not unicode.is_word_char(c)).join(" "))
+  for at in 1..words.size {
+    if words[at] is "a" | "an" and words[at - 1] is "once" | "twice" { words[at] = "per" }
+  }
+
+  words
+}
+
+// The words in lower case, with "per" for a slash, and for "each" or "every" before a period.
+pub fn words_in(text: Str) -> List<Text> {
+  var plain = text.lower_ascii().replace("/", " per ")
+  for mark in ["(", ")", ":", ",", ".", "-"] { plain = plain.replace(mark, " ") }
+  var words = plain.words().list().map(word => Text(word))
+  for at in 1..words.size {
+    if words[at - 1] is "each" | "every" and is_period(words[at]) and needs_per(words[at]) {
+      words[at - 1] = "per"
+    }
+  }
+
+  words
+}
