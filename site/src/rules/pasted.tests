@@ -122,3 +122,17 @@ test "a row is added only at the one period that all its words agree on" {
     }
   }
 }
+
+test "a row with several figures isn't added" {
+  row = each(
+    "Managed service $1,050/month x 36 $37,800",
+    "Setup $500 plus $50/month",
+    "Access points 8 x $390",
+    "Painting $2,000 to $3,000",
+    "Support contract $5,400 a year from month 13",
+    "Access points 8 $390.00 $3,100.00",
+    "Access points\t8\t$390.00\t$3,100.00",
+    "Access points\t8 $390",
+  )
+  expect added(row) == []
+}
