@@ -136,3 +136,52 @@ test "a row with several figures isn't added" {
   )
   expect added(row) == []
 }
+
+table Style        | before: Str | after: Str {
+  dollars          | "$"         | ""
+  spaced_pounds    | "£ "        | ""
+  us_dollars       | "US$"       | ""
+  euros            | ""          | "€"
+  spaced_euros     | ""          | " €"
+  canadian_dollars | ""          | " CA$"
+  code_first       | "CHF "      | ""
+  joined_code      | "inr"       | ""
+  code_last        | ""          | " usd"
+  sign_and_code    | "$"         | " AUD"
+}
+
+fn Style.write(self, cents: Int) -> Text {
+  "{@before}{(cents / 100).with_commas()}.{(cents % 100).zero_pad(2)}{@after}"
+}
+
+type Cents = Int where 1 <= it <= 9_999_999_99
+type Quantity = Int where 1 <= it <= 999
+
+test "a row of several sums is added only if it multiplies out" (
+  count: Quantity,
+  unit: Cents,
+  other: Cents,
+) {
+  for style in Style.all {
+    for gap in [" ", "\t"] {
+      (one, product) = (style.write(unit), count * unit)
+      for last in [product, product - 1, product + 1, other] {
+        expected: List<(Int, Billing)> = if last == product { [(product, :once)] } else { [] }
+        expect added("Cat 6 leads{gap}{count}{gap}{one}{gap}{style.write(last)}") == expected
+        expect added("Leads {count} x {one} ={gap}{style.write(last)}") == expected
+      }
+
+      all = style.write(product)
+      expect added("Leads, {count} in a box{gap}{one}") == [(unit, :once)]
+      expect added("Leads{gap}{count}{gap}{one}{gap}{all} a month") == []
+      expect added("Leads{gap}{style.write(count * 100)}{gap}{one}{gap}{all}") == []
+      for link in [gap, " plus ", " to{gap}"] {
+        expect added("Leads {one}{link}{style.write(other)}") == []
+      }
+
+      for times in [" x", "x", " X", " ×", "×", " @", "@", " boxes x"] {
+        expect added("Leads {count}{times}{gap}{one}") == []
+      }
+    }
+  }
+}
