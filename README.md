@@ -53,10 +53,12 @@ Each row is read as a description, a price, which is its last number, and perhap
 
 A row in doubt starts unticked, and shows how it was read and why it's held back. If you tick it, it's added as shown. A row is in doubt when any of these is true:
 
+- Besides its price, it has another sum with a currency sign or code. The one exception is a one-time row whose last three numbers are a quantity, a unit price and exactly their product, in that order. A spreadsheet cell such as "8 $390", which is read as $8,390, is held back too.
+- Its price comes straight after an "x", "×" or "@" that stands alone or follows a number.
 - It names two different periods, or one that it wasn't read at, as "Support [monthly] $85" does. One-time ("once", "one-off") counts as a period, but the year in "3 year warranty" doesn't.
 - It names a rate that the page can't bill: hourly, daily, weekly or fortnightly; per hour (hr), day, week (wk) or fortnight; or a period with bi, semi or twice before it, with or without a hyphen or space.
 
-"Each" and "every" before a period mean "per", and so does a slash, or the "a" in "once a week" and "twice a year". "Per annum" means yearly. Upper and lower case are alike.
+"Each" and "every" before a period mean "per", and so does a slash, or the "a" in "once a week" and "twice a year". "Per annum" means yearly. Upper and lower case are alike. The signs are $, €, £ and ₹, and the codes are those of the page's seven currencies, as whole words.
 
 ## Working on it
 

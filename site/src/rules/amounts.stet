@@ -2,6 +2,8 @@
 import ./billing { Price, max_cents }
 import ./sheet { Currency }
 
+pub const currency_signs: List<Text> = ["US$", "CA$", "A$", "$", "€", "£", "₹"]
+
 // Reads "$1,200.50", "1.200,50 €" or "(300)", as cents. `decimal_mark` is the reader's own.
 // Anything that could be two different sums is refused, and so is a fraction of a cent.
 pub fn read_amount(typed: Str, decimal_mark: Str) -> Price? {
@@ -24,7 +26,7 @@ pub fn write_amount(cents: Price) -> Text {
 pub fn without_currency(typed: Str) -> Text {
   var text = with_plain_spaces(typed).replace("−", "-")
   for currency in Currency.all { text = text.replace(currency.code, "") }
-  for sign in ["US$", "CA$", "A$", "$", "€", "£", "₹"] { text = text.replace(sign, "") }
+  for sign in currency_signs { text = text.replace(sign, "") }
   text.trim()
 }
 

@@ -1,10 +1,13 @@
 // Reads a quote's lines from text that was copied out of a spreadsheet, a PDF or an email.
 import ./amounts { read_amount, with_plain_spaces, without_currency }
+import ./figures { Figure, figures_in }
 import ./periods { billing_after_price, billing_in_name, words_in }
 import ./quote { Line, Side }
 
 // Why a row may not mean what it was read as.
 pub table Doubt   | reason: Str {
+  other_sum       | "Has another sum"
+  unit_price      | "May be a unit price"
   unbillable_rate | "Can't bill at this rate"
   unclear_period  | "Unclear period"
 }
@@ -32,17 +35,34 @@ pub fn read_rows(text: Str, side: Side, decimal_mark: Str) -> List<Row> {
     with_plain_spaces(text).lines().filter(row => not row.is_blank()).map(row => Text(row.trim()))
   rows.map(row => {
     line = read_line(row, side, decimal_mark) else return Row.unread(row)
-    found = doubt_about(row, line)
+    found = doubt_about(row, line, decimal_mark)
     if is_total(line.name) { return Row.total(line, found) }
     if found is some(doubt) { Row.doubtful(line, doubt) } else { Row.priced(line) }
   })
 }
 
 // `line` is how the row was read.
-fn doubt_about(row: Str, line: Line) -> Doubt? {
+fn doubt_about(row: Str, line: Line, decimal_mark: Str) -> Doubt? {
+  var others = figures_in(row, decimal_mark)
+  price = others.pop() else panic("a row that has a price has a number")
+
+  // A cell such as "8 $390" is read as 8,390, though it holds two numbers.
+  is_run_together = price.hundredths?.abs() != line.price.abs()
+  has_other_sum = others.any(other => other.has_currency) and not multiplies_out(others, line)
+  if is_run_together or has_other_sum { return :other_sum }
+  if price.follows_times { return :unit_price }
   if periods.names_unbillable_rate(row) { return :unbillable_rate }
   if periods.billings_named(row).any(named => named != line.billing) { return :unclear_period }
   none
+}
+
+// Whether a one-time price comes after a quantity and a unit price, and is exactly their product.
+fn multiplies_out(before: [Figure], line: Line) -> Bool {
+  [.., quantity, unit] = before else return false
+  (some(hundredths), some(cents)) = (quantity.hundredths, unit.hundredths) else return false
+  line.billing == :once
+    and not quantity.has_currency
+    and hundredths.checked_mul(cents) == line.price * 100
 }
 
 // A row is a description, a price, and perhaps how often that's paid.
@@ -53,7 +73,7 @@ fn read_line(row: Str, side: Side, decimal_mark: Str) -> Line? {
   name = spaced.strip_suffix(" -") else spaced.strip_suffix(":") else spaced
   if name.is_empty() { return none }
   billing = if ending.is_blank() { billing_in_name(name) } else { try billing_after_price(ending) }
-  price = try read_amount(amount, decimal_mark)
+  price = try read_amount(without_any_currency(amount), decimal_mark)
 
   // Quotes often print a discount with no minus, and it mustn't be added as a charge.
   if price > 0 and words_in(name).any(word => word is "discount" | "rebate") { return none }
@@ -63,7 +83,7 @@ fn read_line(row: Str, side: Side, decimal_mark: Str) -> Line? {
 fn cut_after_price(text: Str) -> (Text, Text) {
   last = text.bytes.find_last_where(byte => byte.is_digit()) else return (text, "")
   end = if text.bytes.get(last + 1) == ')' { last + 2 } else { last + 1 }
-  (text.bytes[..end].utf8_lossy(), without_currency(text.bytes[end..].utf8_lossy()))
+  (text.bytes[..end].utf8_lossy(), without_any_currency(text.bytes[end..].utf8_lossy()))
 }
 
 // A spreadsheet's tab says where the price begins. Otherwise it's the last word, unless the word
@@ -72,15 +92,18 @@ fn cut_before_price(text: Str) -> (Text, Text)? {
   if text.cut_last('\t') is (description, some(amount)) { return (description, amount) }
   var words = text.words().list()
   var amount = Text(try words.pop())
-  if words.last() is some(sign) and sign != "-" and without_currency(sign) is "" | "-" | "(" {
+  if words.last() is some(sign) and sign != "-" and without_any_currency(sign) is "" | "-" | "(" {
     amount = "{try words.pop()}{amount}"
   }
 
-  follows_number = without_currency(try words.last()).to_int() is not none
+  follows_number = without_any_currency(try words.last()).to_int() is not none
   could_be_hundreds = amount.size >= 3 and amount.bytes[..3].all(byte => byte.is_digit())
   if follows_number and could_be_hundreds { return none }
   (words.join(" "), amount)
 }
+
+// A pasted currency code may be in lower case, though a typed one may not.
+fn without_any_currency(text: Str) -> Text { without_currency(text.upper_ascii()) }
 
 fn is_total(name: Str) -> Bool {
   words_in(name).any(word => word is "total" | "subtotal" | "due")

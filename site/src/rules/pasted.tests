@@ -185,3 +185,45 @@ test "a row of several sums is added only if it multiplies out" (
     }
   }
 }
+
+test "a quantity and a unit price that multiply out raise no doubt" {
+  (row, price) = each(
+    ("Access points 8 $390.00 $3,120.00", 3_120_00),
+    ("Access points\t8\t$390.00\t$3,120.00", 3_120_00),
+    ("Access points\t8\t $   390.00 \t $ 3,120.00 ", 3_120_00),
+    ("Access points\t8\tUSD\t390\tUSD\t3,120", 3_120_00),
+    ("Access points (8) AUD $390 AUD $3,120", 3_120_00),
+    ("Switches\t3\t1 990,00 €\t5 970,00 €", 5_970_00),
+    ("Labor 2.5 $80 $200", 200_00),
+    ("Clips 100 $.25 $25", 25_00),
+    ("Trade-in 2 -$50 -$100", -100_00),
+    ("Trade-in 2 ($50) ($100)", -100_00),
+  )
+  expect added(row) == [(price, :once)]
+}
+
+test "a second sum is found however it's written" {
+  row = each(
+    "Trade-in 2 -$50 $100",
+    "Setup 500,- € plus 50 €",
+    "Setup 500 € - 50.00",
+    "Setup\t500 €\t50.00",
+    "Setup\t$500 $250",
+    "Grains 9,999,999,999 $9,999,999,999 $1",
+  )
+  expect read_rows(row, :a, ".") is [:doubtful(_, :other_sum)]
+}
+
+test "a number or an x in a description raises no doubt" {
+  row = each(
+    "Office 365 $300",
+    "Office 365 USD 300",
+    "Office 365 USD $300",
+    "Office 365 (USD) $300",
+    "ISO 27001 audit $300",
+    "Junction box $300",
+    "Model X - $300",
+    "2 x access points $300",
+  )
+  expect added(row) == [(300_00, :once)]
+}
