@@ -70,3 +70,23 @@ test "rows with one clear period are all ticked" {
   tab.click("Add 6 lines")
   expect totals(tab)[1] == "$37,110"
 }
+
+test "a quote's number and date aren't added as prices" {
+  tab = paste("""
+    Quote No. 10482
+    Valid until 31 March 2027
+    Installation $2,400
+    Delivery 385.50
+    Support $85 a month
+    """)
+  expect tab.texts(css(".tally"))
+    == ["3 lines, for $2,785.50 once and $85 a month. 2 rows won't be added."]
+  tab.click("Add 3 lines")
+  expect totals(tab)[1] == "$18,445.50"
+}
+
+test "bare numbers are prices in a paste that has no currency" {
+  tab = paste("Installation 2400\nSupport 85/mo")
+  tab.click("Add 2 lines")
+  expect totals(tab)[1] == "$18,060"
+}
