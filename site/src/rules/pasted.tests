@@ -227,3 +227,25 @@ test "a number or an x in a description raises no doubt" {
   )
   expect added(row) == [(300_00, :once)]
 }
+
+test "once a paste names a currency, a number is added only if it looks like money" (
+  number: Cents,
+  cents: Cents,
+) {
+  for label in ["Quote No. ", "Ref\t", "Valid until 31 March ", "Audit of AutoCAD, page "] {
+    bare = "{label}{number}"
+    expect added("{bare}\nSetup 5") == [(number * 100, :once), (5_00, :once)]
+    for note in ["All prices in GBP", "Amount (eur)", "Price, ₹", "Total $5"] {
+      expect added("{bare}\n{note}") == []
+    }
+
+    for style in Style.all {
+      priced = "Setup {style.write(cents)}"
+      expect added("{bare}\n{priced}\n{bare} a month") == [(cents, :once)]
+      expect added("{label}{number.with_commas()}\n{priced}") == [(cents, :once)]
+      for money in ["{number}.00", "{number},0", "{style.before}{number}{style.after}"] {
+        expect added("{priced}\n{label}{money}") == [(cents, :once), (number * 100, :once)]
+      }
+    }
+  }
+}
