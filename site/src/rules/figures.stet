@@ -7,10 +7,13 @@ pub data Figure {
   // This is none if it can't be read as an amount, as a date such as 31.3.2027 can't.
   hundredths: Int?,
   has_currency: Bool,
+  has_decimals: Bool,
   follows_times: Bool,
 }
 
 const opening_marks = ascii_set("(-")
+
+pub fn names_currency(text: Str) -> Bool { with_one_sign(text).has('$') }
 
 pub fn figures_in(row: Str, decimal_mark: Str) -> List<Figure> {
   (numbers, gaps) = cut_at_numbers(with_cells_closed_up(with_one_sign(row)))
@@ -29,6 +32,7 @@ pub fn figures_in(row: Str, decimal_mark: Str) -> List<Figure> {
     figures.push(Figure {
       hundredths: read_amount(number, decimal_mark).map(amount => sign * amount),
       has_currency,
+      has_decimals: [".", ","].any(mark => number.last_bytes(3).contains(mark)),
       follows_times: lead.trim_end_chars(opening_marks).words().list().last() is some("X" | "×" | "@"),
     })
     has_sign_after = signs_previous

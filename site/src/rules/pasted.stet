@@ -1,6 +1,6 @@
 // Reads a quote's lines from text that was copied out of a spreadsheet, a PDF or an email.
 import ./amounts { read_amount, with_plain_spaces, without_currency }
-import ./figures { Figure, figures_in }
+import ./figures { Figure, figures_in, names_currency }
 import ./periods { billing_after_price, billing_in_name, words_in }
 import ./quote { Line, Side }
 
@@ -10,6 +10,7 @@ pub table Doubt   | reason: Str {
   unit_price      | "May be a unit price"
   unbillable_rate | "Can't bill at this rate"
   unclear_period  | "Unclear period"
+  bare_number | "No currency sign"
 }
 
 pub type Row =
@@ -33,16 +34,17 @@ pub fn read_rows(text: Str, side: Side, decimal_mark: Str) -> List<Row> {
 
   rows =
     with_plain_spaces(text).lines().filter(row => not row.is_blank()).map(row => Text(row.trim()))
+  paste_has_currency = names_currency(text)
   rows.map(row => {
     line = read_line(row, side, decimal_mark) else return Row.unread(row)
-    found = doubt_about(row, line, decimal_mark)
+    found = doubt_about(row, line, decimal_mark, paste_has_currency)
     if is_total(line.name) { return Row.total(line, found) }
     if found is some(doubt) { Row.doubtful(line, doubt) } else { Row.priced(line) }
   })
 }
 
 // `line` is how the row was read.
-fn doubt_about(row: Str, line: Line, decimal_mark: Str) -> Doubt? {
+fn doubt_about(row: Str, line: Line, decimal_mark: Str, paste_has_currency: Bool) -> Doubt? {
   var others = figures_in(row, decimal_mark)
   price = others.pop() else panic("a row that has a price has a number")
 
@@ -53,6 +55,7 @@ fn doubt_about(row: Str, line: Line, decimal_mark: Str) -> Doubt? {
   if price.follows_times { return :unit_price }
   if periods.names_unbillable_rate(row) { return :unbillable_rate }
   if periods.billings_named(row).any(named => named != line.billing) { return :unclear_period }
+  if paste_has_currency and not price.has_currency and not price.has_decimals { return :bare_number }
   none
 }
 

@@ -14,7 +14,7 @@ fn paste(text: Str) -> BrowserTab {
 }
 
 fn paste_extras() -> BrowserTab {
-  paste("Extras\nSkip hire $300\nAlarm 10/mo\nTotal care pack 45\nSubtotal $345")
+  paste("Extras\nSkip hire $300\nAlarm $10/mo\nTotal care pack 45\nSubtotal $345")
 }
 
 test "pasted lines are added in one step, without their total" {
@@ -89,4 +89,27 @@ test "bare numbers are prices in a paste that has no currency" {
   tab = paste("Installation 2400\nSupport 85/mo")
   tab.click("Add 2 lines")
   expect totals(tab)[1] == "$18,060"
+}
+
+test "ticking a row in doubt takes it out of the count, and one Undo takes all the lines away" {
+  tab = paste("Extras\nSkip hire $300\nAlarm 10/mo\nSubtotal $300")
+  expect tab.is_checked("Skip hire") and tab.count(css(".paste :checked")) == 1
+  expect tab.texts(css(".paste .badge"))
+    == ["No clear price", "No currency sign", "Looks like a total"]
+  expect tab.texts(css(".tally")) == ["1 line, for $300 once. 3 rows won't be added."]
+  tab.click("Alarm")
+  expect tab.texts(css(".tally"))
+    == ["2 lines, for $300 once and $10 a month. 2 rows won't be added."]
+  tab.click("Add 2 lines")
+  expect totals(tab)[1] == "$13,260"
+  tab.click("Undo")
+  expect totals(tab)[1] == "$12,600"
+}
+
+test "a tick doesn't pass to another row when the text changes" {
+  tab = paste("Access points 8 x $390")
+  tab.click("Access points 8 x")
+  tab.type(css("textarea"), "Painting $2,000 to $3,000\nAccess points 8 x $390")
+  expect tab.texts(css(".paste .badge")) == ["Has another sum", "May be a unit price"]
+  expect tab.count(css(".paste :checked")) == 0 and tab.is_disabled("Add 0 lines")
 }
