@@ -113,3 +113,10 @@ test "a tick doesn't pass to another row when the text changes" {
   expect tab.texts(css(".paste .badge")) == ["Has another sum", "May be a unit price"]
   expect tab.count(css(".paste :checked")) == 0 and tab.is_disabled("Add 0 lines")
 }
+
+test "on a phone, a row's reasons leave room for its name" {
+  tab = paste("Total care $1,050/month x 36 $37,800")
+  tab.resize(360, 700)
+  expect tab.bounding_box(css(".paste li label")).width >= 140.0
+  expect not tab.overflows_horizontally(css(".paste ul"))
+}
