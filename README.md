@@ -65,7 +65,7 @@ A row in doubt starts unticked, and shows how it was read and why it's held back
 
 - A quote number or a year in a paste with no currency signs, and a number such as "Version 2.1" in any paste.
 - A quantity that isn't followed by an x and then the price, as in "8 access points $390" or "2 x switch $390", and a price per user or per meter.
-- A second sum with no sign or code, as in "Setup 500 plus $50/month", or one that comes before three numbers that multiply out.
+- A second sum with no sign or code, as in "Setup 500 plus $50/month", or one that comes before three numbers that multiply out. A lone sign or code midway between two numbers is taken as the second's, which suits "Office 365 USD 300" but not "Setup 500 USD 50".
 - A period in other words, such as "half-yearly" or "every 3 months", or in another language.
 
 ## Working on it

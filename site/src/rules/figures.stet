@@ -100,7 +100,6 @@ fn with_cells_closed_up(row: Str) -> Text {
 // The text in upper case, with a "$" for each currency sign, and for each code that's a whole word.
 fn with_one_sign(text: Str) -> Text {
   var signed = text.upper_ascii().replace("−", "-").replace("’", "'")
-  for sign in ["USD $", "CAD $", "AUD $"] { signed = signed.replace(sign, "$") }
   for sign in currency_signs { signed = signed.replace(sign, "$") }
   var plain = "", rest = signed[..]
   while not rest.is_empty() {
@@ -111,5 +110,6 @@ fn with_one_sign(text: Str) -> Text {
     rest = after_marks
   }
 
+  // "USD$5" has only one.
   plain.replace("$$", "$")
 }

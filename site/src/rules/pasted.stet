@@ -10,7 +10,7 @@ pub table Doubt   | reason: Str {
   unit_price      | "May be a unit price"
   unbillable_rate | "Can't bill at this rate"
   unclear_period  | "Unclear period"
-  bare_number | "No currency sign"
+  bare_number     | "No currency sign"
 }
 
 pub type Row =
@@ -55,7 +55,10 @@ fn doubt_about(row: Str, line: Line, decimal_mark: Str, paste_has_currency: Bool
   if price.follows_times { return :unit_price }
   if periods.names_unbillable_rate(row) { return :unbillable_rate }
   if periods.billings_named(row).any(named => named != line.billing) { return :unclear_period }
-  if paste_has_currency and not price.has_currency and not price.has_decimals { return :bare_number }
+  if paste_has_currency and not price.has_currency and not price.has_decimals {
+    return :bare_number
+  }
+
   none
 }
 

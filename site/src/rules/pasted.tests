@@ -192,7 +192,7 @@ test "a quantity and a unit price that multiply out raise no doubt" {
     ("Access points\t8\t$390.00\t$3,120.00", 3_120_00),
     ("Access points\t8\t $   390.00 \t $ 3,120.00 ", 3_120_00),
     ("Access points\t8\tUSD\t390\tUSD\t3,120", 3_120_00),
-    ("Access points (8) AUD $390 AUD $3,120", 3_120_00),
+    ("Access points (8) AUD$390 AUD$3,120", 3_120_00),
     ("Switches\t3\t1 990,00 €\t5 970,00 €", 5_970_00),
     ("Labor 2.5 $80 $200", 200_00),
     ("Clips 100 $.25 $25", 25_00),
@@ -205,6 +205,7 @@ test "a quantity and a unit price that multiply out raise no doubt" {
 test "a second sum is found however it's written" {
   row = each(
     "Trade-in 2 -$50 $100",
+    "Setup 500 USD $50/month",
     "Setup 500,- € plus 50 €",
     "Setup 500 € - 50.00",
     "Setup\t500 €\t50.00",
@@ -218,7 +219,7 @@ test "a number or an x in a description raises no doubt" {
   row = each(
     "Office 365 $300",
     "Office 365 USD 300",
-    "Office 365 USD $300",
+    "Office 365 USD$300",
     "Office 365 (USD) $300",
     "ISO 27001 audit $300",
     "Junction box $300",
