@@ -33,7 +33,7 @@ pub fn figures_in(row: Str, decimal_mark: Str) -> List<Figure> {
       hundredths: read_amount(number, decimal_mark).map(amount => sign * amount),
       has_currency,
       has_decimals: [".", ","].any(mark => number.last_bytes(3).contains(mark)),
-      follows_times: lead.trim_end_chars(opening_marks).words().list().last() is some("X" | "×" | "@"),
+      follows_times: ends_with_times(gap),
     })
     has_sign_after = signs_previous
   }
@@ -41,10 +41,18 @@ pub fn figures_in(row: Str, decimal_mark: Str) -> List<Figure> {
   figures.reversed()
 }
 
+// A gap starts at a number or with the row, so its first word follows a number or stands alone.
+fn ends_with_times(gap: Str) -> Bool {
+  plain = gap.trim_end_chars(opening_marks).replace("-$", "$").replace("($", "$").replace("$", " ")
+  plain.words().list().last() is some("X" | "×" | "@")
+}
+
 // Whether the text between two numbers gives a sign to the first, and to the second. One that
 // could be either's goes to the nearer, or else to the second, unless that has a sign after it.
 fn owners_of_sign(gap: Str, has_first: Bool, is_second_signed: Bool) -> (Bool, Bool) {
   (_, some(tail)) = gap.cut_last('$') else return (false, false)
+
+  // A whole sum may be written "500,- €".
   left = gap.cut('$').0.trim_prefix(")").trim_prefix(",-").trim_prefix(".-")
   right = tail.trim_end_chars(opening_marks)
   (touches_first, touches_second) = (has_first and left.is_blank(), right.is_blank())
@@ -52,8 +60,9 @@ fn owners_of_sign(gap: Str, has_first: Bool, is_second_signed: Bool) -> (Bool, B
     return (touches_first, touches_second)
   }
 
-  is_firsts = if distance(left) == distance(right) { is_second_signed } else { distance(left) < distance(right) }
-  (is_firsts, not is_firsts)
+  (to_first, to_second) = (distance(left), distance(right))
+  goes_to_first = to_first < to_second or (to_first == to_second and is_second_signed)
+  (goes_to_first, not goes_to_first)
 }
 
 fn distance(space: Str) -> Int {

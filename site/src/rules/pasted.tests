@@ -128,6 +128,9 @@ test "a row with several figures isn't added" {
     "Managed service $1,050/month x 36 $37,800",
     "Setup $500 plus $50/month",
     "Access points 8 x $390",
+    "Trade-in 2 x -$50",
+    "Trade-in 2 @ ($50)",
+    "Access points 8 x USD $390",
     "Painting $2,000 to $3,000",
     "Support contract $5,400 a year from month 13",
     "Access points 8 $390.00 $3,100.00",

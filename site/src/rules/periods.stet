@@ -74,7 +74,8 @@ fn words_after(prefix: Str, words: [Text]) -> List<Text> {
 
 // To hold a row back, a period counts whatever marks surround it, and so does "twice a year".
 fn bare_words_in(text: Str) -> List<Text> {
-  var words = words_in(unicode.split_where(text, c => c != '/' and not unicode.is_word_char(c)).join(" "))
+  pieces = unicode.split_where(text, c => c != '/' and not unicode.is_word_char(c))
+  var words = words_in(pieces.join(" "))
   for at in 1..words.size {
     if words[at] is "a" | "an" and words[at - 1] is "once" | "twice" { words[at] = "per" }
   }
