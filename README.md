@@ -30,7 +30,7 @@ The rules are in site/src/rules, which has no vars or views. These are proved fo
 
 It's also proved that a question's tipping prices are exact to the cent, given the two costs that they're worked out from. Finding those costs is only tested.
 
-For a paste, it's proved that a marked row is never ticked unless you tick it, that the lines to add are exactly those of the ticked rows, and that every row that isn't blank is either one of those or counted as left out (pasted, preview). Deciding which rows to mark, and putting the lines into the comparison, are only tested.
+For a paste, it's proved that a marked row is never ticked unless you tick it, that the lines to add are exactly those of the ticked rows, and that every row that isn't blank is either one of those or counted as left out (pasted, preview). Deciding which rows to mark, that a click changes a tick, and putting the lines into the comparison, are only tested.
 
 **These are only tested:** which questions are asked and in what order; putting the groups in order for the screen; the list of who wins each term; reading typed amounts and pasted lines; editing, saving, files and undo; and all that's drawn. Page tests read the figures, bars, wires and bands back, and compare them with sums worked out by hand.
 

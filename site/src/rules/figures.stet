@@ -35,6 +35,7 @@ pub fn figures_in(row: Str, decimal_mark: Str) -> List<Figure> {
       has_decimals: [".", ","].any(mark => number.last_bytes(3).contains(mark)),
       follows_times: ends_with_times(gap),
     })
+
     has_sign_after = signs_previous
   }
 
