@@ -12,6 +12,7 @@ pub fn Cost.low(self) -> Int { @quoted + @gaps_low }
 // A gap with no estimate could cost anything, so then there's no upper end.
 pub fn Cost.high(self) -> Int? {
   claim (result is none) == (@unpriced > 0)
+  claim if result is some(high) { high == @quoted + @gaps_high }
 
   if @unpriced > 0 { none } else { @quoted + @gaps_high }
 }
@@ -32,6 +33,14 @@ pub fn quoted_for(line: Line, side: Side, term: Term) -> Int {
   if line.side == side { line.cost_over(term) } else { 0 }
 }
 
+// The buyer's low and high for a need over the term, if it's a gap that they've priced.
+spec fn estimated(sheet: Sheet, side: Side, need: Need, term: Term) -> (Int, Int) {
+  if not sheet.is_gap(side, need) { return (0, 0) }
+  estimate = (if side == :a { need.estimates.a } else { need.estimates.b }) else return (0, 0)
+  payments = estimate.billing.payments(term)
+  (estimate.low * payments, estimate.high * payments)
+}
+
 // What one need adds to a quote's price.
 pub fn gap_cost(sheet: Sheet, side: Side, need: Need, term: Term) -> Cost {
   claim 0 <= result.gaps_low <= result.gaps_high and result.unpriced >= 0
@@ -39,6 +48,11 @@ pub fn gap_cost(sheet: Sheet, side: Side, need: Need, term: Term) -> Cost {
   // A gap is never free, and a need that's covered is never paid for again.
   claim sheet.is_gap(side, need) == (result.gaps_low > 0 or result.unpriced > 0)
   claim sheet.is_gap(side, need) or result.gaps_high == 0
+
+  // It adds the buyer's estimate for this vendor, and not a cent more or less.
+  claim (result.gaps_low, result.gaps_high) == estimated(sheet, side, need, term)
+  spec is_unpriced = sheet.is_gap(side, need) and need.estimates.on(side) is none
+  claim result.quoted == 0 and result.unpriced == if is_unpriced { 1 } else { 0 }
 
   nothing = Cost { quoted: 0, gaps_low: 0, gaps_high: 0, unpriced: 0 }
   if not sheet.is_gap(side, need) { return nothing }
@@ -48,6 +62,7 @@ pub fn gap_cost(sheet: Sheet, side: Side, need: Need, term: Term) -> Cost {
 
 // The cost of some of the sheet's needs and lines.
 pub fn of_part(sheet: Sheet, side: Side, term: Term, needs: [Need], lines: [Line]) -> Cost {
+  claim result.quoted == lines.filter(line => line.side == side).sum(line => line.cost_over(term))
   claim result.gaps_low == needs.sum(need => gap_cost(sheet, side, need, term).gaps_low)
   claim result.gaps_high == needs.sum(need => gap_cost(sheet, side, need, term).gaps_high)
   claim result.unpriced == needs.sum(need => gap_cost(sheet, side, need, term).unpriced)
@@ -65,6 +80,10 @@ pub fn total(sheet: Sheet, side: Side, term: Term) -> Cost {
   // Each of the vendor's lines counts once, however many needs it covers, even if that's none.
   claim result.quoted
     == sheet.lines.filter(line => line.side == side).sum(line => line.cost_over(term))
+
+  // A range is no wider than the buyer's estimates make it, or it could hide a winner.
+  claim result.gaps_low == sheet.needs.sum(need => estimated(sheet, side, need, term).0)
+  claim result.gaps_high == sheet.needs.sum(need => estimated(sheet, side, need, term).1)
   claim 0 <= result.gaps_low <= result.gaps_high
   claim (result.unpriced > 0)
     == any need in sheet.needs { sheet.is_gap(side, need) and need.estimates.on(side) is none }
@@ -76,5 +95,7 @@ pub fn total(sheet: Sheet, side: Side, term: Term) -> Cost {
 }
 
 pub fn totals(sheet: Sheet) -> Pair<Cost> {
+  claim result.a == total(sheet, :a, sheet.term) and result.b == total(sheet, :b, sheet.term)
+
   Pair { a: total(sheet, :a, sheet.term), b: total(sheet, :b, sheet.term) }
 }

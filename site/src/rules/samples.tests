@@ -36,11 +36,12 @@ pub type NeedId = Int where 1 <= it <= 4
 pub type Small = Int where 0 <= it <= 40
 
 pub type Entry =
-  | line(side: Side, price: Small, billing: Billing, covered: List<NeedId>)
+  | line(side: Side, price: Small, billing: Billing, free_months: Small, covered: List<NeedId>)
   | estimate(side: Side, need: NeedId, low: Small, spread: Small, billing: Billing)
   | no_estimate(side: Side, need: NeedId)
+  | no_need(NeedId)
 
-// A sheet of four needs, each of which starts with an estimate for both quotes.
+// A sheet of up to four needs, each of which starts with an estimate for both quotes.
 pub fn generated(term: Term, entries: [Entry]) -> Sheet {
   var sheet = Sheet()
   sheet.term = term
@@ -53,14 +54,16 @@ pub fn generated(term: Term, entries: [Entry]) -> Sheet {
 
   for entry in entries {
     match entry {
-      :line(side, price, billing, covered) => {
+      :line(side, price, billing, free_months, covered) => {
         need_ids = covered[..covered.size % 3].map(id => Int(id))
-        sheet.save_line(Line { side, name: "Line", price: price - 5, billing, need_ids })
+        sheet.save_line(Line { side, name: "Line", price: price - 5, billing, free_months, need_ids })
       }
       :estimate(side, need, low, spread, billing) => {
         sheet.set_estimate(side, need, Estimate { low: low + 1, high: low + 1 + spread, billing })
       }
       :no_estimate(side, need) => sheet.set_estimate(side, need, none)
+      // Only one goes, or a long run of entries would leave nothing to compare.
+      :no_need(need) => if sheet.needs.size == 4 { sheet.remove_need(need) }
     }
   }
 

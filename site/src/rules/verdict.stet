@@ -16,7 +16,15 @@ fn is_complete(sheet: Sheet) -> Bool {
     and sheet.lines.any(line => line.side == :b)
 }
 
+// The map compares each of its groups by this too.
 pub fn compare(a: Cost, b: Cost) -> Verdict {
+  claim (result == :overlap) == not (ends_before(a, b) or ends_before(b, a))
+  claim match result {
+    :winner(:a) => ends_before(a, b)
+    :winner(:b) => ends_before(b, a)
+    else => result == :overlap
+  }
+
   if a.is_below(b) { :winner(:a) } else if b.is_below(a) { :winner(:b) } else { :overlap }
 }
 
