@@ -56,7 +56,14 @@ pub fn generated(term: Term, entries: [Entry]) -> Sheet {
     match entry {
       :line(side, price, billing, free_months, covered) => {
         need_ids = covered[..covered.size % 3].map(id => Int(id))
-        sheet.save_line(Line { side, name: "Line", price: price - 5, billing, free_months, need_ids })
+        sheet.save_line(Line {
+          side,
+          name: "Line",
+          price: price - 5,
+          billing,
+          free_months,
+          need_ids,
+        })
       }
       :estimate(side, need, low, spread, billing) => {
         sheet.set_estimate(side, need, Estimate { low: low + 1, high: low + 1 + spread, billing })

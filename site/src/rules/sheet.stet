@@ -70,10 +70,24 @@ pub fn Sheet.need_named(self, name: Str) -> Int? {
   @needs.first_where(need => unicode.name_key(need.name) == wanted)?.id
 }
 
+spec fn has_same_heading(one: Sheet, other: Sheet) -> Bool {
+  (one.title, one.currency, one.term, one.vendors)
+    == (other.title, other.currency, other.term, other.vendors)
+}
+
+spec fn only_needs_differ(one: Sheet, other: Sheet) -> Bool {
+  has_same_heading(one, other) and identical(one.lines, other.lines)
+}
+
+spec fn only_lines_differ(one: Sheet, other: Sheet) -> Bool {
+  has_same_heading(one, other) and identical(one.needs, other.needs)
+}
+
 // Returns the new need's id.
 pub fn Sheet.add_need(edit self, name: Str) -> ignorable Int {
   claim @needs == old @needs + [Need { id: result, name }]
   claim every side: Side { @is_gap(side, Need { id: result, name }) }
+  claim only_needs_differ(self, old self)
 
   @needs.push(Need { id: @next_id, name })
   @next_id += 1
@@ -81,12 +95,18 @@ pub fn Sheet.add_need(edit self, name: Str) -> ignorable Int {
 }
 
 pub fn Sheet.rename_need(edit self, id: Int, name: Str) {
+  claim only_needs_differ(self, old self) and @needs.size == old @needs.size
+  claim every at, was in old @needs {
+    @needs[at] == if was.id == id { Need { ..was, name } } else { was }
+  }
+
   at = @needs.find_where(need => need.id == id) else return
   @needs[at].name = name
 }
 
 pub fn Sheet.move_need(edit self, id: Int, to: Size) {
   claim is_permutation(@needs, old @needs)
+  claim only_needs_differ(self, old self)
 
   from = @needs.find_where(need => need.id == id) else return
   moved = @needs.remove(from)
@@ -96,19 +116,50 @@ pub fn Sheet.move_need(edit self, id: Int, to: Size) {
 // The lines that covered the need are still quoted, so they stay.
 pub fn Sheet.remove_need(edit self, id: Int) {
   claim every need in @needs { need.id != id }
-  claim identical(@lines, old @lines)
+  claim @needs == (old @needs).filter(need => need.id != id)
+  claim only_needs_differ(self, old self)
 
   at = @needs.find_where(need => need.id == id) else return
   _ = @needs.remove(at)
 }
 
 pub fn Sheet.set_estimate(edit self, side: Side, need_id: Int, estimate: Estimate?) {
+  claim only_needs_differ(self, old self) and @needs.size == old @needs.size
+  claim every at, was in old @needs {
+    estimates = match side {
+      :a => Pair { a: estimate, b: was.estimates.b }
+      :b => Pair { a: was.estimates.a, b: estimate }
+    }
+
+    @needs[at] == if was.id == need_id { Need { ..was, estimates } } else { was }
+  }
+
   at = @needs.find_where(need => need.id == need_id) else return
   @needs[at].estimates.on(side) = estimate
 }
 
+// Whether a line was kept just as it was entered, apart from its id.
+spec fn is_saved_as(entered: Line, saved: Line, needs: [Need]) -> Bool {
+  saved == Line { ..entered, id: saved.id, need_ids: saved.need_ids }
+    and every need in needs { saved.need_ids.has(need.id) == entered.need_ids.has(need.id) }
+}
+
 // Replaces the line that has this one's id, or else adds it under a new id.
 pub fn Sheet.save_line(edit self, take line: Line) {
+  spec entered = old line
+  spec is_new = every was in old @lines { was.id != entered.id }
+  claim only_lines_differ(self, old self)
+  claim @lines.size == old @lines.size + if is_new { 1 } else { 0 }
+  claim if is_new { is_saved_as(entered, @lines[@lines.size - 1], @needs) }
+  claim every at, was in old @lines {
+    @lines[at].id == was.id
+      and if was.id == entered.id {
+        is_saved_as(entered, @lines[at], @needs)
+      } else {
+        @lines[at] == was
+      }
+  }
+
   line.need_ids.retain(id => id < @next_id)
   if @lines.find_where(other => other.id == line.id) is some(at) {
     @lines[at] = line
@@ -119,6 +170,9 @@ pub fn Sheet.save_line(edit self, take line: Line) {
 }
 
 pub fn Sheet.remove_line(edit self, id: Int) {
+  claim @lines == (old @lines).filter(line => line.id != id)
+  claim only_lines_differ(self, old self)
+
   at = @lines.find_where(line => line.id == id) else return
   _ = @lines.remove(at)
 }

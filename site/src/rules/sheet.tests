@@ -26,6 +26,16 @@ test "saving a line again changes it, and doesn't add another" {
   expect sheet.lines.map(line => line.price) == [950, 700]
 }
 
+test "a change to something that has gone does nothing" {
+  var sheet = roofing()
+  sheet.rename_need(9, "Chimney")
+  sheet.move_need(9, 0)
+  sheet.set_estimate(:a, 9, Estimate { low: 1, high: 2 })
+  sheet.remove_need(9)
+  sheet.remove_line(9)
+  expect sheet == roofing()
+}
+
 test "a need that's removed and added again isn't covered by the old lines" {
   var sheet = roofing()
   sheet.remove_need(sheet.needs[1].id)
