@@ -36,6 +36,11 @@ pub type Sheet {
   claim every i, one in @lines {
     every j, other in @lines { i == j or one.id != other.id }
   }
+  // The map tells a line from a gap by its id.
+  // allow(slow-guard): a person enters these, so there are a few hundred at most.
+  claim every need in @needs {
+    every line in @lines { need.id != line.id }
+  }
   // No line names a need that's yet to be added, so a new need always starts as a gap.
   claim every line in @lines {
     every id in line.need_ids { id < @next_id }

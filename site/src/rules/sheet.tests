@@ -49,3 +49,14 @@ test "a saved sheet reads back, unless its ids clash" {
   expect json.try_decode<Sheet>(saved.replace(`"id":2`, `"id":1`)) is none
   expect json.try_decode<Sheet>("\{}") is none
 }
+
+test "a saved sheet can't be read if a need and a line share an id" {
+  saved = json.encode(roofing())
+  expect saved.contains(`"id":4`)
+  expect json.try_decode<Sheet>(saved.replace(`"id":4`, `"id":2`)) is none
+}
+
+test "a saved sheet can't be read if the next id is in use" {
+  (sound, broken) = each((`"next_id":5`, `"next_id":4`), (`"need_ids":[1]`, `"need_ids":[1,5]`))
+  expect json.try_decode<Sheet>(json.encode(roofing()).replace(sound, broken)) is none
+}

@@ -14,7 +14,7 @@ import ./words { cost_range, estimated_price, money, months, quoted_price, savin
 // A row in a vendor's column is one of their lines, or a need that they leave out.
 type Row = line(Line) | gap(Need)
 
-// Lines and needs are numbered from one counter, so their ids never clash.
+// Sheet claims that no line has a need's id.
 fn Row.id(self) -> Int {
   match self {
     :line(line) => line.id
