@@ -1,4 +1,4 @@
-import ./samples { Entry, generated }
+import ./samples { Entry, generated, gutters, roof, tiles }
 
 test "the arranged groups hold each line and each need once" (entries: List<Entry>) {
   sheet = generated(36, entries)
@@ -8,4 +8,16 @@ test "the arranged groups hold each line and each need once" (entries: List<Entr
   for group in shown {
     expect group.lines.all(line => sheet.needs_of(line).all(need => group.needs.has(need)))
   }
+}
+
+test "lines follow the order of their needs, and a lone line that covers none comes last" {
+  var sheet = roof()
+  sheet.save_line(Line { side: :a, name: "Delivery", price: 50_00 })
+  sheet.move_need(tiles, 2)
+  sheet.move_need(gutters, 1)
+  shown = arrange(sheet)
+  expect shown.map(group => group.needs.map(need => need.name).join(", "))
+    == ["Upkeep", "Gutters, Tiles", ""]
+  expect shown.map(group => group.lines.map(line => line.name).join(", "))
+    == ["Care plan", "Guttering, New roof, Tiling", "Delivery"]
 }

@@ -13,7 +13,7 @@ pub fn Group.cost(self, sheet: Sheet, side: Side, term: Term) -> Cost {
 }
 
 // Whether the group has all that its lines cover, so that none of their prices has to be divided.
-spec fn is_whole(group: Group, needs: [Need]) -> Bool {
+pub spec fn is_whole(group: Group, needs: [Need]) -> Bool {
   every line in group.lines {
     every need in needs {
       if line.covers(need) { group.needs.has(need) }
@@ -21,8 +21,15 @@ spec fn is_whole(group: Group, needs: [Need]) -> Bool {
   }
 }
 
+// A line that covers nothing would tilt the comparison of any needs that it was shown with.
+pub spec fn has_no_strays(group: Group) -> Bool {
+  group.needs.is_empty() or every line in group.lines {
+    any need in group.needs { line.covers(need) }
+  }
+}
+
 // Whether setting the needs in `part` apart from the rest leaves this line in one piece.
-spec fn spares_line(part: Set<Int>, line: Line, needs: [Need]) -> Bool {
+pub spec fn spares_line(part: Set<Int>, line: Line, needs: [Need]) -> Bool {
   every one in needs {
     every other in needs {
       if line.covers(one) and line.covers(other) { part.has(one.id) == part.has(other.id) }
@@ -30,14 +37,14 @@ spec fn spares_line(part: Set<Int>, line: Line, needs: [Need]) -> Bool {
   }
 }
 
-spec fn spares_group(part: Set<Int>, group: Group) -> Bool {
+pub spec fn spares_group(part: Set<Int>, group: Group) -> Bool {
   every one in group.needs {
     every other in group.needs { part.has(one.id) == part.has(other.id) }
   }
 }
 
-spec fn needs_in(groups: [Group]) -> [Need] { groups.flat_map(group => group.needs) }
-spec fn lines_in(groups: [Group]) -> [Line] { groups.flat_map(group => group.lines) }
+pub spec fn needs_in(groups: [Group]) -> [Need] { groups.flat_map(group => group.needs) }
+pub spec fn lines_in(groups: [Group]) -> [Line] { groups.flat_map(group => group.lines) }
 
 pub fn gather(needs: [Need], lines: [Line]) -> List<Group> {
   // Each need and each line is in exactly one group.
@@ -46,6 +53,9 @@ pub fn gather(needs: [Need], lines: [Line]) -> List<Group> {
 
   // No bundle is divided.
   claim every group in result { is_whole(group, needs) }
+
+  // A line that covers no need is kept apart.
+  claim every group in result { has_no_strays(group) }
 
   // No group could be made smaller without dividing one.
   claim every part: Set<Int> {
@@ -74,10 +84,11 @@ fn one_for_each(needs: [Need]) -> List<Group> {
 // claims, which say that this keeps each of the things that `gather` promises.
 fn join_by(line: Line, groups: [Group], needs: [Need]) -> List<Group> {
   proved require is_permutation(needs_in(groups), needs)
-  proved require every group in groups { is_whole(group, needs) }
+  proved require every group in groups { is_whole(group, needs) and has_no_strays(group) }
   claim is_permutation(needs_in(result), needs)
   claim is_permutation(lines_in(result), lines_in(groups) + [line])
   claim every group in result { is_whole(group, needs) }
+  claim every group in result { has_no_strays(group) }
   claim every part: Set<Int> {
     if spares_line(part, line, needs) and every group in groups { spares_group(part, group) } {
       every group in result { spares_group(part, group) }
@@ -94,6 +105,11 @@ fn join_by(line: Line, groups: [Group], needs: [Need]) -> List<Group> {
     invariant is_permutation(lines_in(others) + joined.lines, lines_in(groups[..at]))
     invariant every other in others { groups.has(other) }
     invariant is_whole(joined, needs)
+    invariant joined.needs.is_empty() or any need in joined.needs { line.covers(need) }
+    invariant every held in joined.lines {
+      any need in joined.needs { held.covers(need) }
+    }
+
     invariant every need in needs_in(groups[..at]) {
       if line.covers(need) { joined.needs.has(need) }
     }
@@ -122,9 +138,10 @@ fn join_by(line: Line, groups: [Group], needs: [Need]) -> List<Group> {
   others
 }
 
-// The groups' costs add up to the quote's total, to the cent.
+// Groups that hold each need and each line once add up to the quote's total, to the cent.
 pub proof fn groups_add_up(sheet: Sheet, side: Side, term: Term, groups: List<Group>, total: Cost) {
-  require identical(groups, gather(sheet.needs, sheet.lines))
+  require is_permutation(needs_in(groups), sheet.needs)
+  require is_permutation(lines_in(groups), sheet.lines)
   require total == cost.total(sheet, side, term)
   require every group in groups { group.cost(sheet, side, term) returns _ }
   claim total.quoted == groups.sum(group => group.cost(sheet, side, term).quoted)
@@ -157,5 +174,18 @@ proof fn needs_add_up(groups: [Group], needs: [Need], amount: fn(Need) -> Int) {
   if groups.size > 0 {
     earlier = groups[..groups.size - 1]
     needs_add_up(earlier, needs_in(earlier), amount)
+  }
+}
+
+pub proof fn order_loses_nothing(one: [Group], other: [Group]) {
+  require is_permutation(one, other)
+  claim is_permutation(needs_in(one), needs_in(other))
+  claim is_permutation(lines_in(one), lines_in(other))
+
+  if one.size > 0 {
+    last = one.size - 1
+    at = other.find_where(group => identical(group, one[last])) else return
+    prove identical(other, other[..at] + [one[last]] + other[at + 1..])
+    order_loses_nothing(one[..last], other[..at] + other[at + 1..])
   }
 }
