@@ -20,6 +20,36 @@ pub fn Cost.high(self) -> Int? {
 // Whether this range lies wholly below the other. Ranges that only touch still overlap.
 pub fn Cost.is_below(self, other: Cost) -> Bool { @high() is some(high) and high < other.low() }
 
+// `most` is none while the dearer range has no upper end.
+pub data Saving { least: Int, most: Int? }
+
+spec fn is_within(range: Cost, amount: Int) -> Bool {
+  range.quoted + range.gaps_low <= amount
+    and (range.unpriced > 0 or amount <= range.quoted + range.gaps_high)
+}
+
+// How much less this range comes to than one that's wholly above it.
+pub fn Cost.saving_on(self, dearer: Cost) -> Saving {
+  // Wherever the two totals land, the buyer saves what they were told.
+  claim every own: Int, other: Int {
+    if is_within(self, own) and is_within(dearer, other) {
+      result.least <= other - own and other - own <= (result.most else other - own)
+    }
+  }
+
+  // Neither end is looser than it has to be.
+  claim @quoted + @gaps_high + result.least == dearer.low()
+  claim match result.most {
+    none => dearer.unpriced > 0
+    some(most) => @low() + most == dearer.quoted + dearer.gaps_high
+  }
+
+  Saving {
+    least: dearer.low() - (@high() else panic("the lower range has an upper end")),
+    most: dearer.high().map(high => high - @low()),
+  }
+}
+
 pub fn Cost.without(self, part: Cost) -> Cost {
   Cost {
     quoted: @quoted - part.quoted,

@@ -8,9 +8,36 @@ pub data Stretch { key first: Term, last: Term, verdict: Verdict }
 
 pub fn Stretch.months_from(self, term: Term) -> Int { (term.clamp(@first, @last) - term).abs() }
 
+// Whether each stretch starts as the one before it ends, and at a change of verdict.
+spec fn are_in_step(runs: [Stretch]) -> Bool {
+  every at in 1..runs.size {
+    runs[at].first == runs[at - 1].last + 1 and runs[at].verdict != runs[at - 1].verdict
+  }
+}
+
+pub spec fn is_true_of(sheet: Sheet, run: Stretch) -> Bool {
+  run.first <= run.last and every term: Term {
+    if run.first <= term <= run.last { judge(sheet, term) == run.verdict }
+  }
+}
+
 pub fn stretches(sheet: Sheet, longest: Term) -> List<Stretch> {
+  // Each term is in exactly one stretch, which has that term's own verdict.
+  claim result.size > 0 and result[0].first == 1 and result[result.size - 1].last == longest
+  claim are_in_step(result)
+  claim every run in result { is_true_of(sheet, run) }
+
   var found = List<Stretch>()
   for term in 1..=longest {
+    invariant if found.is_empty() {
+      term == 1
+    } else {
+      found[0].first == 1 and found[found.size - 1].last == term - 1
+    }
+
+    invariant are_in_step(found)
+    invariant every run in found { is_true_of(sheet, run) }
+
     verdict = judge(sheet, term)
     if found.last()?.verdict == verdict {
       found[found.size - 1].last = term

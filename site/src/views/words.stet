@@ -43,9 +43,9 @@ pub fn estimated_price(estimate: Estimate) -> Text {
 
 // How much less the lower of two ranges comes to.
 pub fn saving(lower: Cost, higher: Cost) -> Text {
-  least = higher.low() - (lower.high() else panic("the lower range has an upper end"))
-  most = higher.high() else return "more than {money(least)}"
-  money_range(least, most - lower.low())
+  saved = lower.saving_on(higher)
+  most = saved.most else return "more than {money(saved.least)}"
+  money_range(saved.least, most)
 }
 
 // The sums that the vendor's own paper should end with.
