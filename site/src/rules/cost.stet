@@ -129,3 +129,53 @@ pub fn totals(sheet: Sheet) -> Pair<Cost> {
 
   Pair { a: total(sheet, :a, sheet.term), b: total(sheet, :b, sheet.term) }
 }
+
+// A line that fills one gap takes the place of that gap's estimate, and changes nothing else.
+pub proof fn a_line_replaces_an_estimate(
+  sheet: Sheet,
+  filled: Sheet,
+  gap: Need,
+  line: Line,
+  term: Term,
+) {
+  require sheet.needs.has(gap) and line.need_ids == [gap.id]
+  require identical(filled.needs, sheet.needs) and identical(filled.lines, sheet.lines + [line])
+  require every side: Side {
+    total(sheet, side, term) returns _ and total(filled, side, term) returns _
+  }
+
+  spec was = total(sheet, line.side, term)
+  spec now = total(filled, line.side, term)
+  spec part = gap_cost(sheet, line.side, gap, term)
+  claim now.quoted == was.quoted + line.cost_over(term)
+  claim now.gaps_low == was.gaps_low - part.gaps_low
+  claim now.gaps_high == was.gaps_high - part.gaps_high
+  claim now.unpriced == was.unpriced - part.unpriced
+  claim total(filled, line.side.other(), term) == total(sheet, line.side.other(), term)
+
+  (own, rival, needs) = (line.side, line.side.other(), sheet.needs)
+  at = needs.find(gap) else return
+  prove every need in needs { filled.is_gap(rival, need) == sheet.is_gap(rival, need) }
+  prove every i, need in needs {
+    filled.is_gap(own, need) == (i != at and sheet.is_gap(own, need))
+  }
+
+  sum_differs_at(
+    needs,
+    at,
+    need => estimated(sheet, own, need, term).0,
+    need => estimated(filled, own, need, term).0,
+  )
+  sum_differs_at(
+    needs,
+    at,
+    need => estimated(sheet, own, need, term).1,
+    need => estimated(filled, own, need, term).1,
+  )
+  sum_differs_at(
+    needs,
+    at,
+    need => gap_cost(sheet, own, need, term).unpriced,
+    need => gap_cost(filled, own, need, term).unpriced,
+  )
+}

@@ -3,7 +3,7 @@ import ./billing { Billing, max_months }
 import ./cost { Cost, gap_cost }
 import ./quote { Estimate, Line, Need, Pair, Side }
 import ./sheet { Sheet }
-import ./timeline { Stretch, stretches }
+import ./timeline { Stretch, is_true_of, stretches }
 import ./tipping { Tipping, tipping_points }
 import ./verdict { Verdict, compare, judge }
 
@@ -33,12 +33,49 @@ pub type Subject =
 // Among questions of one weight, `stake` is the cents that say which matters more.
 pub data Question { subject: Subject, weight: Weight, stake: Int = 0 }
 
+// Whether this is a real gap, whose tipping prices come from all the rest of both totals.
+spec fn tips_truly(sheet: Sheet, totals: Pair<Cost>, gap: Gap) -> Bool {
+  rest = totals.on(gap.side).without(gap_cost(sheet, gap.side, gap.need, sheet.term))
+  rival = totals.on(gap.side.other())
+  sheet.needs.has(gap.need)
+    and sheet.is_gap(gap.side, gap.need)
+    and gap.tipping == tipping_points(rest, rival, gap.billing.payments(sheet.term))
+}
+
+// Whether this is a line that no need relies on, and the verdict once its cost is taken off.
+spec fn drops_truly(sheet: Sheet, totals: Pair<Cost>, line: Line, without: Verdict) -> Bool {
+  (own, rival) = (totals.on(line.side), totals.on(line.side.other()))
+  left = own.quoted - line.cost_over(sheet.term)
+  wins = own.unpriced <= 0 and left + own.gaps_high < rival.quoted + rival.gaps_low
+  loses = rival.unpriced <= 0 and rival.quoted + rival.gaps_high < left + own.gaps_low
+  is_right = match without {
+    :winner(side) => if side == line.side { wins } else { loses }
+    else => not wins and not loses
+  }
+
+  is_right and every need in sheet.needs { not line.covers(need) }
+}
+
+spec fn is_truthful(sheet: Sheet, totals: Pair<Cost>, question: Question) -> Bool {
+  opaque
+
+  match question.subject {
+    :gap(gap) => tips_truly(sheet, totals, gap)
+    :extra(line, without) => drops_truly(sheet, totals, line, without)
+    :term(run) => is_true_of(sheet, run)
+  }
+}
+
 pub fn rank_questions(sheet: Sheet) -> List<Question> {
+  claim every question in result { is_truthful(sheet, cost.totals(sheet), question) }
+
   now = judge(sheet, sheet.term)
   if now == :incomplete { return [] }
   totals = cost.totals(sheet)
   var found = List<Question>()
   for side in Side.all {
+    invariant every question in found { is_truthful(sheet, totals, question) }
+
     found.append(gaps_of(sheet, totals, side).filter_map(gap => ask_about_gap(sheet, now, gap)))
   }
 
@@ -49,6 +86,8 @@ pub fn rank_questions(sheet: Sheet) -> List<Question> {
 }
 
 fn gaps_of(sheet: Sheet, totals: Pair<Cost>, side: Side) -> List<Gap> {
+  claim every gap in result { tips_truly(sheet, totals, gap) }
+
   term = sheet.term
   (own, rival) = (totals.on(side), totals.on(side.other()))
   sheet.gaps(side).map(need => {
@@ -59,6 +98,8 @@ fn gaps_of(sheet: Sheet, totals: Pair<Cost>, side: Side) -> List<Gap> {
 }
 
 fn ask_about_gap(sheet: Sheet, now: Verdict, gap: Gap) -> Question? {
+  claim if result is some(question) { identical(question.subject, :gap(gap)) }
+
   // The vendor would lose even if they gave it away.
   if gap.tipping.loses_at(0) { return none }
   subject = Subject.gap(gap)
@@ -81,6 +122,8 @@ fn ask_about_gap(sheet: Sheet, now: Verdict, gap: Gap) -> Question? {
 }
 
 fn ask_about_extra(sheet: Sheet, totals: Pair<Cost>, line: Line) -> Question? {
+  claim if result is some(question) { is_truthful(sheet, totals, question) }
+
   stake = line.cost_over(sheet.term)
   if stake <= 0 or not sheet.needs_of(line).is_empty() { return none }
   if sheet.lines.count(other => other.side == line.side) == 1 { return none }
@@ -92,9 +135,35 @@ fn ask_about_extra(sheet: Sheet, totals: Pair<Cost>, line: Line) -> Question? {
 }
 
 fn ask_about_term(sheet: Sheet, now: Verdict) -> Question? {
+  claim if result is some(question) { question.subject is :term(run) and is_true_of(sheet, run) }
+
   upsets =
     stretches(sheet, max_months).filter(run => run.verdict is :winner(_) and run.verdict != now)
   nearest = try upsets.min_by(run => run.months_from(sheet.term))
   is_nearby = nearest.months_from(sheet.term) <= nearby_months
   Question { subject: :term(nearest), weight: if is_nearby { :new_deal } else { :long_shot } }
+}
+
+// The harm to rule out is that a buyer bargains for a tipping price, enters it as a line, and
+// doesn't get the winner that the question promised.
+pub proof fn an_answer_does_what_was_promised(
+  sheet: Sheet,
+  gap: Gap,
+  answer: Line,
+  answered: Sheet,
+  outcome: Verdict,
+) {
+  require judge(sheet, sheet.term) != :incomplete and tips_truly(sheet, cost.totals(sheet), gap)
+  require answer.side == gap.side and answer.need_ids == [gap.need.id]
+  require answer.billing == gap.billing and answer.free_months == 0
+  require identical(answered.needs, sheet.needs)
+  require identical(answered.lines, sheet.lines + [answer])
+  require outcome == judge(answered, sheet.term)
+  claim (outcome == :winner(gap.side)) == gap.tipping.wins_at(answer.price)
+  claim (outcome == :winner(gap.side.other())) == gap.tipping.loses_at(answer.price)
+
+  (side, rival, term) = (gap.side, gap.side.other(), sheet.term)
+  prove outcome != :incomplete
+  cost.a_line_replaces_an_estimate(sheet, answered, gap.need, answer, term)
+  prove answer.cost_over(term) == answer.price * gap.billing.payments(term)
 }
