@@ -31,6 +31,9 @@ pub fn Row.line(self) -> Line? {
 // Every row that isn't blank gives one result, so that none can go missing unseen.
 pub fn read_rows(text: Str, side: Side, decimal_mark: Str) -> List<Row> {
   claim result.size == with_plain_spaces(text).lines().count(row => not row.is_blank())
+  claim every row in result {
+    if row.line() is some(line) { line.side == side and line.need_ids.is_empty() }
+  }
 
   rows =
     with_plain_spaces(text).lines().filter(row => not row.is_blank()).map(row => Text(row.trim()))

@@ -11,6 +11,11 @@ pub fn preview_of(rows: [Row], reversed: Set<Int>) -> Preview {
   claim result.ticks.size == rows.size
   claim every at, row in rows { reversed.has(at) or result.ticks[at] == (row is :priced(_)) }
 
+  // The buyer has the last word on any row that has a price.
+  claim every at, row in rows {
+    if reversed.has(at) { result.ticks[at] == (row is :doubtful(_, _) | :total(_, _)) }
+  }
+
   // What's added is exactly the lines that the ticked rows show.
   claim result.to_add.map(line => some(line))
     == range_list(0, rows.size).filter(at => result.ticks[at]).map(at => rows[at].line())

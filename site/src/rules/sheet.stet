@@ -174,6 +174,16 @@ pub fn Sheet.save_line(edit self, take line: Line) {
   }
 }
 
+// Adds each of these as a new line, whatever its id.
+pub fn Sheet.add_lines(edit self, added: [Line]) {
+  spec kept = old @lines
+  claim only_lines_differ(self, old self) and @lines.size == kept.size + added.size
+  claim every at, was in kept { @lines[at] == was }
+  claim every at, line in added { is_saved_as(line, @lines[kept.size + at], @needs) }
+
+  for line in added { @save_line(Line { ..line, id: 0 }) }
+}
+
 pub fn Sheet.remove_line(edit self, id: Int) {
   claim @lines == (old @lines).filter(line => line.id != id)
   claim only_lines_differ(self, old self)

@@ -26,6 +26,12 @@ test "saving a line again changes it, and doesn't add another" {
   expect sheet.lines.map(line => line.price) == [950, 700]
 }
 
+test "added lines never take the place of others" {
+  var sheet = roofing()
+  sheet.add_lines(roofing().lines)
+  expect sheet.lines.map(line => line.price) == [900, 700, 900, 700]
+}
+
 test "a change to something that has gone does nothing" {
   var sheet = roofing()
   sheet.rename_need(9, "Chimney")

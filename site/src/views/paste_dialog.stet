@@ -22,7 +22,7 @@ pub view PasteDialog(side: Side, on.close) {
 
   fn add() {
     lines = copy @chosen
-    state.change(sheet => for line in lines { sheet.save_line(line) })
+    state.change(sheet => sheet.add_lines(lines))
     on.close()
   }
 
