@@ -49,7 +49,9 @@ Nothing can check that you've connected the lines correctly, or that your estima
 
 ## Pasting a quote
 
-Each row is read as a description, a price, which is its last number, and perhaps a period. A row that looks like a total starts unticked. One that can't be read that way, such as "Extras" or "Labor $90/hour", is marked "No clear price", and can't be ticked. The sentence under the preview counts every row that won't be added, whatever the reason.
+Each row is read as a description, a price, which is its last number, and perhaps a period. One that can't be read that way, such as "Extras" or "Labor $90/hour", is marked "No clear price", and can't be ticked. So is a "discount" or a "rebate" that has no minus or brackets. The sentence under the preview counts every row that won't be added, whatever the reason.
+
+A row looks like a total, and starts unticked, if its description has one of these as a whole word: total, totals, subtotal, subtotals, balance, due or payable. Tick it if it's a real line, such as "Total care pack".
 
 A row in doubt starts unticked, and shows how it was read and why it's held back. If you tick it, it's added as shown. A row is in doubt when any of these is true:
 
@@ -63,6 +65,8 @@ A row in doubt starts unticked, and shows how it was read and why it's held back
 
 **These rules can't catch everything,** so compare the sums under the preview with the vendor's. These still come up ticked:
 
+- A total in other words, such as "Sum", "Net amount", "Contract price" or "Carried forward", or in another language. No row is checked against the sum of the others.
+- A reduction in other words that has no minus or brackets, such as "Credit $250" or "Trade-in $250".
 - A quote number or a year in a paste with no currency signs, and a number such as "Version 2.1" in any paste.
 - A quantity that isn't followed by an x and then the price, as in "8 access points $390" or "2 x switch $390", and a price per user or per meter.
 - A second sum with no sign or code, as in "Setup 500 plus $50/month", or one that comes before three numbers that multiply out. A lone sign or code midway between two numbers is taken as the second's, which suits "Office 365 USD 300" but not "Setup 500 USD 50".

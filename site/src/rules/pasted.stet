@@ -1,8 +1,15 @@
 // Reads a quote's lines from text that was copied out of a spreadsheet, a PDF or an email.
+import unicode
 import ./amounts { read_amount, with_plain_spaces, without_currency }
 import ./figures { Figure, figures_in, names_currency }
-import ./periods { billing_after_price, billing_in_name, words_in }
+import ./periods { billing_after_price, billing_in_name }
 import ./quote { Line, Side }
+
+const total_words: List<Text> = [
+  "total", "totals", "subtotal", "subtotals", "balance", "due", "payable",
+]
+
+const discount_words: List<Text> = ["discount", "discounts", "rebate", "rebates"]
 
 // Why a row may not mean what it was read as.
 pub table Doubt   | reason: Str {
@@ -41,7 +48,7 @@ pub fn read_rows(text: Str, side: Side, decimal_mark: Str) -> List<Row> {
   rows.map(row => {
     line = read_line(row, side, decimal_mark) else return Row.unread(row)
     found = doubt_about(row, line, decimal_mark, paste_has_currency)
-    if is_total(line.name) { return Row.total(line, found) }
+    if has_word(line.name, total_words) { return Row.total(line, found) }
     if found is some(doubt) { Row.doubtful(line, doubt) } else { Row.priced(line) }
   })
 }
@@ -85,7 +92,7 @@ fn read_line(row: Str, side: Side, decimal_mark: Str) -> Line? {
   price = try read_amount(without_any_currency(amount), decimal_mark)
 
   // Quotes often print a discount with no minus, and it mustn't be added as a charge.
-  if price > 0 and words_in(name).any(word => word is "discount" | "rebate") { return none }
+  if price > 0 and has_word(name, discount_words) { return none }
   Line { side, name, price, billing }
 }
 
@@ -114,6 +121,8 @@ fn cut_before_price(text: Str) -> (Text, Text)? {
 // A pasted currency code may be in lower case, though a typed one may not.
 fn without_any_currency(text: Str) -> Text { without_currency(text.upper_ascii()) }
 
-fn is_total(name: Str) -> Bool {
-  words_in(name).any(word => word is "total" | "subtotal" | "due")
+// Anything but a letter ends a word, as in "**Total**".
+fn has_word(name: Str, wanted: [Text]) -> Bool {
+  words = unicode.split_where(name, c => not unicode.is_letter(c))
+  words.any(word => wanted.has(word.lower_ascii()))
 }

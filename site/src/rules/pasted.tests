@@ -42,6 +42,24 @@ test "a total is told from a line" {
   expect read_rows(each("TOTAL: $5", "Sub-total 5", "Amount due 5"), :a, ".") is [:total(_, none)]
 }
 
+test "a total is held back by any of its words, whatever marks surround them" {
+  name = each("TOTALS", "Balance", "Amount payable", "Subtotals", "Sub-total", "Total", "Now due")
+  for written in [name, "**{name}**", "{name}*", "{name}=", "[{name}]", "{name}…", "{name}____"] {
+    expect read_rows("{written} $12,000", :a, ".") is [:total(_, none)]
+  }
+}
+
+test "a lump sum, or a longer word, isn't taken for a total" {
+  name = each("Lump sum", "Load balancer", "Residue removal", "TotalCare plan", "Union dues")
+  expect added("{name} $12,000") == [(12_000_00, :once)]
+}
+
+test "a discount with no minus isn't added as a charge, whatever marks surround it" {
+  name = each("Discount*", "**Discount**", "Volume discounts", "[REBATE]", "Rebates")
+  expect added("{name} $250") == []
+  expect added("{name} -$250") == [(-250_00, :once)]
+}
+
 test "any text can be pasted" (text: Text) {
   expect read_rows("Setup $5\n{text}", :a, ".") is [:priced(_), ..]
 }
