@@ -16,6 +16,15 @@ pub fn read_amount(typed: Str, decimal_mark: Str) -> Price? {
   read_unsigned(text, decimal_mark)
 }
 
+// A currency sign between digits, as in "8 $390", parts two numbers. A paste's preview shows how
+// those were read, but a field has none, so it refuses them.
+pub fn read_field(typed: Str, decimal_mark: Str) -> Price? {
+  first = try typed.bytes.find_where(byte => byte.is_digit())
+  last = try typed.bytes.find_last_where(byte => byte.is_digit())
+  number = with_plain_spaces(typed.bytes[first..last + 1].utf8_lossy())
+  if without_currency(number) == number { read_amount(typed, decimal_mark) } else { none }
+}
+
 // The text for a field, which `read_amount` reads back in any language.
 pub fn write_amount(cents: Price) -> Text {
   sign = if cents < 0 { "-" } else { "" }

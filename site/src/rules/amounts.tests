@@ -12,7 +12,7 @@ test "amounts are read as people write them" {
     ("($300)", -300_00),
     ("−0.01", -1),
   )
-  expect read_amount(text, ".") == cents
+  expect read_amount(text, ".") == cents and read_field(text, ".") == cents
 }
 
 test "anything doubtful is refused" {
@@ -32,7 +32,7 @@ test "anything doubtful is refused" {
     "10000000000",
     "99999999999999999999",
   )
-  expect read_amount(text, ".") is none
+  expect read_amount(text, ".") is none and read_field(text, ".") is none
 }
 
 test "three digits after a mark depend on the reader's language" {
@@ -42,4 +42,5 @@ test "three digits after a mark depend on the reader's language" {
 test "an amount reads back from its field" (cents: Price) {
   expect read_amount(write_amount(cents), ".") == cents
   expect read_amount(write_amount(cents), ",") == cents
+  expect read_field(write_amount(cents), each(".", ",")) == cents
 }

@@ -3,13 +3,13 @@ import locale
 import text_search
 import unicode
 import widgets/combobox { Option }
-import ../rules/amounts { read_amount }
+import ../rules/amounts { read_field }
 import ../rules/billing { Billing, Price }
 import ../rules/quote { Line }
 import ../rules/sheet { Sheet }
 import ../state
 
-pub fn typed_amount(text: Str) -> Price? { read_amount(text, locale.decimal_mark()) }
+pub fn typed_amount(text: Str) -> Price? { read_field(text, locale.decimal_mark()) }
 
 pub view BillingField(edit billing: Billing) {
   <label>
