@@ -27,6 +27,16 @@ pub fn picked_needs(line: Line) -> List<Option> {
   state.sheet.needs_of(line).map(need => Option { value: "{need.id}", label: need.name })
 }
 
+// Whether the line and the picked needs are still what their ids stand for. Another tab can change
+// them while a form is open, or open a comparison that gives those ids to other things.
+pub fn is_up_to_date(line: Line, picked: [Option]) -> Bool {
+  if line.id != 0 and not state.sheet.lines.has(line) { return false }
+  picked.all(option => {
+    id = option.value.to_int() else return true
+    state.sheet.needs.any(need => need.id == id and need.name == option.label)
+  })
+}
+
 pub fn save_with_needs(line: Line, picked: [Option]) {
   state.change(sheet => {
     need_ids = add_picked(edit sheet, picked)

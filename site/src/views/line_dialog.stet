@@ -4,7 +4,9 @@ import ../rules/amounts { write_amount }
 import ../rules/billing { FreeMonths, max_months }
 import ../rules/quote { Line, Need, Side }
 import ../state
-import ./controls { BillingField, NeedPicker, picked_needs, save_with_needs, typed_amount }
+import ./controls {
+  BillingField, NeedPicker, is_up_to_date, picked_needs, save_with_needs, typed_amount,
+}
 import ./words { vendor }
 
 // What the form starts with. A line that hasn't been saved has the id 0.
@@ -52,6 +54,10 @@ view LineForm(line: Line) {
   fn refuse(reason: Text) { @problem = reason }
 
   fn save() {
+    if not is_up_to_date(line, @picked) {
+      return refuse("Another tab has changed this line or its needs. Cancel, and open it again.")
+    }
+
     if @name.is_blank() { return refuse("Say what the line is for.") }
     cents =
       typed_amount(@price) else return refuse("Enter the price as a number, such as 1250 or 99.50.")

@@ -1,0 +1,45 @@
+import test_tabs { css, open_tab }
+import ../driver { enter, open_with, totals }
+import ../rules/samples { roof }
+
+with test_tabs
+
+const outdated = "Another tab has changed this line or its needs. Cancel, and open it again."
+
+fn open_example_elsewhere() {
+  other = open_tab("/")
+  other.click("Example")
+  other.click("Replace")
+}
+
+// Every comparison numbers its needs and lines from 1, so the form's ids now mean other things.
+test "an open form doesn't overwrite a line of a comparison that another tab has opened" {
+  tab = open_tab("/")
+  tab.click(css(".name", text: "Network fit-out, lump sum"))
+  var sheet = roof()
+  sheet.add_lines(List.filled(10, Line { side: :b, name: "Skip hire", price: 100_00 }))
+  _ = open_with(sheet)
+  tab.click("Save line")
+  expect totals(tab) == ["More than $10,000", "$13,600"] and tab.is_visible(outdated)
+}
+
+test "an open form doesn't cover a need of a comparison that another tab has opened" {
+  tab = open_with(roof())
+  tab.click(css(".box.gap"))
+  tab.click("They've given a price")
+  open_example_elsewhere()
+  enter(tab, "Price", "500")
+  expect totals(tab)[0] == "$89,200 – $106,220" and tab.is_visible(outdated)
+}
+
+test "two tabs can change lines at once, but neither undoes the other's change" {
+  (name, total) = each(("Guttering", "$10,100"), ("Tiling", "$7,100"))
+  first = open_with(roof())
+  second = open_tab("/")
+  first.click(css(".name", text: "Tiling"))
+  second.click(css(".name", text: name))
+  enter(second, "Price", "1500")
+  enter(first, "Price", "5000")
+  expect totals(first)[1] == total and totals(second)[1] == total
+  expect first.is_visible(outdated) == (name == "Tiling")
+}
