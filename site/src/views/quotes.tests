@@ -78,8 +78,11 @@ test "opening a line and saving it changes nothing" {
 test "a price that holds two sums isn't run together" {
   tab = open_quotes()
   tab.click("Change Tiling")
-  enter(tab, "Price", each("8 $390", "$100 $200", "5€50", "1USD2"))
-  expect tab.is_visible("Enter the price as a number, such as 1250 or 99.50.")
+  for typed in ["8 $390", "$100 $200", "5€50", "1USD2"] {
+    enter(tab, "Price", typed)
+    expect tab.is_visible("Enter the price as a number, such as 1250 or 99.50.")
+  }
+
   enter(tab, "Price", "USD 7 000.50")
   expect totals(tab)[1] == "$12,600.50"
 }
