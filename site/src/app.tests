@@ -23,6 +23,14 @@ test "a new term changes the totals, is saved, and can be undone and redone" {
   expect totals(tab)[1] == "$9,600"
 }
 
+test "the last 200 changes can be undone" {
+  set_time_limit(4m)
+  tab = open_with(roof())
+  for draft in 1..=201 { enter(tab, "Title", "Draft {draft}") }
+  for _ in 0..200 { tab.click("Undo") }
+  expect tab.value("Title") == "Draft 1" and tab.is_disabled("Undo")
+}
+
 test "a term that's out of range is turned down" {
   tab = open_with(roof())
   enter(tab, "Contract term in months", each("0", "121", "", "three"))

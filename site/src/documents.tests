@@ -1,6 +1,7 @@
 import test_tabs { css, open_tab }
 import ./driver { enter, headline, open_with, totals }
-import ./rules/samples { roof }
+import ./rules/quote { Estimate }
+import ./rules/samples { roof, roof_with_upkeep }
 
 with test_tabs
 
@@ -55,6 +56,24 @@ test "a saved file opens again, and any other file changes nothing" {
   expect other.value("Title") == "IT for the new office"
   other.type(css("input[type=file]"), "roof.json")
   expect totals(other) == ["More than $10,000", "$12,600"]
+}
+
+test "a file that breaks a rule, or is over 500 KB, isn't opened" {
+  sound = json.encode(roof_with_upkeep(Estimate { low: 100, high: 200 }))
+  tab = open_tab("/")
+  tab.add_file("sound.json", "application/json", sound.pad_end(500_000).bytes)
+  refused = [
+    sound.replace(`"low":100`, `"low":0`),
+    sound.replace(`"id":4`, `"id":3`),
+    sound.replace(`"term":36`, `"term":0`),
+    sound.pad_end(500_001),
+  ]
+  tab.add_file("refused.json", "application/json", refused[each(0..4)].bytes)
+  tab.type(css("input[type=file]"), "refused.json")
+  expect tab.is_visible("That file isn't a comparison that this page can open.")
+  expect tab.is_visible("Made-up example")
+  tab.type(css("input[type=file]"), "sound.json")
+  expect totals(tab) == ["$10,001 – $10,002", "$12,600"]
 }
 
 test "saved work that can't be read is owned up to" {

@@ -1,3 +1,5 @@
+import ./samples { Entry, generated }
+
 fn roofing() -> Sheet {
   var sheet = Sheet()
   tiles = sheet.add_need("Tiles")
@@ -65,4 +67,18 @@ test "a saved sheet can't be read if a need and a line share an id" {
 test "a saved sheet can't be read if the next id is in use" {
   (sound, broken) = each((`"next_id":5`, `"next_id":4`), (`"need_ids":[1]`, `"need_ids":[1,5]`))
   expect json.try_decode<Sheet>(json.encode(roofing()).replace(sound, broken)) is none
+}
+
+test "any sheet reads back as it was saved" (
+  term: Term,
+  entries: List<Entry>,
+  name: Text,
+  currency: Currency,
+) {
+  var sheet = generated(term, entries)
+  sheet.add_need(name)
+  sheet.title = name
+  sheet.vendors.b = name
+  sheet.currency = currency
+  expect json.try_decode<Sheet>(json.encode(sheet)) == sheet
 }

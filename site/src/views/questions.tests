@@ -37,6 +37,12 @@ test "a vendor is sent only their own questions, with no figures" {
   tab.click("Questions")
   tab.click("Copy questions for Kestrel")
   expect tab.copied() == "- What's your firm price to include “Staff training”?"
+  tab.click("Copy questions for Harbor")
+  expect tab.copied() == """
+    - What's your firm price to include “Off-site backup”?
+    - What's your firm price to include “Data migration”?
+    - What's your firm price to include “Meeting room video”?
+    """
 }
 
 test "the gauge shows the tipping price against the estimate" {
@@ -63,4 +69,13 @@ test "there may be nothing worth asking" {
   tab = open_with(sheet)
   tab.click("Questions")
   expect tab.is_visible("No single answer would give you a different winner.")
+}
+
+test "no tipping price is promised while the other gaps could cost anything" {
+  var sheet = roof()
+  sheet.add_need("Skip hire")
+  tab = open_with(sheet)
+  tab.click("Questions")
+  alone = "This answer can't settle it alone."
+  expect tab.texts(css(".consequence")) == [alone, alone, alone]
 }
