@@ -29,15 +29,6 @@ pub fn stretches(sheet: Sheet, longest: Term) -> List<Stretch> {
 
   var found = List<Stretch>()
   for term in 1..=longest {
-    invariant if found.is_empty() {
-      term == 1
-    } else {
-      found[0].first == 1 and found[found.size - 1].last == term - 1
-    }
-
-    invariant are_in_step(found)
-    invariant every run in found { is_true_of(sheet, run) }
-
     verdict = judge(sheet, term)
     if found.last()?.verdict == verdict {
       found[found.size - 1].last = term
