@@ -13,9 +13,9 @@ A first visit shows a made-up example. Press **Start your own**, and work throug
 3. **Gaps.** Give a low and a high estimate for each need that a quote leaves out.
 4. **Side by side.** See the smallest groups that can be compared like for like.
 5. **Over time.** See who would win a shorter or a longer contract.
-6. **Questions.** See what's likeliest to change the winner, and at what price it would. Each vendor's questions can be copied without your estimates.
+6. **Questions.** See what's likeliest to change the winner, and at what price it would. Each vendor's questions can be copied without your estimates, though those decide which are asked and in what order.
 
-The browser keeps one comparison. **Save** and **Open** keep others in files. The last 200 changes can be undone, until the page is reloaded, or another tab makes one.
+The browser keeps one comparison. **Save** and **Open** keep others in files, and Open takes one of up to 500 KB. The last 200 changes can be undone, until the page is reloaded, or another tab makes one. A line's form won't save if another tab has meanwhile changed or removed that line, or renamed or removed one of its needs.
 
 ## The rules, and what's proved
 
@@ -23,16 +23,24 @@ The rules are in site/src/rules, which has no vars or views. These are proved fo
 
 | Rule | What's proved | File |
 |-|-|-|
-| Every quoted cent is counted exactly once | A quote's own total is the sum of its lines over the term, however many needs each covers. Each line and each need is in exactly one group, and the groups add up to the total. | quote, cost, groups |
-| A bundle is never divided | A line's group has every need that the line covers. No group's needs could be split without dividing a line. | groups |
-| An excluded need is never free | A need that a quote doesn't cover either adds more than zero to both ends of its range, or leaves that range with no upper end. A covered need adds no estimate. | sheet, cost |
-| There's no winner while the ranges overlap | Once there's a need and a line from each quote, a winner is named exactly when its highest total is below the other's lowest. It then costs less, whatever each gap comes to within its estimate. | verdict |
+| Every quoted cent is counted exactly once | A quote's own total is the sum of its lines over the term, however many needs each covers. Each line and each need is in exactly one of the map's groups, and their subtotals add up to the summary's total for that vendor. | quote, cost, groups, arrange |
+| A bundle is never divided | On the map, a line's group has every need that the line covers, and a line that covers none is never grouped with a need. No group's needs could be split without dividing a line. | groups, arrange |
+| An excluded need is never free | A need that a quote doesn't cover adds exactly your low and your high for that vendor over the term, both above zero. With no estimate, it leaves the range with no upper end. A covered need adds no estimate. | sheet, cost |
+| There's no winner while the ranges overlap | Once there's a need and a line from each quote, a winner is named exactly when its highest total is below the other's lowest. It then costs less, whatever each gap comes to within its estimate. A group's two subtotals are compared by the same rule. | verdict |
 
-It's also proved that a question's tipping prices are exact to the cent, given the two costs that they're worked out from. Finding those costs is only tested.
+These are proved too, as far as the last column says.
 
-For a paste, it's proved that a marked row is never ticked unless you tick it, that the lines to add are exactly those of the ticked rows, and that every row that isn't blank is either one of those or counted as left out (pasted, preview). Deciding which rows to mark, that a click changes a tick, and putting the lines into the comparison, are only tested.
+| Subject | What's proved | What's only tested |
+|-|-|-|
+| The saving (cost) | It runs from the least to the most that the two ranges could differ by. | That it's given the winner's range and the loser's. |
+| Other terms (timeline) | Each term is in exactly one stretch, which has that term's own verdict. | The chart. |
+| Questions (questions, tipping) | What a question says would happen is true. A line for just that gap, billed as the question says, wins or loses at the tipping prices to the cent. The verdict without an extra line, or on another term, is right. | Which questions are asked, their order, and what's copied for a vendor. |
+| Editing (sheet) | Adding, changing or removing a line, a need or an estimate does just that, and leaves the rest as it was. Moving a need loses nothing. No two needs or lines share an id. | Where a moved need lands, reading typed amounts, and that each form asks for the right change. |
+| Pasting (pasted, preview, sheet) | A marked row is ticked only if you tick it. The lines to add are exactly those of the ticked rows, for that vendor, and every other row that isn't blank is counted as left out. Each is added once, as it was read, and no other line changes. | How a row is read, which rows are marked, and that the tick boxes and the Add button pass on the right things. |
 
-**These are only tested:** which questions are asked and in what order; putting the groups in order for the screen; the list of who wins each term; reading typed amounts and pasted lines; editing, saving, files and undo; and all that's drawn. Page tests read the figures, bars, wires and bands back, and compare them with sums worked out by hand.
+**These are only tested too:** saving, files, undo and two tabs at once; that the page hands the open comparison and its term to the rules; and all that's drawn, including the lists of each vendor's lines and gaps. Page tests read the figures, bars, wires and bands back, and compare them with sums worked out by hand. For generated comparisons, they add up the map and compare it with the summary and its verdict. The totals are also compared with a plain model that pays month by month.
+
+**These are checked as the page runs:** a saved comparison or a file is refused if its ids clash, an estimate is free or upside down, or a price or the term is out of range. A sum that overflowed would stop the calculation, and not give a wrong figure. It isn't proved that a calculation always returns.
 
 Nothing can check that you've connected the lines correctly, or that your estimates are good.
 
@@ -44,6 +52,7 @@ Nothing can check that you've connected the lines correctly, or that your estima
 - A need is a gap whether the vendor excludes it or just doesn't mention it. Any connected line covers it in full, so make two needs of one that's partly covered.
 - A line that covers no need, such as delivery or a discount, still counts, and is shown apart.
 - A quarter or a year that has begun is paid in full. A fee can start after some free months.
+- A typed amount that could be two sums, such as "$100 $200", is refused.
 - Terms run from 1 to 120 months, and a price is under ten billion. There's no tax, inflation or discounting, and changing the currency converts nothing.
 - Questions are ranked by a rule, and not by probabilities. First come unpriced gaps; then gaps where a price within your estimate would settle it; then dropping an unconnected line, or a term within a year of yours; then the widest other estimates; and last the long shots.
 
