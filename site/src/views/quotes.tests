@@ -1,6 +1,7 @@
 import test_tabs { BrowserTab, css, open_tab, role }
 import ../driver { enter, headline, open_with, totals }
-import ../rules/samples { roof }
+import ../rules/quote { Estimate }
+import ../rules/samples { gutters, roof, roof_with_upkeep, tiles }
 
 with test_tabs
 
@@ -85,4 +86,13 @@ test "a price that holds two sums isn't run together" {
 
   enter(tab, "Price", "USD 7 000.50")
   expect totals(tab)[1] == "$12,600.50"
+}
+
+test "a need that's left with only a discount is a gap" {
+  var sheet = roof_with_upkeep(Estimate { low: 1_000_00, high: 1_500_00 })
+  sheet.save_line(Line { side: :b, name: "Discount", price: -500_00, need_ids: [tiles, gutters] })
+  tab = open_with(sheet)
+  tab.click("Quotes")
+  tab.click("Remove Guttering")
+  expect totals(tab)[1] == "More than $10,100" and headline(tab) == "No winner yet"
 }
