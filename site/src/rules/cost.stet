@@ -79,6 +79,11 @@ pub fn gap_cost(sheet: Sheet, side: Side, need: Need, term: Term) -> Cost {
   claim sheet.is_gap(side, need) == (result.gaps_low > 0 or result.unpriced > 0)
   claim sheet.is_gap(side, need) or result.gaps_high == 0
 
+  // A need adds nothing only if the vendor has put a price on it, even if that's 0.
+  claim result.gaps_low > 0 or result.unpriced > 0 or any line in sheet.lines {
+    line.side == side and line.need_ids.has(need.id) and line.price >= 0
+  }
+
   // It adds the buyer's estimate for this vendor, and not a cent more or less.
   claim (result.gaps_low, result.gaps_high) == estimated(sheet, side, need, term)
   spec is_unpriced = sheet.is_gap(side, need) and need.estimates.on(side) is none
