@@ -25,7 +25,7 @@ The rules are in site/src/rules, which has no vars or views. These are proved fo
 |-|-|-|
 | Every quoted cent is counted exactly once | A quote's own total is the sum of its lines over the term, however many needs each covers. Each line and each need is in exactly one of the map's groups, and their subtotals add up to the summary's total for that vendor. | quote, cost, groups, arrange |
 | A bundle is never divided | On the map, a line's group has every need that the line covers, and a line that covers none is never grouped with a need. No group's needs could be split without dividing a line. | groups, arrange |
-| An excluded need is never free | A need that a quote doesn't cover adds exactly your low and your high for that vendor over the term, both above zero. With no estimate, it leaves the range with no upper end. A covered need adds no estimate. | sheet, cost |
+| An excluded need is never free | A need that a quote doesn't cover adds exactly your low and your high for that vendor over the term, both above zero. With no estimate, it leaves the range with no upper end. A need adds nothing only if it's connected to one of that vendor's lines whose price is 0 or more. | sheet, cost |
 | There's no winner while the ranges overlap | Once there's a need and a line from each quote, a winner is named exactly when its highest total is below the other's lowest. It then costs less, whatever each gap comes to within its estimate. A group's two subtotals are compared by the same rule. | verdict |
 
 These are proved too, as far as the last column says.
@@ -34,7 +34,7 @@ These are proved too, as far as the last column says.
 |-|-|-|
 | The saving (cost) | It runs from the least to the most that the two ranges could differ by. | That it's given the winner's range and the loser's. |
 | Other terms (timeline) | Each term is in exactly one stretch, which has that term's own verdict. | The chart. |
-| Questions (questions, tipping) | What a question says would happen is true. A line for just that gap, billed as the question says, wins or loses at the tipping prices to the cent. The verdict without an extra line, or on another term, is right. | Which questions are asked, their order, and what's copied for a vendor. |
+| Questions (questions, tipping) | What a question says would happen is true. A line for just that gap, at 0 or more and billed as the question says, wins or loses at the tipping prices to the cent. The verdict without an extra line, or on another term, is right. | Which questions are asked, their order, and what's copied for a vendor. |
 | Editing (sheet) | Adding, changing or removing a line, a need or an estimate does just that, and leaves the rest as it was. Moving a need loses nothing. No two needs or lines share an id. | Where a moved need lands, reading typed amounts, and that each form asks for the right change. |
 | Pasting (pasted, preview, sheet) | A marked row is ticked only if you tick it. The lines to add are exactly those of the ticked rows, for that vendor, and every other row that isn't blank is counted as left out. Each is added once, as it was read, and no other line changes. | How a row is read, which rows are marked, and that the tick boxes and the Add button pass on the right things. |
 
@@ -49,7 +49,8 @@ Nothing can check that you've connected the lines correctly, or that your estima
 - Ranges that only touch count as overlapping, so a tie has no winner.
 - An estimate's low has to be above zero. If a vendor includes something at no charge, connect it to one of their lines, or add a line for 0.
 - A quote with an unpriced gap can't win. It can lose, if it already costs more without that gap.
-- A need is a gap whether the vendor excludes it or just doesn't mention it. Any connected line covers it in full, so make two needs of one that's partly covered.
+- A need is a gap whether the vendor excludes it or just doesn't mention it. Any connected line covers it in full, unless it's a discount, so make two needs of one that's partly covered.
+- A discount, which is any line below zero, is grouped with the needs that it's connected to, but doesn't close a gap. For a buy-back that includes the work, add a line for 0 too.
 - A line that covers no need, such as delivery or a discount, still counts, and is shown apart.
 - A quarter or a year that has begun is paid in full. A fee can start after some free months.
 - A typed amount that could be two sums, such as "$100 $200", is refused.

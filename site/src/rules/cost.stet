@@ -143,7 +143,7 @@ pub proof fn a_line_replaces_an_estimate(
   line: Line,
   term: Term,
 ) {
-  require sheet.needs.has(gap) and line.need_ids == [gap.id]
+  require sheet.needs.has(gap) and line.need_ids == [gap.id] and line.price >= 0
   require identical(filled.needs, sheet.needs) and identical(filled.lines, sheet.lines + [line])
   require every side: Side {
     total(sheet, side, term) returns _ and total(filled, side, term) returns _

@@ -25,7 +25,7 @@ fn plain_total(sheet: Sheet, side: Side) -> Cost {
   for line in sheet.lines {
     if line.side != side { continue }
     sum.quoted += paid_by_month(line.price, line.billing, line.free_months, sheet.term)
-    covered.extend(line.need_ids)
+    if line.price >= 0 { covered.extend(line.need_ids) }
   }
 
   for need in sheet.needs {

@@ -154,7 +154,7 @@ pub proof fn an_answer_does_what_was_promised(
   outcome: Verdict,
 ) {
   require judge(sheet, sheet.term) != :incomplete and tips_truly(sheet, cost.totals(sheet), gap)
-  require answer.side == gap.side and answer.need_ids == [gap.need.id]
+  require answer.side == gap.side and answer.need_ids == [gap.need.id] and answer.price >= 0
   require answer.billing == gap.billing and answer.free_months == 0
   require identical(answered.needs, sheet.needs)
   require identical(answered.lines, sheet.lines + [answer])

@@ -56,6 +56,9 @@ test "entering a firm price gives the verdict that its question promised" (
           need_ids: [gap.need.id],
         })
 
+        // A discount isn't a price for the need, so it leaves the question open.
+        expect answered.is_gap(gap.side, gap.need) == (price < 0)
+        if price < 0 { continue }
         verdict = judge(answered, term)
         expect (verdict == :winner(gap.side)) == gap.tipping.wins_at(price)
         expect (verdict == :winner(gap.side.other())) == gap.tipping.loses_at(price)

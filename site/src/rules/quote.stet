@@ -57,6 +57,8 @@ Line is Json
 
 pub fn Line.covers(self, need: Need) -> Bool { @need_ids.has(need.id) }
 
+pub fn Line.is_discount(self) -> Bool { @price < 0 }
+
 pub fn Line.payments(self, term: Term) -> Int { @billing.payments(max(term - @free_months, 0)) }
 
 pub fn Line.cost_over(self, term: Term) -> Int {

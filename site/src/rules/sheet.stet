@@ -61,10 +61,13 @@ pub fn Sheet.lines_of(self, side: Side) -> List<Line> { @lines.filter(line => li
 pub fn Sheet.needs_of(self, line: Line) -> List<Need> { @needs.filter(need => line.covers(need)) }
 
 // A gap is a need that none of a quote's lines covers, whether it's excluded or never mentioned.
+// A discount is grouped with the needs that it's for, but doesn't supply them.
 pub fn Sheet.is_gap(self, side: Side, need: Need) -> Bool {
-  claim result == every line in @lines { line.side != side or not line.need_ids.has(need.id) }
+  claim result == every line in @lines {
+    line.side != side or not line.need_ids.has(need.id) or line.price < 0
+  }
 
-  not @lines.any(line => line.side == side and line.covers(need))
+  not @lines.any(line => line.side == side and line.covers(need) and not line.is_discount())
 }
 
 pub fn Sheet.gaps(self, side: Side) -> List<Need> { @needs.filter(need => @is_gap(side, need)) }

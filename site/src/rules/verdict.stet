@@ -45,7 +45,9 @@ pub fn judge(sheet: Sheet, term: Term) -> Verdict {
 
 // Whether a buyer who took this quote could end up paying `extra` for this need.
 spec fn could_pay(sheet: Sheet, side: Side, term: Term, need: Need, extra: Int) -> Bool {
-  if any line in sheet.lines { line.side == side and line.need_ids.has(need.id) } {
+  if any line in sheet.lines {
+    line.side == side and line.need_ids.has(need.id) and line.price >= 0
+  } {
     return extra == 0
   }
 

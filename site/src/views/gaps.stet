@@ -40,6 +40,7 @@ pub view Gaps() {
 view GapCard(side: Side, need: Need) {
   live estimate = need.estimates.on(side)
   live own_lines = state.sheet.lines_of(side)
+  live charges = @own_lines.filter(line => not line.is_discount())
 
   fn include_in(line: Line) {
     state.change(sheet => sheet.save_line(Line { ..line, need_ids: line.need_ids + [need.id] }))
@@ -67,11 +68,16 @@ view GapCard(side: Side, need: Need) {
       saved={@estimate}
       hint={yardstick(side.other(), need)}
     />
+    if @own_lines.first_where(line => line.covers(need)) is some(discount) {
+      <p class="muted">
+        "“{discount.name}” only takes money off. If this is included, give it a price of 0."
+      </p>
+    }
     <div class="row">
       <button class="small" on.click={add_line_for(side, need)}>"They've given a price"</button>
-      <menus.Menu class="small" disabled={@own_lines.is_empty()}>
+      <menus.Menu class="small" disabled={@charges.is_empty()}>
         view label() { "It's already in a line…" }
-        for line in @own_lines {
+        for line in @charges {
           <menus.MenuItem on.click={include_in(line)}>{line.name}</menus.MenuItem>
         }
       </menus.Menu>
@@ -81,8 +87,8 @@ view GapCard(side: Side, need: Need) {
 
 // The other quote is a guide only if it prices the need by itself. A share of a bundle is a guess.
 fn yardstick(other: Side, need: Need) -> Text {
+  if state.sheet.is_gap(other, need) { return "{vendor(other)} leaves this out too." }
   lines = state.sheet.lines_of(other).filter(line => line.covers(need))
-  if lines.is_empty() { return "{vendor(other)} leaves this out too." }
   if lines.first_where(line => state.sheet.needs_of(line).size > 1) is some(bundle) {
     return "{vendor(other)} bundles this in “{bundle.name}”, so it has no price of its own there."
   }

@@ -74,3 +74,15 @@ test "a bundle is never offered as a guide to a price" {
     "Kestrel charges $5,350 for this alone, over 36 months.",
   ]
 }
+
+test "a discount is no guide to a price, and no place to put a gap" {
+  var sheet = roof()
+  skip_hire = sheet.add_need("Skip hire")
+  sheet.save_line(Line { side: :b, name: "Own skip", price: -200_00, need_ids: [skip_hire] })
+  tab = open_with(sheet)
+  tab.click("Gaps 3 to price")
+  expect tab.texts(css(".hint"))[1..] == ["Birch leaves this out too.", "Ash leaves this out too."]
+  expect tab.has_text(css(".side-b .gap-card"), "“Own skip” only takes money off.")
+  tab.click(css(".side-b button", text: "It's already in a line…"))
+  expect tab.texts(role(:menuitem)) == ["Tiling", "Guttering", "Care plan"]
+}
