@@ -120,3 +120,10 @@ test "on a phone, a row's reasons leave room for its name" {
   expect tab.bounding_box(css(".paste li label")).width >= 140.0
   expect not tab.overflows_horizontally(css(".paste ul"))
 }
+
+test "a row stays unticked when another row is corrected" {
+  tab = paste("Skip hire $30\nOptional weathervane $900")
+  tab.click("Optional weathervane")
+  tab.type(css("textarea"), "Skip hire $300\nOptional weathervane $900")
+  expect tab.texts(css(".tally")) == ["1 line, for $300 once. 1 row won't be added."]
+}
