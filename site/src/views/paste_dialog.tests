@@ -127,3 +127,40 @@ test "a row stays unticked when another row is corrected" {
   tab.type(css("textarea"), "Skip hire $300\nOptional weathervane $900")
   expect tab.texts(css(".tally")) == ["1 line, for $300 once. 1 row won't be added."]
 }
+
+// The first starts ticked, the second doesn't, and the third does only when it's alone.
+table Sample | label: Str        | price: Str {
+  skip_hire  | "Skip hire"       | "$300"
+  cleaning   | "Weekly cleaning" | "$170"
+  alarm      | "Alarm"           | "10"
+}
+
+test "a row keeps the buyer's tick, wherever it moves and whatever is around it" {
+  chosen = Sample.all[each(0..3)]
+  [one, other] = Sample.all.filter(row => row != chosen) else panic("there are three samples")
+  texts: List<List<Sample>> = [
+    [chosen],
+    [one, chosen],
+    [chosen, other],
+    [other, one, chosen],
+    [one],
+  ]
+  written = texts.map(rows => rows.map(row => "{row.label} {row.price}").join("\n"))
+  tab = paste(written[each(0, 3)])
+  tab.click(chosen.label)
+  wanted = tab.is_checked(chosen.label)
+  for at, rows in texts {
+    tab.type(css("textarea"), written[at])
+    for row in rows {
+      at_first = row == :skip_hire or rows == [:alarm]
+      expect tab.is_checked(row.label) == if row == chosen { wanted } else { at_first }
+    }
+  }
+}
+
+test "a row that's pasted twice can be unticked once" {
+  tab = paste("Skip hire $300\nSkip hire $300")
+  tab.click(css(".paste li:last-child input"))
+  tab.type(css("textarea"), "Alarm $10\nSkip hire $300\nSkip hire $300")
+  expect tab.texts(css(".tally")) == ["2 lines, for $310 once. 1 row won't be added."]
+}
