@@ -59,7 +59,7 @@ Nothing can check that you've connected the lines correctly, or that your estima
 
 ## Pasting a quote
 
-Each row is read as a description, a price, which is its last number, and perhaps a period. One that can't be read that way, such as "Extras" or "Labor $90/hour", is marked "No clear price", and can't be ticked. So is a "discount" or a "rebate" that has no minus or brackets. The sentence under the preview counts every row that won't be added, whatever the reason.
+Each row is read as a description, a price, which is its last number, and perhaps a period. One that can't be read that way, such as "Extras" or "Labor $90/hour", is marked "No clear price", and can't be ticked. So is a "discount" or a "rebate" that has no minus or brackets. The sentence under the preview counts every row that won't be added, whatever the reason. A row keeps the tick that you gave it while you correct the others.
 
 A row looks like a total, and starts unticked, if its description has one of these as a whole word: total, totals, subtotal, subtotals, balance, due or payable. Tick it if it's a real line, such as "Total care pack".
 

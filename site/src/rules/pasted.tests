@@ -1,9 +1,10 @@
-import ./preview { preview_of }
+import ./preview { Choices, preview_of }
 import ./billing { Billing }
 
 // What a paste adds if the buyer touches no tick.
 fn added(text: Str) -> List<(Int, Billing)> {
-  preview_of(read_rows(text, :a, "."), Set()).to_add.map(line => (Int(line.price), line.billing))
+  preview_of(read_rows(text, :a, "."), Choices()).to_add
+    .map(line => (Int(line.price), line.billing))
 }
 
 test "a row is a description, a price and perhaps a period" {

@@ -5,15 +5,54 @@ import ./quote { Line }
 // `ticks` has a place for each row, and `left_out` counts the rows that won't be added.
 pub data Preview { ticks: List<Bool>, to_add: List<Line>, left_out: Int }
 
-// `reversed` has the positions of the rows whose tick the buyer has reversed.
-pub fn preview_of(rows: [Row], reversed: Set<Int>) -> Preview {
-  // Only a plainly priced row is ever ticked without the buyer's doing.
-  claim result.ticks.size == rows.size
-  claim every at, row in rows { reversed.has(at) or result.ticks[at] == (row is :priced(_)) }
+// The ticks that the buyer has set. Each goes by the line that its row shows, and then by which of
+// the rows that show that line it is, so it stays with the row while the text around it changes.
+pub type Choices { ticks: Map<Line, Map<Int, Bool>> }
 
-  // The buyer has the last word on any row that has a price.
+pub fn Choices.new() -> Choices { Choices { ticks: Map() } }
+
+fn Choices.get(self, rows: [Row], at: Int) -> Bool? {
+  line = try rows[at].line()
+  (try @ticks.get(line)).get(repeats(rows[..at], line))
+}
+
+pub fn Choices.set(edit self, rows: [Row], at: Int, is_wanted: Bool) {
+  claim rows[at].line() is none or @get(rows, at) == is_wanted
+  claim every other in 0..rows.size { other == at or @get(rows, other) == old @get(rows, other) }
+
+  line = rows[at].line() else return
+  prove every other in 0..rows.size {
+    if other != at and rows[other].line() == line {
+      repeats(rows[..other], line) != repeats(rows[..at], line)
+    }
+  } by {
+    repeats_grow(rows, min(other, at), max(other, at), line)
+  }
+
+  @ticks.get_or_insert(line, Map())[repeats(rows[..at], line)] = is_wanted
+}
+
+fn repeats(rows: [Row], line: Line) -> Int { rows.count(row => row.line() == line) }
+
+proof fn repeats_grow(rows: [Row], upper: Int, lower: Int, line: Line) {
+  require 0 <= upper <= lower < rows.size
+  claim repeats(rows[..upper], line) <= repeats(rows[..lower], line)
+  claim if upper < lower and rows[upper].line() == line {
+    repeats(rows[..upper], line) < repeats(rows[..lower], line)
+  }
+
+  if upper < lower { repeats_grow(rows, upper, lower - 1, line) }
+}
+
+pub fn preview_of(rows: [Row], choices: Choices) -> Preview {
+  claim result.ticks.size == rows.size
   claim every at, row in rows {
-    if reversed.has(at) { result.ticks[at] == (row is :doubtful(_, _) | :total(_, _)) }
+    match choices.get(rows, at) {
+      // Only a plainly priced row is ever ticked without the buyer's doing.
+      none => result.ticks[at] == (row is :priced(_))
+      // The buyer has the last word on any row that has a price.
+      some(is_wanted) => result.ticks[at] == is_wanted
+    }
   }
 
   // What's added is exactly the lines that the ticked rows show.
@@ -23,19 +62,11 @@ pub fn preview_of(rows: [Row], reversed: Set<Int>) -> Preview {
   // No row goes missing unseen.
   claim result.to_add.size + result.left_out == rows.size
 
-  ticks = List.filled_by(rows.size, at => is_ticked(rows[at], reversed.has(at)))
+  ticks = List.filled_by(rows.size, at => choices.get(rows, at) else (rows[at] is :priced(_)))
   var to_add = List<Line>()
   for at, row in rows {
     if ticks[at] and row.line() is some(line) { to_add.push(line) }
   }
 
   Preview { ticks, to_add, left_out: rows.size - to_add.size }
-}
-
-fn is_ticked(row: Row, is_reversed: Bool) -> Bool {
-  match row {
-    :priced(_) => not is_reversed
-    :doubtful(_, _) | :total(_, _) => is_reversed
-    :unread(_) => false
-  }
 }

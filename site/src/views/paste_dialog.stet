@@ -2,23 +2,17 @@
 import locale
 import widgets/dialog
 import ../rules/pasted { Row, read_rows }
-import ../rules/preview { preview_of }
+import ../rules/preview { Choices, preview_of }
 import ../rules/quote { Side }
 import ../state
 import ./words { as_quoted, quoted_price, vendor }
 
 pub view PasteDialog(side: Side, on.close) {
   var text = ""
-
-  // The rows whose tick the buyer has reversed, by their position in the text.
-  var reversed = Set<Int>()
+  var choices = Choices()
   live rows = read_rows(@text, side, locale.decimal_mark())
-  live shown = preview_of(@rows, @reversed)
+  live shown = preview_of(@rows, @choices)
   live chosen = @shown.to_add
-
-  fn reverse_tick(at: Int) {
-    if @reversed.has(at) { @reversed.swap_remove(at) } else { @reversed.add(at) }
-  }
 
   fn add() {
     lines = copy @chosen
@@ -35,13 +29,16 @@ pub view PasteDialog(side: Side, on.close) {
           autofocus
           placeholder="Installation  $2,400\nSupport  $85 a month"
           value={edit @text}
-          on.input={@reversed.clear()}
         ></textarea>
       </label>
       <ul hidden={@rows.is_empty()}>
         for at, row in @rows key at {
           <li>
-            <PastedRow row={row} is_ticked={@shown.ticks[at]} on.tick={reverse_tick(at)}/>
+            <PastedRow
+              row={row}
+              is_ticked={@shown.ticks[at]}
+              on.tick={@choices.set(@rows, at, value)}
+            />
           </li>
         }
       </ul>
@@ -59,10 +56,12 @@ pub view PasteDialog(side: Side, on.close) {
   </dialog.AlertDialog>
 }
 
-view PastedRow(row: Row, is_ticked: Bool, on.tick) {
+view PastedRow(row: Row, is_ticked: Bool, on.tick: Bool) {
   match row {
     :priced(line) | :doubtful(line, _) | :total(line, _) => {
-      <label><input type="checkbox" checked={is_ticked} on.change={on.tick()}/>{line.name}</label>
+      <label>
+        <input type="checkbox" checked={is_ticked} on.change={on.tick(checked)}/>{line.name}
+      </label>
       if row is :total(_, _) { <span class="badge warning">"Looks like a total"</span> }
       if row is :doubtful(_, doubt) | :total(_, some(doubt)) {
         <span class="badge warning">{doubt.reason}</span>

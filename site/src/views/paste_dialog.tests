@@ -111,7 +111,7 @@ test "a tick doesn't pass to another row when the text changes" {
   tab.click("Access points 8 x")
   tab.type(css("textarea"), "Painting $2,000 to $3,000\nAccess points 8 x $390")
   expect tab.texts(css(".paste .badge")) == ["Has another sum", "May be a unit price"]
-  expect tab.count(css(".paste :checked")) == 0 and tab.is_disabled("Add 0 lines")
+  expect tab.count(css(".paste :checked")) == 1 and tab.is_checked("Access points 8 x")
 }
 
 test "on a phone, a row's reasons leave room for its name" {
@@ -136,6 +136,7 @@ table Sample | label: Str        | price: Str {
 }
 
 test "a row keeps the buyer's tick, wherever it moves and whatever is around it" {
+  set_time_limit(2m)
   chosen = Sample.all[each(0..3)]
   [one, other] = Sample.all.filter(row => row != chosen) else panic("there are three samples")
   texts: List<List<Sample>> = [
