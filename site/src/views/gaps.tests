@@ -1,6 +1,6 @@
 import test_tabs { BrowserTab, css, open_tab, role }
 import ../driver { enter, headline, open_with, totals }
-import ../rules/samples { roof }
+import ../rules/samples { roof, roof_with_upkeep }
 
 with test_tabs
 
@@ -85,4 +85,12 @@ test "a discount is no guide to a price, and no place to put a gap" {
   expect tab.has_text(css(".side-b .gap-card"), "“Own skip” only takes money off.")
   tab.click(css(".side-b button", text: "It's already in a line…"))
   expect tab.texts(role(:menuitem)) == ["Tiling", "Guttering", "Care plan"]
+}
+
+test "a monthly estimate that's cleared and typed again is still monthly" {
+  tab = open_with(roof_with_upkeep(Estimate { low: 80_00, high: 90_00, billing: :monthly }))
+  tab.click("Gaps")
+  estimate(tab, "", "")
+  estimate(tab, "100", "120")
+  expect totals(tab)[0] == "$13,600 – $14,320" and headline(tab) == "Birch is cheaper"
 }
