@@ -25,7 +25,7 @@ pub fn roof() -> Sheet {
   sheet
 }
 
-pub fn roof_with_upkeep(estimate: Estimate) -> Sheet {
+pub fn roof_with_upkeep(estimate: Estimate?) -> Sheet {
   var sheet = roof()
   sheet.set_estimate(:a, upkeep, estimate)
   sheet

@@ -1,3 +1,4 @@
+import json
 import test_tabs { BrowserTab, css, open_tab, role }
 import ../driver { enter, headline, open_with, totals }
 import ../rules/samples { roof, roof_with_upkeep }
@@ -93,4 +94,36 @@ test "a monthly estimate that's cleared and typed again is still monthly" {
   estimate(tab, "", "")
   estimate(tab, "100", "120")
   expect totals(tab)[0] == "$13,600 – $14,320" and headline(tab) == "Birch is cheaper"
+}
+
+type Keying = low(u8?) | high(u8?) | paid(Billing)
+type Keyings = List<Keying> where it.size <= 6
+
+test "an estimate is what the buyer last put in each of its fields" (keyings: Keyings) {
+  set_time_limit(2m)
+  var low: u8? = 1, high: u8? = 200, billing = Billing.yearly
+  var expected: Estimate? = Estimate { low: 1_00, high: 200_00, billing }
+  tab = open_with(roof_with_upkeep(expected))
+  tab.click("Gaps")
+  for keying in keyings {
+    match keying {
+      :low(dollars) => low = dollars
+      :high(dollars) => high = dollars
+      :paid(choice) => billing = choice
+    }
+
+    match keying {
+      :low(dollars) => enter(tab, "Low", dollars.map(sum => "{sum}") else "")
+      :high(dollars) => enter(tab, "High", dollars.map(sum => "{sum}") else "")
+      :paid(choice) => tab.type("Paid", choice.label)
+    }
+
+    if low is none and high is none { expected = none }
+    if low is some(least) and high is some(most) and 0 < least <= most {
+      expected = Estimate { low: Int(least) * 100, high: Int(most) * 100, billing }
+    }
+
+    expect tab.stored(:local, "sheet") == json.encode(roof_with_upkeep(expected))
+    expect tab.value("Paid") == billing.name
+  }
 }
