@@ -127,7 +127,7 @@ view EstimateFields(side: Side, need_id: Int, saved: Estimate?, hint: Str) {
 
     @low = saved.map(estimate => write_amount(estimate.low)) else ""
     @high = saved.map(estimate => write_amount(estimate.high)) else ""
-    @billing = saved?.billing else :once
+    if saved is some(estimate) { @billing = estimate.billing }
     @problem = none
   }
 
