@@ -96,3 +96,13 @@ test "a need that's left with only a discount is a gap" {
   tab.click("Remove Guttering")
   expect totals(tab)[1] == "More than $10,100" and headline(tab) == "No winner yet"
 }
+
+test "typing a need's whole name connects that need, and not a longer one" {
+  var sheet = roof()
+  for name in ["Phone support", "Support"] { sheet.add_need(name) }
+  tab = open_with(sheet)
+  tab.click("Quotes")
+  enter(tab, "Needs covered by New roof", "Support")
+  tab.click("Next: Gaps")
+  expect tab.texts(css(".side-a .gap-card h3")) == ["Upkeep", "Phone support"]
+}
