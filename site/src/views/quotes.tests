@@ -1,7 +1,9 @@
+import json
 import test_tabs { BrowserTab, css, open_tab, role }
 import ../driver { enter, headline, open_with, totals }
 import ../rules/quote { Estimate }
 import ../rules/samples { gutters, roof, roof_with_upkeep, tiles }
+import ../rules/sheet { Sheet }
 
 with test_tabs
 
@@ -105,4 +107,22 @@ test "typing a need's whole name connects that need, and not a longer one" {
   enter(tab, "Needs covered by New roof", "Support")
   tab.click("Next: Gaps")
   expect tab.texts(css(".side-a .gap-card h3")) == ["Upkeep", "Phone support"]
+}
+
+test "each need is picked by its own name, however the names nest and are ordered" {
+  set_time_limit(2m)
+  names: List<Text> = ["Café phone support", "Phone support", "Support", "Café", "Cafe"]
+  listed = each(names, names.reversed())
+  var sheet = roof()
+  for name in listed { sheet.add_need(name) }
+  tab = open_with(sheet)
+  tab.click("Quotes")
+  var wanted: List<Int> = [tiles, gutters]
+  for _, name in reverse listed {
+    enter(tab, "Needs covered by New roof", " {name.lower_ascii()} ")
+    wanted.push(sheet.needs.first_where(need => need.name == name)?.id else panic("it was added"))
+    sheet.save_line(Line { ..sheet.lines[0], need_ids: wanted })
+    saved = json.decode<Sheet>(tab.stored(:local, "sheet") else "")
+    expect saved.gaps(:a) == sheet.gaps(:a)
+  }
 }
