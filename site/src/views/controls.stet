@@ -57,9 +57,13 @@ fn add_picked(edit sheet: Sheet, picked: [Option]) -> List<Int> {
 }
 
 fn needs_matching(search: Str) -> List<Option> {
-  found = state.sheet.needs.filter(need => text_search.contains(need.name, search))
+  named = state.sheet.need_named(search)
+  var found = state.sheet.needs.filter(need => text_search.contains(need.name, search))
+
+  // Enter picks the first.
+  found.sort_by(need => need.id != named)
   var options = found.map(need => Option { value: "{need.id}", label: need.name })
-  if not search.is_empty() and state.sheet.need_named(search) is none {
+  if not search.is_empty() and named is none {
     options.push(Option { value: "{new_prefix}{search}", label: search })
   }
 
