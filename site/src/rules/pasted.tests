@@ -272,3 +272,9 @@ test "once a paste names a currency, a number is added only if it looks like mon
     }
   }
 }
+
+test "a total in other words isn't added on top of its lines" {
+  name = each("Sum", "Net amount", "Contract price", "Carried forward", "Gesamtbetrag")
+  expect added("Tiling $7,000\nGuttering $2,000\n{name} $9,000")
+    == [(7_000_00, :once), (2_000_00, :once)]
+}
