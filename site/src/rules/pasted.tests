@@ -1,4 +1,5 @@
 import ./preview { Choices, preview_of }
+import ./amounts { write_amount }
 import ./billing { Billing }
 
 // What a paste adds if the buyer touches no tick.
@@ -277,4 +278,37 @@ test "a total in other words isn't added on top of its lines" {
   name = each("Sum", "Net amount", "Contract price", "Carried forward", "Gesamtbetrag")
   expect added("Tiling $7,000\nGuttering $2,000\n{name} $9,000")
     == [(7_000_00, :once), (2_000_00, :once)]
+}
+
+data Section { first: Cents, second: Cents, discount: Cents?, fee: Cents?, is_summed: Bool }
+type Sections = List<Section> where 1 <= it.size <= 5
+
+test "a quote's lines are added once, whatever its sums are called" (sections: Sections) {
+  var text = "Quote No. 10482\n", expected = List<(Int, Billing)>(), whole = 0
+  for section in sections {
+    // Every price is one more than a multiple of 100, so that none is a sum of others by chance.
+    var lines: List<(Int, Billing)> = [
+      (section.first * 100 + 1, :once),
+      (section.second * 100 + 1, :once),
+    ]
+    if section.discount is some(dollars) { lines.push((1 - dollars * 100, :once)) }
+    sum = lines.sum(line => line.0)
+    if section.fee is some(dollars) { lines.insert(1, (dollars * 100 + 1, :monthly)) }
+    text.add("Next part\n")
+    for (price, billing) in lines {
+      text.add("Item\t{write_amount(price)} USD{billing.suffix}\n")
+    }
+
+    if section.is_summed { text.add("This part\t{write_amount(sum)} USD\n") }
+    expected.extend(lines)
+    whole += sum
+  }
+
+  expect added("{text}In all\t{write_amount(whole)} USD") == expected
+  expect added("{text}Extra\t{write_amount(whole + 20)} USD") == expected + [(whole + 20, :once)]
+}
+
+test "rows that have one price, or none, aren't taken for a sum" {
+  expect added("Door $300\nKeys $0\nGate $300").size == 3
+  expect added("Gate $300\nDiscount -$300\nKeys $0").size == 3
 }
