@@ -61,7 +61,7 @@ Nothing can check that you've connected the lines correctly, or that your estima
 
 Each row is read as a description, a price, which is its last number, and perhaps a period. One that can't be read that way, such as "Extras" or "Labor $90/hour", is marked "No clear price", and can't be ticked. So is a "discount" or a "rebate" that has no minus or brackets. The sentence under the preview counts every row that won't be added, whatever the reason. A row keeps the tick that you gave it while you correct the others.
 
-A row looks like a total, and starts unticked, if its description has one of these as a whole word: total, totals, subtotal, subtotals, balance, due or payable. Tick it if it's a real line, such as "Total care pack".
+A row looks like a total, and starts unticked, if its description has one of these as a whole word: total, totals, subtotal, subtotals, balance, due or payable. So does one whose price is exactly the sum of two or more rows above it that are billed alike, back to the top or to a marked row such as a heading. Tick it if it's a real line, such as "Total care pack".
 
 A row in doubt starts unticked, and shows how it was read and why it's held back. If you tick it, it's added as shown. A row is in doubt when any of these is true:
 
@@ -75,7 +75,7 @@ A row in doubt starts unticked, and shows how it was read and why it's held back
 
 **These rules can't catch everything,** so compare the sums under the preview with the vendor's. These still come up ticked:
 
-- A total in other words, such as "Sum", "Net amount", "Contract price" or "Carried forward", or in another language. No row is checked against the sum of the others.
+- A total in other words, such as "Sum", "Net amount", "Contract price" or "Carried forward", if it repeats a single line, comes before its lines, or isn't exactly their sum.
 - A reduction in other words that has no minus or brackets, such as "Credit $250" or "Trade-in $250".
 - A quote number or a year in a paste with no currency signs, and a number such as "Version 2.1" in any paste.
 - A quantity that isn't followed by an x and then the price, as in "8 access points $390" or "2 x switch $390", and a price per user or per meter.

@@ -1,6 +1,7 @@
 // Reads a quote's lines from text that was copied out of a spreadsheet, a PDF or an email.
 import unicode
 import ./amounts { read_amount, with_plain_spaces, without_currency }
+import ./billing { Billing }
 import ./figures { Figure, figures_in, names_currency }
 import ./periods { billing_after_price, billing_in_name }
 import ./quote { Line, Side }
@@ -45,12 +46,40 @@ pub fn read_rows(text: Str, side: Side, decimal_mark: Str) -> List<Row> {
   rows =
     with_plain_spaces(text).lines().filter(row => not row.is_blank()).map(row => Text(row.trim()))
   paste_has_currency = names_currency(text)
-  rows.map(row => {
-    line = read_line(row, side, decimal_mark) else return Row.unread(row)
+  var results = List<Row>()
+  for row in rows {
+    line = read_line(row, side, decimal_mark) else {
+      results.push(:unread(row))
+      continue
+    }
+
     found = doubt_about(row, line, decimal_mark, paste_has_currency)
-    if has_word(line.name, total_words) { return Row.total(line, found) }
-    if found is some(doubt) { Row.doubtful(line, doubt) } else { Row.priced(line) }
-  })
+    is_sum = Billing.all.any(billing => is_sum_of(results, billing, line.price))
+    if is_sum or has_word(line.name, total_words) {
+      results.push(:total(line, found))
+    } else {
+      results.push(if found is some(doubt) { :doubtful(line, doubt) } else { :priced(line) })
+    }
+  }
+
+  results
+}
+
+// Whether a price adds up two or more of the rows above that are billed this way. They run back to
+// the top, or to a row that could begin a section, such as a heading or another total.
+fn is_sum_of(above: [Row], billing: Billing, price: Int) -> Bool {
+  var sum = 0, count = 0
+  for at, row in reverse above {
+    if row is :priced(line) | :doubtful(line, _) and line.billing == billing and line.price != 0 {
+      sum += line.price
+      count += 1
+    }
+
+    starts_section = at == 0 or above[at - 1] is not :priced(_)
+    if starts_section and count >= 2 and sum == price and price != 0 { return true }
+  }
+
+  false
 }
 
 // `line` is how the row was read.
