@@ -312,3 +312,14 @@ test "rows that have one price, or none, aren't taken for a sum" {
   expect added("Door $300\nKeys $0\nGate $300").size == 3
   expect added("Gate $300\nDiscount -$300\nKeys $0").size == 3
 }
+
+test "a credit isn't added as a charge, nor a charge as a credit" {
+  row = each(
+    "Credit $250",
+    "Trade-in $250",
+    "Less deposit paid $500",
+    "Goodwill\t-$\t250",
+    "Optional training ($2,000)",
+  )
+  expect added(row) == []
+}
