@@ -323,3 +323,21 @@ test "a credit isn't added as a charge, nor a charge as a credit" {
   )
   expect added(row) == []
 }
+
+test "a row is added only if its words and its marks leave one sign" (cents: Cents) {
+  reductions = "Credit|Old kit trade-in|REFUND|Less: deposit|Deduct paint|Buy back|Discount"
+  charges = "Training|Wireless bridge|Accredited survey|Trade counter"
+  for style in Style.all {
+    sum = style.write(cents)
+    for (names, is_reduction) in [(reductions, true), (charges, false)] {
+      for name in names.split('|') {
+        off: List<(Int, Billing)> = [(-cents, :once)]
+        expect added("{name}\t-{sum}") == off
+        expect added("{name}\t{sum}") == if is_reduction { [] } else { [(cents, :once)] }
+        if style.after.is_empty() {
+          expect added("{name} ({sum})") == if is_reduction { off } else { [] }
+        }
+      }
+    }
+  }
+}
