@@ -69,6 +69,7 @@ A row in doubt starts unticked, and shows how it was read and why it's held back
 - Its price comes straight after an "x", "×" or "@" that stands alone or follows a number.
 - It names two different periods, or one that it wasn't read at, as "Support [monthly] $85" does. One-time ("once", "one-off") counts as a period, but the year in "3 year warranty" doesn't.
 - It names a rate that the page can't bill: hourly, daily, weekly or fortnightly; per hour (hr), day, week (wk) or fortnight; or a period with bi, semi or twice before it, with or without a hyphen or space.
+- It could be a charge or a credit. Either it was read as a charge, but has a minus in the cell before, or says credit, refund, less, deduct, deduction, reduction, trade-in or buy-back. Or its price is in brackets, and it says none of those, nor discount or rebate.
 - The paste has a currency sign or code somewhere, and this row's price has no sign, no code and no decimals.
 
 "Each" and "every" before a period mean "per", and so does a slash, or the "a" in "once a week" and "twice a year". "Per annum" means yearly. Upper and lower case are alike. The signs are $, €, £ and ₹, and the codes are those of the page's seven currencies, as whole words.
@@ -76,7 +77,7 @@ A row in doubt starts unticked, and shows how it was read and why it's held back
 **These rules can't catch everything,** so compare the sums under the preview with the vendor's. These still come up ticked:
 
 - A total in other words, such as "Sum", "Net amount", "Contract price" or "Carried forward", if it repeats a single line, comes before its lines, or isn't exactly their sum.
-- A reduction in other words that has no minus or brackets, such as "Credit $250" or "Trade-in $250".
+- A reduction in other words that has no minus or brackets, such as "Goodwill $250".
 - A quote number or a year in a paste with no currency signs, and a number such as "Version 2.1" in any paste.
 - A quantity that isn't followed by an x and then the price, as in "8 access points $390" or "2 x switch $390", and a price per user or per meter.
 - A second sum with no sign or code, as in "Setup 500 plus $50/month", or one that comes before three numbers that multiply out. A lone sign or code midway between two numbers is taken as the second's, which suits "Office 365 USD 300" but not "Setup 500 USD 50".

@@ -12,12 +12,18 @@ const total_words: List<Text> = [
 
 const discount_words: List<Text> = ["discount", "discounts", "rebate", "rebates"]
 
+// These usually take money off, but not in "Credit card fee".
+const credit_words: List<Text> = [
+  "credit", "refund", "less", "deduct", "deduction", "reduction", "trade in", "buy back", "buyback",
+]
+
 // Why a row may not mean what it was read as.
 pub table Doubt   | reason: Str {
   other_sum       | "Has another sum"
   unit_price      | "May be a unit price"
   unbillable_rate | "Can't bill at this rate"
   unclear_period  | "Unclear period"
+  unclear_sign    | "Charge or credit?"
   bare_number     | "No currency sign"
 }
 
@@ -94,11 +100,18 @@ fn doubt_about(row: Str, line: Line, decimal_mark: Str, paste_has_currency: Bool
   if price.follows_times { return :unit_price }
   if periods.names_unbillable_rate(row) { return :unbillable_rate }
   if periods.billings_named(row).any(named => named != line.billing) { return :unclear_period }
+  if price.hundredths != line.price or has_unclear_sign(row, line) { return :unclear_sign }
   if paste_has_currency and not price.has_currency and not price.has_decimals {
     return :bare_number
   }
 
   none
+}
+
+// Brackets are an accountant's minus, but anyone else's aside, as in "Training ($2,000)".
+fn has_unclear_sign(row: Str, line: Line) -> Bool {
+  if has_word(line.name, discount_words + credit_words) { return line.price > 0 }
+  cut_after_price(row).0.ends_with(")")
 }
 
 // Whether a one-time price comes after a quantity and a unit price, and is exactly their product.
@@ -152,6 +165,6 @@ fn without_any_currency(text: Str) -> Text { without_currency(text.upper_ascii()
 
 // Anything but a letter ends a word, as in "**Total**".
 fn has_word(name: Str, wanted: [Text]) -> Bool {
-  words = unicode.split_where(name, c => not unicode.is_letter(c))
-  words.any(word => wanted.has(word.lower_ascii()))
+  spaced = " {unicode.split_where(name, c => not unicode.is_letter(c)).join(" ").lower_ascii()} "
+  wanted.any(word => spaced.contains(" {word} "))
 }
