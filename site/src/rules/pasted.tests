@@ -341,3 +341,17 @@ test "a row is added only if its words and its marks leave one sign" (cents: Cen
     }
   }
 }
+
+test "a rate in other words isn't added as if it were the whole price" {
+  row = each(
+    "Half-yearly service $600",
+    "Six-monthly service $600",
+    "Service every 3 months $300",
+    "Support p.a. $600",
+    "Support p/m $60",
+    "Support pcm $60",
+    "License per user per month $12",
+    "Cable per meter $4",
+  )
+  expect added(row) == []
+}
