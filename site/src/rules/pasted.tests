@@ -355,3 +355,39 @@ test "a rate in other words isn't added as if it were the whole price" {
   )
   expect added(row) == []
 }
+
+type Several = Int where 2 <= it <= 60
+
+test "no multiple of a period is added as the period itself" (count: Several) {
+  for many in ["{count}", "two", "three", "four", "six", "twelve", "half"] {
+    for period in ["week", "month", "quarter", "year"] {
+      for phrase in [
+        "{many}-{period}ly", "{many} {period}ly", "every {many} {period}s", "per {many} {period}",
+        "/{many} {period}s", "every other {period}", "per calendar {period}",
+      ] {
+        expect (phrase, added("Service {phrase} $600")) == (phrase, [])
+      }
+
+      expect added("{many} {period} warranty $600") == [(600_00, :once)]
+      expect added("Support for {many} {period}s $600") == [(600_00, :once)]
+    }
+  }
+}
+
+test "a price per anything but a period isn't added as the whole line's" {
+  for rate in ["", " per month", " (annual)"] {
+    for unit in ["per user", "per-seat", "PER M2", "per 100", "per sq. ft.", "/user", "/ device"] {
+      expect (unit, added("Cover {unit}{rate} $12")) == (unit, [])
+    }
+
+    for name in [
+      "Cabling as per drawing",
+      "Supply/install",
+      "24/7 support",
+      "Office 365",
+      "Paper",
+    ] {
+      expect (name, added("{name}{rate} $12").size) == (name, 1)
+    }
+  }
+}
