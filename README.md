@@ -66,9 +66,10 @@ A row looks like a total, and starts unticked, if its description has one of the
 A row in doubt starts unticked, and shows how it was read and why it's held back. If you tick it, it's added as shown. A row is in doubt when any of these is true:
 
 - Besides its price, it has another sum with a currency sign or code. The one exception is a one-time row whose last three numbers are a quantity, a unit price and exactly their product, in that order. A spreadsheet cell such as "8 $390", which is read as $8,390, is held back too.
-- Its price comes straight after an "x", "×" or "@" that stands alone or follows a number.
+- Its price comes straight after an "x", "×" or "@" that stands alone or follows a number. Or its description has "per" before anything but a period, except in "as per", or a slash before user, seat, device or unit.
 - It names two different periods, or one that it wasn't read at, as "Support [monthly] $85" does. One-time ("once", "one-off") counts as a period, but the year in "3 year warranty" doesn't.
 - It names a rate that the page can't bill: hourly, daily, weekly or fortnightly; per hour (hr), day, week (wk) or fortnight; or a period with bi, semi or twice before it, with or without a hyphen or space.
+- Its description has a period with half or a count before it, as in "six-monthly" or "12 monthly payments"; a word between "every" or "per" and the period, as in "every 3 months"; or p.a., p/m, pcm or per mth.
 - It could be a charge or a credit. Either it was read as a charge, but has a minus in the cell before, or says credit, refund, less, deduct, deduction, reduction, trade-in or buy-back. Or its price is in brackets, and it says none of those, nor discount or rebate.
 - The paste has a currency sign or code somewhere, and this row's price has no sign, no code and no decimals.
 
@@ -79,9 +80,10 @@ A row in doubt starts unticked, and shows how it was read and why it's held back
 - A total in other words, such as "Sum", "Net amount", "Contract price" or "Carried forward", if it repeats a single line, comes before its lines, or isn't exactly their sum.
 - A reduction in other words that has no minus or brackets, such as "Goodwill $250".
 - A quote number or a year in a paste with no currency signs, and a number such as "Version 2.1" in any paste.
-- A quantity that isn't followed by an x and then the price, as in "8 access points $390" or "2 x switch $390", and a price per user or per meter.
+- A quantity that isn't followed by an x and then the price, as in "8 access points $390" or "2 x switch $390".
 - A second sum with no sign or code, as in "Setup 500 plus $50/month", or one that comes before three numbers that multiply out. A lone sign or code midway between two numbers is taken as the second's, which suits "Office 365 USD 300" but not "Setup 500 USD 50".
-- A period in other words, such as "half-yearly" or "every 3 months", or in another language.
+- A period in other words, in another language, or only in a heading such as "Monthly charges". And a word that isn't meant as one, so "Annual report design $3,000" is read as yearly.
+- An option or an exclusion that has a price, and a price in another currency, which is taken at face value.
 
 ## Working on it
 

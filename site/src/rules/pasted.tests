@@ -368,6 +368,7 @@ test "no multiple of a period is added as the period itself" (count: Several) {
         expect (phrase, added("Service {phrase} $600")) == (phrase, [])
       }
 
+      expect added("Support ${count} monthly") == [(count * 100, :monthly)]
       expect added("{many} {period} warranty $600") == [(600_00, :once)]
       expect added("Support for {many} {period}s $600") == [(600_00, :once)]
     }

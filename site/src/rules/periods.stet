@@ -38,6 +38,40 @@ pub fn names_unbillable_rate(row: Str) -> Bool {
   rates_in(words).any(rate => is_short_period(rate)) or multiplied.any(word => is_period(word))
 }
 
+// Whether a description has a period such as "six-monthly", "every other month" or "p.a.".
+pub fn names_odd_period(name: Str) -> Bool {
+  words = bare_words_in(name)
+  for at in 0..words.size {
+    is_odd = match words[at..] {
+      ["pcm", ..] | ["per", "mth", ..] | ["p", "a" | "m", ..] | ["p", "per", "a" | "m", ..] => true
+      ["every" | "per", _, period, ..] => is_period(period.trim_suffix("s")) and needs_per(period)
+      [count, period, ..] => is_several(count) and is_period(period) and not needs_per(period)
+      else => false
+    }
+
+    if is_odd { return true }
+  }
+
+  false
+}
+
+// A larger number is likelier to be part of a name, as in "Office 365 monthly".
+fn is_several(word: Str) -> Bool {
+  word is "half" | "two" | "three" | "four" | "six" | "twelve" or word.to_int() is some(2..=60)
+}
+
+// Whether a description is priced per something that isn't a period. A slash often just means
+// "and", so it only counts before a common unit.
+pub fn names_unit(name: Str) -> Bool {
+  spelled_out = bare_words_in(name.replace("/", " "))
+  for at in 1..spelled_out.size {
+    is_rate = spelled_out[at - 1] == "per" and spelled_out.get(at - 2) != "as"
+    if is_rate and not is_period(spelled_out[at]) { return true }
+  }
+
+  words_after("per", bare_words_in(name)).any(word => word is "user" | "seat" | "device" | "unit")
+}
+
 fn is_short_period(word: Str) -> Bool {
   word is "hr" | "hour" | "day" | "wk" | "week" | "fortnight"
     or word is "hourly" | "daily" | "weekly" | "fortnightly"
