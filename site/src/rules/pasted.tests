@@ -392,3 +392,7 @@ test "a price per anything but a period isn't added as the whole line's" {
     }
   }
 }
+
+test "a price after a row of dots doesn't lose its thousands" {
+  expect added("Cabling......1 200,00 €") == []
+}
