@@ -396,3 +396,16 @@ test "a price per anything but a period isn't added as the whole line's" {
 test "a price after a row of dots doesn't lose its thousands" {
   expect added("Cabling......1 200,00 €") == []
 }
+
+test "a price is added whole or not at all, whatever leads up to it" (cents: Cents) {
+  for style in Style.all {
+    for lead in [" ", "\t", ":", ": ", "=", "......", "…", "___", " –", "—"] {
+      for space in [",", " ", "\u{a0}", "\u{2009}", "'"] {
+        row = "Cabling{lead}{style.write(cents).replace(",", space)}"
+        expect (row, added(row).all(line => line.0 == cents)) == (row, true)
+      }
+    }
+  }
+
+  expect added("Cat6 250\nRJ-45 250\nSupport 24/7 250\nApp v2.1 250").size == 4
+}
