@@ -156,10 +156,17 @@ fn cut_before_price(text: Str) -> (Text, Text)? {
     amount = "{try words.pop()}{amount}"
   }
 
-  follows_number = without_any_currency(try words.last()).to_int() is not none
+  follows_number = ends_with_number(try words.last())
   could_be_hundreds = amount.size >= 3 and amount.bytes[..3].all(byte => byte.is_digit())
   if follows_number and could_be_hundreds { return none }
   (words.join(" "), amount)
+}
+
+// "Cabling....1" does, but the digits in "RJ-45" and "v2.1" are part of a name.
+fn ends_with_number(word: Str) -> Bool {
+  plain = without_any_currency(word).replace("..", "…")
+  pieces = unicode.split_where(plain, c => c is '…' | ':' | '=' | '_' | '–' | '—')
+  pieces.last()?.trim_prefix(".").to_int() is not none
 }
 
 // A pasted currency code may be in lower case, though a typed one may not.
