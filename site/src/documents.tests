@@ -90,3 +90,18 @@ test "the work goes on when the browser can't save it" {
   tab.type("Currency", "EUR")
   expect totals(tab)[1] == "€9,600"
 }
+
+const too_large = "This comparison is too large for its file to be opened here again."
+
+fn sheet_of_size(bytes: Int, letter: Str) -> Sheet {
+  var sheet = roof()
+  room = bytes - json.encode(sheet).size
+  sheet.rename_need(1, "Tiles{letter.repeat(room / letter.size)}{"s".repeat(room % letter.size)}")
+  sheet
+}
+
+test "Save says when Open would refuse the file" {
+  tab = open_with(sheet_of_size(600_000, "s"))
+  tab.click("Save")
+  expect tab.is_visible(too_large)
+}
