@@ -105,3 +105,17 @@ test "Save says when Open would refuse the file" {
   tab.click("Save")
   expect tab.is_visible(too_large)
 }
+
+test "every file is saved whole, and opens again unless Save said otherwise" {
+  set_time_limit(2m)
+  sheet = sheet_of_size(each(500_000, 500_001), each("s", "€"))
+  tab = open_with(sheet)
+  tab.click("Save")
+  [saved] = tab.downloads() else panic("one file should have been saved")
+  expect saved.body == json.encode(sheet).bytes
+  was_warned = tab.is_visible(too_large)
+  other = open_tab("/", browser: "colleague")
+  other.add_file("roof.json", "application/json", saved.body)
+  other.type(css("input[type=file]"), "roof.json")
+  expect (totals(other)[1] == "$12,600") != was_warned
+}
