@@ -38,7 +38,11 @@ pub action open_file(file: File) {
 
 pub fn save_file() {
   name = if state.sheet.title.is_blank() { "Two quotes" } else { state.sheet.title }
-  Files.download(File([json.encode(state.sheet)], "{name}.json"))
+  text = json.encode(state.sheet)
+  Files.download(File([text], "{name}.json"))
+  if text.size > max_file_bytes {
+    toasts.show("This comparison is too large for its file to be opened here again.", kind: :error)
+  }
 }
 
 fn read_sheet(file: File) -> Sheet? {
