@@ -127,3 +127,11 @@ test "an estimate is what the buyer last put in each of its fields" (keyings: Ke
     expect tab.value("Paid") == billing.name
   }
 }
+
+test "the browser asks before a reload loses an estimate that's being typed" {
+  tab = open_gaps()
+  tab.type("Low", "80")
+  tab.type("High", "90")
+  tab.reload()
+  expect tab.browser_messages() == ["Leave site?"]
+}
