@@ -1,6 +1,7 @@
 import test_tabs { css, open_tab }
 import ./driver { enter, headline, open_with, totals }
-import ./rules/samples { roof }
+import ./rules/quote { Estimate }
+import ./rules/samples { roof, roof_with_upkeep }
 
 with test_tabs
 
@@ -55,6 +56,32 @@ test "two tabs keep each other's changes, and neither can undo the other's" {
   expect second.is_disabled("Undo")
   first.click("Undo")
   expect second.value("Title") == "" and totals(second)[1] == "$9,600"
+}
+
+test "the browser asks before leaving exactly while something typed isn't saved" {
+  set_time_limit(2m)
+  (clicks, field, text, button) = each(
+    ("Needs", "Title", "Barn", ""),
+    ("Needs", "Contract term in months", "6", ""),
+    ("Needs", "New need", "Scaffold", ""),
+    ("Needs", "Name of Tiles", "Slates", ""),
+    ("Gaps", "High", "3", ""),
+    ("Quotes", "Name of vendor A", "Alder", ""),
+    ("Quotes|Change Tiling", "Price", "5", "Save line"),
+    ("Quotes|Add a line for Ash", "Description", "Skip hire", "Cancel"),
+    ("Quotes|Paste lines for Ash", "One on each row, with its price last", "Skip $5", "Add 1 line"),
+  )
+  tab = open_with(roof_with_upkeep(Estimate { low: 1_00, high: 2_00 }))
+  for is_finished in [false, true] {
+    for target in clicks.split('|') { tab.click(target) }
+    tab.type(field, text)
+    if is_finished and button.is_empty() { tab.press("enter") }
+    if is_finished and not button.is_empty() { tab.click(button) }
+    tab.reload()
+
+    // The second reload adds nothing to these.
+    expect tab.browser_messages() == ["Leave site?"]
+  }
 }
 
 test "every step fits a phone, and Next brings its top into view" {
