@@ -15,7 +15,7 @@ A first visit shows a made-up example. Press **Start your own**, and work throug
 5. **Over time.** See who would win a shorter or a longer contract.
 6. **Questions.** See what's likeliest to change the winner, and at what price it would. Each vendor's questions can be copied without your estimates, though those decide which are asked and in what order.
 
-The browser keeps one comparison. **Save** and **Open** keep others in files, and Open takes one of up to 500 KB, which is several thousand lines. Save warns you of one that's larger. The last 200 changes can be undone, until the page is reloaded, or another tab makes one. A line's form won't save if another tab has meanwhile changed or removed that line, or renamed or removed one of its needs.
+The browser keeps one comparison. **Save** and **Open** keep others in files, and Open takes one of up to 500 KB, which is several thousand lines. Save warns you of one that's larger. The last 200 changes can be undone, until the page is reloaded, or another tab makes one. The browser asks before you reload or close the page with a line's form open, or with a paste or a field that isn't saved yet. A line's form won't save if another tab has meanwhile changed or removed that line, or renamed or removed one of its needs.
 
 ## The rules, and what's proved
 

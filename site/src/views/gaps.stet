@@ -8,6 +8,7 @@ import ../state
 import ../steps
 import ./controls { BillingField, typed_amount }
 import ./line_dialog { add_line_for }
+import ./unsaved { AskBeforeLeaving }
 import ./words { cost_range, estimated_price, money, months, vendor }
 
 pub fn show_gap(side: Side, need: Need) {
@@ -121,6 +122,7 @@ view EstimateFields(side: Side, need_id: Int, saved: Estimate?, hint: Str) {
   var high = ""
   var billing = Billing.once
   var problem: Problem? = none
+  live is_saved = (read_estimate(@low, @high, @billing) == saved) catch _ { false }
 
   task show_saved {
     restart on saved
@@ -148,6 +150,7 @@ view EstimateFields(side: Side, need_id: Int, saved: Estimate?, hint: Str) {
     <label>"High" <input name="high" inputmode="decimal" value={edit @high}/></label>
     <BillingField billing={edit @billing}/>
   </div>
+  if not @is_saved { <AskBeforeLeaving/> }
   if @problem is some(reason) {
     // Everyone is halfway through a first estimate at some point, so that isn't shown as a mistake.
     <p class.danger={reason != :half_filled or saved is not none} role="alert">

@@ -3,6 +3,7 @@ import widgets/toasts
 import ../rules/billing { Term, max_months }
 import ../rules/sheet { Currency }
 import ../state
+import ./unsaved { InPlaceField }
 
 fn set_term(typed: Str) {
   if typed.trim().to_int() is some(number) and Term.of(number) is some(term) {
@@ -15,22 +16,22 @@ fn set_term(typed: Str) {
 pub view Heading() {
   <div class="heading">
     <h1>
-      <input
+      <InPlaceField
         class="seamless"
         aria-label="Title"
         placeholder="What are you buying?"
-        value={state.sheet.title}
-        on.change={state.change(sheet => sheet.title = value.trim())}
+        saved={state.sheet.title}
+        on.save={state.change(sheet => sheet.title = value.trim())}
       />
     </h1>
     <label>
       "Contract term"
       <span class="input">
-        <input
+        <InPlaceField
           aria-label="Contract term in months"
           inputmode="numeric"
-          value="{state.term}"
-          on.change={set_term(value)}
+          saved="{state.term}"
+          on.save={set_term(value)}
         />
         <span>"months"</span>
       </span>

@@ -7,6 +7,7 @@ import ../state
 import ./controls {
   BillingField, NeedPicker, is_up_to_date, picked_needs, save_with_needs, typed_amount,
 }
+import ./unsaved { AskBeforeLeaving }
 import ./words { vendor }
 
 // What the form starts with. A line that hasn't been saved has the id 0.
@@ -35,6 +36,7 @@ pub view LineDialog() {
   <dialog.AlertDialog aria-label={title} on.close={@opened = none}>
     <h2>{title}</h2>
     <LineForm key={line.id} line={line}/>
+    <AskBeforeLeaving/>
   </dialog.AlertDialog>
 }
 

@@ -5,6 +5,7 @@ import extra/sortable { Sortable }
 import widgets/toasts
 import ../rules/quote { Need, Side }
 import ../state
+import ./unsaved { AskBeforeLeaving, InPlaceField }
 import ./words { vendor }
 
 pub view Needs() {
@@ -29,6 +30,7 @@ pub view Needs() {
         value={edit @name}
       />
       <button class="primary" disabled={@name.is_blank()}>"Add need"</button>
+      if not @name.is_blank() { <AskBeforeLeaving/> }
     </form>
     if state.sheet.needs.is_empty() {
       <p class="empty">"No needs yet. What has to be done, whichever vendor you choose?"</p>
@@ -71,11 +73,11 @@ view NeedRow(need: Need) {
   }
 
   <div class="need-row">
-    <input
+    <InPlaceField
       class="seamless"
       aria-label="Name of {need.name}"
-      value={need.name}
-      on.change={rename(value)}
+      saved={need.name}
+      on.save={rename(value)}
     />
     for side in Side.all {
       is_gap = state.sheet.is_gap(side, need)

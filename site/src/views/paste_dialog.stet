@@ -5,6 +5,7 @@ import ../rules/pasted { Row, read_rows }
 import ../rules/preview { Choices, preview_of }
 import ../rules/quote { Side }
 import ../state
+import ./unsaved { AskBeforeLeaving }
 import ./words { as_quoted, quoted_price, vendor }
 
 pub view PasteDialog(side: Side, on.close) {
@@ -52,6 +53,7 @@ pub view PasteDialog(side: Side, on.close) {
           "Add {@chosen.size.with_noun("line", "lines")}"
         </button>
       </footer>
+      if not @text.is_blank() { <AskBeforeLeaving/> }
     </form>
   </dialog.AlertDialog>
 }

@@ -7,6 +7,7 @@ import ../state
 import ./controls { NeedPicker, picked_needs, save_with_needs }
 import ./line_dialog { add_line, edit_line }
 import ./paste_dialog { PasteDialog }
+import ./unsaved { InPlaceField }
 import ./words { as_quoted, money, months, quoted_price, vendor }
 
 pub view Quotes() {
@@ -37,12 +38,12 @@ view Quote(side: Side) {
   <section class="quote panel stack side-{side.name}">
     <header>
       <h2>
-        <input
+        <InPlaceField
           class="seamless"
           aria-label="Name of vendor {side.name.upper_ascii()}"
           placeholder="Name this vendor"
-          value={state.sheet.vendors.on(side)}
-          on.change={state.change(sheet => sheet.vendors.on(side) = value.trim())}
+          saved={state.sheet.vendors.on(side)}
+          on.save={state.change(sheet => sheet.vendors.on(side) = value.trim())}
         />
       </h2>
       <button aria-label="Paste lines for {vendor(side)}" on.click={@is_pasting = true}>
