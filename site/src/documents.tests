@@ -66,9 +66,10 @@ test "a file that breaks a rule, or is over 500 KB, isn't opened" {
     sound.replace(`"low":100`, `"low":0`),
     sound.replace(`"id":4`, `"id":3`),
     sound.replace(`"term":36`, `"term":0`),
+    sound.replace(`"next_id":8`, "\"next_id\":{Int.max_value()}"),
     sound.pad_end(500_001),
   ]
-  tab.add_file("refused.json", "application/json", refused[each(0..4)].bytes)
+  tab.add_file("refused.json", "application/json", refused[each(0..5)].bytes)
   tab.type(css("input[type=file]"), "refused.json")
   expect tab.is_visible("That file isn't a comparison that this page can open.")
   expect tab.is_visible("Made-up example")
