@@ -120,3 +120,15 @@ test "every file is saved whole, and opens again unless Save said otherwise" {
   other.type(css("input[type=file]"), "roof.json")
   expect (totals(other)[1] == "$12,600") != was_warned
 }
+
+test "whatever a file's next id is, the buyer can go on adding needs" {
+  next_id = each(8, Int(2).pow(31), Int(2).pow(53), Int(2).pow(62), Int.max_value() - 1)
+  tab = open_tab("/")
+  text = json.encode(roof()).replace(`"next_id":8`, "\"next_id\":{next_id}")
+  tab.add_file("roof.json", "application/json", text.bytes)
+  tab.type(css("input[type=file]"), "roof.json")
+  expect next_id > Int(2).pow(53) or totals(tab)[1] == "$12,600"
+  tab.click("Needs")
+  for name in ["Skip hire", "Scaffold"] { enter(tab, "New need", name) }
+  expect tab.is_visible("Name of Skip hire") and tab.is_visible("Name of Scaffold")
+}
