@@ -40,7 +40,7 @@ These are proved too, as far as the last column says.
 
 **These are only tested too:** saving, files, undo and two tabs at once; that the page hands the open comparison and its term to the rules; and all that's drawn, including the lists of each vendor's lines and gaps. Page tests read the figures, bars, wires and bands back, and compare them with sums worked out by hand. For generated comparisons, they add up the map and compare it with the summary and its verdict. The totals are also compared with a plain model that pays month by month.
 
-**These are checked as the page runs:** a saved comparison or a file is refused if its ids clash, an estimate is free or upside down, or a price or the term is out of range. A sum that overflowed would stop the calculation, and not give a wrong figure. It isn't proved that a calculation always returns.
+**These are checked as the page runs:** a saved comparison or a file is refused if its ids clash, an estimate is free or upside down, or a price or the term is out of range. So is a file whose ids have nearly run out. A sum that overflowed would stop the calculation, and not give a wrong figure. It isn't proved that a calculation always returns.
 
 Nothing can check that you've connected the lines correctly, or that your estimates are good.
 

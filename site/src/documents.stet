@@ -47,7 +47,8 @@ pub fn save_file() {
 
 fn read_sheet(file: File) -> Sheet? {
   if Files.size(file) > max_file_bytes { return none }
-  json.try_decode<Sheet>(try await Files.read_text(file))
+  opened = try json.try_decode<Sheet>(try await Files.read_text(file))
+  if opened.has_ids_to_spare() { opened } else { none }
 }
 
 // Returns false if the buyer would rather keep the comparison that's open.

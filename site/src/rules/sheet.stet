@@ -50,6 +50,9 @@ pub Sheet is Json
 
 pub fn Sheet.new() -> Sheet { Sheet { needs: [], lines: [], next_id: 1 } }
 
+// Only a file that was edited by hand could come near to running out.
+pub fn Sheet.has_ids_to_spare(self) -> Bool { @next_id <= Int.max_value() / 2 }
+
 pub fn Sheet.vendor(self, side: Side) -> Text {
   name = @vendors.on(side).trim()
   if not name.is_empty() { return name }
