@@ -9,7 +9,11 @@ pub data Preview { ticks: List<Bool>, to_add: List<Line>, left_out: Int }
 // the rows that show that line it is, so it stays with the row while the text around it changes.
 pub type Choices { ticks: Map<Line, Map<Int, Bool>> }
 
-pub fn Choices.new() -> Choices { Choices { ticks: Map() } }
+pub fn Choices.new() -> Choices {
+  claim result.ticks.is_empty()
+
+  Choices { ticks: Map() }
+}
 
 fn Choices.get(self, rows: [Row], at: Int) -> Bool? {
   line = try rows[at].line()
@@ -17,7 +21,7 @@ fn Choices.get(self, rows: [Row], at: Int) -> Bool? {
 }
 
 pub fn Choices.set(edit self, rows: [Row], at: Int, is_wanted: Bool) {
-  claim rows[at].line() is none or @get(rows, at) == is_wanted
+  claim rows[at] is :unread(_) or @get(rows, at) == is_wanted
   claim every other in 0..rows.size { other == at or @get(rows, other) == old @get(rows, other) }
 
   line = rows[at].line() else return

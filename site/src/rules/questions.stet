@@ -53,7 +53,9 @@ spec fn drops_truly(sheet: Sheet, totals: Pair<Cost>, line: Line, without: Verdi
     else => not wins and not loses
   }
 
-  is_right and every need in sheet.needs { not line.covers(need) }
+  // Without a quote's only line, there would be no verdict at all.
+  leaves_a_quote = sheet.lines.has(line) and sheet.lines.count(other => other.side == line.side) > 1
+  is_right and leaves_a_quote and every need in sheet.needs { not line.covers(need) }
 }
 
 spec fn is_truthful(sheet: Sheet, totals: Pair<Cost>, question: Question) -> Bool {
@@ -79,7 +81,12 @@ pub fn rank_questions(sheet: Sheet) -> List<Question> {
     found.append(gaps_of(sheet, totals, side).filter_map(gap => ask_about_gap(sheet, now, gap)))
   }
 
-  found.append(sheet.lines.filter_map(line => ask_about_extra(sheet, totals, line)))
+  for line in sheet.lines {
+    invariant every question in found { is_truthful(sheet, totals, question) }
+
+    if ask_about_extra(sheet, totals, line) is some(question) { found.push(question) }
+  }
+
   if ask_about_term(sheet, now) is some(question) { found.push(question) }
   found.sort_by(question => (Int(question.weight), -question.stake))
   found
@@ -122,6 +129,7 @@ fn ask_about_gap(sheet: Sheet, now: Verdict, gap: Gap) -> Question? {
 }
 
 fn ask_about_extra(sheet: Sheet, totals: Pair<Cost>, line: Line) -> Question? {
+  proved require sheet.lines.has(line)
   claim if result is some(question) { is_truthful(sheet, totals, question) }
 
   stake = line.cost_over(sheet.term)
