@@ -4,6 +4,17 @@ One vendor quotes a lump sum with exclusions, and the other thirty lines and a m
 
 It runs in the browser, with no server. It's written in Stet, whose pages are experimental, and it has only been tried in Chromium.
 
+## Questions for the owner
+
+The first three can still lead to a wrong winner, so settle them before a release.
+
+1. **Should a paste have to match the vendor's own total before it's added?** Today some misread rows still come up ticked, such as "2 x switch $390" or an option with a price. [Pasting a quote](#pasting-a-quote) lists them. No list of words can catch them all.
+2. **Should a price in another currency be refused?** Today "€85", typed or pasted into a comparison in dollars, counts as $85. Refusing it would mean choosing the currency first.
+3. **Should a line be able to cover a need for only part of the term?** Today a one-year warranty covers its need for the whole contract, on every term in Over time, unless the buyer makes the later years a need of their own.
+4. **May a line below zero close a gap?** Today it can't, so that a discount never makes a need free. A buy-back that includes the work needs a line for 0 too.
+5. **Should a quote lose if it's exactly level without an unpriced gap?** The gap can't be free, so it could. Today there's no winner until it has an estimate.
+6. **Should Escape ask before it throws away a paste or a line's form?** Today it acts as Cancel. Half an estimate is also dropped by going to another step.
+
 ## Using it
 
 A first visit shows a made-up example. Press **Start your own**, and work through the steps. The verdict above them follows each change.
@@ -36,7 +47,7 @@ These are proved too, as far as the last column says.
 | Other terms (timeline) | Each term is in exactly one stretch, which has that term's own verdict. | The chart. |
 | Questions (questions, tipping) | What a question says would happen is true. A line for just that gap, at 0 or more and billed as the question says, wins or loses at the tipping prices to the cent. The verdict without an extra line, or on another term, is right. | Which questions are asked, their order, and what's copied for a vendor. |
 | Editing (sheet) | Adding, changing or removing a line, a need or an estimate does just that, and leaves the rest as it was. Moving a need loses nothing. No two needs or lines share an id. | Where a moved need lands, reading typed amounts, and that each form asks for the right change. |
-| Pasting (pasted, preview, sheet) | A marked row is ticked only if you tick it. The lines to add are exactly those of the ticked rows, for that vendor, and every other row that isn't blank is counted as left out. Each is added once, as it was read, and no other line changes. | How a row is read, which rows are marked, and that the tick boxes and the Add button pass on the right things. |
+| Pasting (pasted, preview, sheet) | A marked row is ticked only if you tick it. The lines to add are exactly those of the ticked rows, for that vendor, and every other row that isn't blank is counted as left out. Each is added once, as it was read, and no other line changes. | How a row is read, which rows are marked, that a tick follows its row as the text changes, and that the tick boxes and the Add button pass on the right things. |
 
 **These are only tested too:** saving, files, undo and two tabs at once; that the page hands the open comparison and its term to the rules; and all that's drawn, including the lists of each vendor's lines and gaps. Page tests read the figures, bars, wires and bands back, and compare them with sums worked out by hand. For generated comparisons, they add up the map and compare it with the summary and its verdict. The totals are also compared with a plain model that pays month by month.
 
@@ -49,8 +60,8 @@ Nothing can check that you've connected the lines correctly, or that your estima
 - Ranges that only touch count as overlapping, so a tie has no winner.
 - An estimate's low has to be above zero. If a vendor includes something at no charge, connect it to one of their lines, or add a line for 0.
 - A quote with an unpriced gap can't win. It can lose, if it already costs more without that gap.
-- A need is a gap whether the vendor excludes it or just doesn't mention it. Any connected line covers it in full, unless it's a discount, so make two needs of one that's partly covered.
-- A discount, which is any line below zero, is grouped with the needs that it's connected to, but doesn't close a gap. For a buy-back that includes the work, add a line for 0 too.
+- A need is a gap whether the vendor excludes it or just doesn't mention it. Any connected line but a discount covers it in full, so make two needs of one that's partly covered.
+- A discount, which is any line below zero, is grouped with the needs that it's connected to, but doesn't close a gap.
 - A line that covers no need, such as delivery or a discount, still counts, and is shown apart.
 - A quarter or a year that has begun is paid in full. A fee can start after some free months.
 - A typed amount that could be two sums, such as "$100 $200", is refused.
@@ -82,7 +93,8 @@ A row in doubt starts unticked, and shows how it was read and why it's held back
 - A quote number or a year in a paste with no currency signs, and a number such as "Version 2.1" in any paste.
 - A quantity that isn't followed by an x and then the price, as in "8 access points $390" or "2 x switch $390".
 - A second sum with no sign or code, as in "Setup 500 plus $50/month", or one that comes before three numbers that multiply out. A lone sign or code midway between two numbers is taken as the second's, which suits "Office 365 USD 300" but not "Setup 500 USD 50".
-- A period in other words, in another language, or only in a heading such as "Monthly charges". And a word that isn't meant as one, so "Annual report design $3,000" is read as yearly.
+- A period in other words, in another language, or only in a heading such as "Monthly charges".
+- A word that isn't meant as a period, as in "Annual report design $3,000", which is read as yearly.
 - An option or an exclusion that has a price, and a price in another currency, which is taken at face value.
 
 ## Working on it
