@@ -29,24 +29,12 @@ pub fn Choices.set(edit self, rows: [Row], at: Int, is_wanted: Bool) {
     if other != at and rows[other].line() == line {
       repeats(rows[..other], line) != repeats(rows[..at], line)
     }
-  } by {
-    repeats_grow(rows, min(other, at), max(other, at), line)
   }
 
   @ticks.get_or_insert(line, Map())[repeats(rows[..at], line)] = is_wanted
 }
 
 fn repeats(rows: [Row], line: Line) -> Int { rows.count(row => row.line() == line) }
-
-proof fn repeats_grow(rows: [Row], upper: Int, lower: Int, line: Line) {
-  require 0 <= upper <= lower < rows.size
-  claim repeats(rows[..upper], line) <= repeats(rows[..lower], line)
-  claim if upper < lower and rows[upper].line() == line {
-    repeats(rows[..upper], line) < repeats(rows[..lower], line)
-  }
-
-  if upper < lower { repeats_grow(rows, upper, lower - 1, line) }
-}
 
 pub fn preview_of(rows: [Row], choices: Choices) -> Preview {
   claim result.ticks.size == rows.size
