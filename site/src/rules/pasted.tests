@@ -342,6 +342,11 @@ test "a row is added only if its words and its marks leave one sign" (cents: Cen
   }
 }
 
+test "a discount's minus or brackets raise no doubt, with or without a currency" {
+  price = each("(250)", "(250.00)", "$(250)", "($ 250)", "-250", "USD -250", "−250 €")
+  expect added("Discount{each(" ", "\t")}{price}") == [(-250_00, :once)]
+}
+
 test "a rate in other words isn't added as if it were the whole price" {
   row = each(
     "Half-yearly service $600",
