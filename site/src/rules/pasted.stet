@@ -102,7 +102,8 @@ fn doubt_about(row: Str, line: Line, decimal_mark: Str, paste_has_currency: Bool
   if periods.billings_named(row).any(named => named != line.billing) { return :unclear_period }
   if periods.names_odd_period(line.name) { return :unclear_period }
   if periods.names_unit(line.name) { return :unit_price }
-  if price.hundredths != line.price or has_unclear_sign(row, line) { return :unclear_sign }
+  has_lost_minus = line.price > 0 and price.hundredths != line.price
+  if has_lost_minus or has_unclear_sign(row, line) { return :unclear_sign }
   if paste_has_currency and not price.has_currency and not price.has_decimals {
     return :bare_number
   }
