@@ -4,17 +4,6 @@ One vendor quotes a lump sum with exclusions, and the other thirty lines and a m
 
 It runs in the browser, with no server. It's written in Stet, whose pages are experimental, and it has only been tried in Chromium.
 
-## Questions for the owner
-
-The first three can still lead to a wrong winner, so settle them before a release.
-
-1. **Should a paste have to match the vendor's own total before it's added?** Today some misread rows still come up ticked, such as "2 x switch $390" or an option with a price. [Pasting a quote](#pasting-a-quote) lists them. No list of words can catch them all.
-2. **Should a price in another currency be refused?** Today "€85", typed or pasted into a comparison in dollars, counts as $85. Refusing it would mean choosing the currency first.
-3. **Should a line be able to cover a need for only part of the term?** Today a one-year warranty covers its need for the whole contract, on every term in Over time, unless the buyer makes the later years a need of their own.
-4. **May a line below zero close a gap?** Today it can't, so that a discount never makes a need free. A buy-back that includes the work needs a line for 0 too.
-5. **Should a quote lose if it's exactly level without an unpriced gap?** The gap can't be free, so it could. Today there's no winner until it has an estimate.
-6. **Should Escape ask before it throws away a paste or a line's form?** Today it acts as Cancel. Half an estimate is also dropped by going to another step.
-
 ## Using it
 
 A first visit shows a made-up example. Press **Start your own**, and work through the steps. The verdict above them follows each change.
@@ -59,12 +48,14 @@ Nothing can check that you've connected the lines correctly, or that your estima
 
 - Ranges that only touch count as overlapping, so a tie has no winner.
 - An estimate's low has to be above zero. If a vendor includes something at no charge, connect it to one of their lines, or add a line for 0.
-- A quote with an unpriced gap can't win. It can lose, if it already costs more without that gap.
+- A quote with an unpriced gap can't win. It can lose, if it already costs more without that gap. If it's exactly level without it, it doesn't lose until the gap has an estimate.
 - A need is a gap whether the vendor excludes it or just doesn't mention it. Any connected line but a discount covers it in full, so make two needs of one that's partly covered.
-- A discount, which is any line below zero, is grouped with the needs that it's connected to, but doesn't close a gap.
+- A line covers its need for the whole term, which is a limit of the page. A one-year warranty covers every year, on every term in Over time, unless you make the later years a need of their own.
+- A discount, which is any line below zero, is grouped with the needs that it's connected to, but never closes a gap. A buy-back that includes the work needs a line for 0 too.
 - A line that covers no need, such as delivery or a discount, still counts, and is shown apart.
 - A quarter or a year that has begun is paid in full. A fee can start after some free months.
 - A typed amount that could be two sums, such as "$100 $200", is refused.
+- Escape is Cancel, so it throws away a paste or a line's form without asking. Half an estimate isn't kept when you go to another step.
 - Terms run from 1 to 120 months, and a price is under ten billion. There's no tax, inflation or discounting, and changing the currency converts nothing.
 - Questions are ranked by a rule, and not by probabilities. First come unpriced gaps; then gaps where a price within your estimate would settle it; then dropping an unconnected line, or a term within a year of yours; then the widest other estimates; and last the long shots.
 
