@@ -135,3 +135,26 @@ test "the browser asks before a reload loses an estimate that's being typed" {
   tab.reload()
   expect tab.browser_messages() == ["Leave site?"]
 }
+
+test "an estimate in another currency is refused, and the last one still counts" {
+  tab = open_gaps()
+  estimate(tab, "100", "200")
+  enter(tab, "High", "€300")
+  expect tab.texts(css(".gap-card strong")) == ["Adds $100 – $200"]
+  expect tab.texts(css(".gap-card [role=alert]")) == [
+    "This comparison is in USD. Convert the sum, or change the currency if both quotes are in the "
+      + "other one. The totals still use $100 – $200.",
+  ]
+}
+
+test "an estimate has to fit whichever currency is chosen" {
+  (code, refused, taken) = each(("CAD", "US$300", "$300"), ("CHF", "$300", "300 CHF"))
+  tab = open_gaps()
+  estimate(tab, "100", "200")
+  tab.type("Currency", code)
+  enter(tab, "High", refused)
+  expect totals(tab)[0].ends_with("10,200")
+  expect tab.has_text(css(".gap-card [role=alert]"), "This comparison is in {code}.")
+  enter(tab, "High", taken)
+  expect totals(tab)[0].ends_with("10,300") and tab.count(css(".gap-card [role=alert]")) == 0
+}

@@ -1,6 +1,7 @@
-import test_tabs { css, open_tab }
-import ../driver { enter, open_with, totals }
+import test_tabs { BrowserTab, css, open_tab }
+import ../driver { enter, headline, open_with, totals }
 import ../rules/samples { roof }
+import ../rules/sheet { Sheet }
 
 with test_tabs
 
@@ -42,4 +43,31 @@ test "two tabs can change lines at once, but neither undoes the other's change" 
   enter(first, "Price", "5000")
   expect totals(first)[1] == total and totals(second)[1] == total
   expect first.is_visible(outdated) == (name == "Tiling")
+}
+
+// Ash covers the one need for $10,000, and Birch for $12,000.
+fn change_birchs_price(typed: Str) -> BrowserTab {
+  var sheet = Sheet()
+  sheet.vendors = roof().vendors
+  printing = sheet.add_need("Printing")
+  sheet.save_line(Line { side: :a, name: "Printer", price: 10_000_00, need_ids: [printing] })
+  sheet.save_line(Line { side: :b, name: "Press", price: 12_000_00, need_ids: [printing] })
+  tab = open_with(sheet)
+  tab.click(css(".name", text: "Press"))
+  enter(tab, "Price", typed)
+  tab
+}
+
+test "a price in another currency is refused" {
+  tab = change_birchs_price(each("£9,000", "9000 EUR", "CA$9,000", "€9000 USD"))
+  expect headline(tab) == "Ash is cheaper" and totals(tab) == ["$10,000", "$12,000"]
+  expect tab.texts(css("dialog [role=alert]")) == [
+    "This comparison is in USD. Convert the sum, or change the currency if both quotes are in the other one.",
+  ]
+}
+
+test "a price in the comparison's currency, or in none, is taken" {
+  tab = change_birchs_price(each("$9,000", "US$9,000", "9000 USD", "9000"))
+  expect headline(tab) == "Birch is cheaper" and totals(tab) == ["$10,000", "$9,000"]
+  expect tab.has_text(css(".verdict"), "$1,000")
 }

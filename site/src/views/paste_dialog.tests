@@ -1,12 +1,15 @@
 import test_tabs { BrowserTab, css }
 import ../driver { open_with, totals }
 import ../rules/samples { roof }
+import ../rules/sheet { Currency }
 
 with test_tabs
 
 // Birch's quote comes to $12,600 over 36 months before anything is added.
-fn paste(text: Str) -> BrowserTab {
-  tab = open_with(roof())
+fn paste(text: Str, currency: Currency = :usd) -> BrowserTab {
+  var sheet = roof()
+  sheet.currency = currency
+  tab = open_with(sheet)
   tab.click("Quotes")
   tab.click("Paste lines for Birch")
   tab.type(css("textarea"), text)
@@ -164,4 +167,30 @@ test "a row that's pasted twice can be unticked once" {
   tab.click(css(".paste li:last-child input"))
   tab.type(css("textarea"), "Alarm $10\nSkip hire $300\nSkip hire $300")
   expect tab.texts(css(".tally")) == ["2 lines, for $310 once. 1 row won't be added."]
+}
+
+const mixed_currencies = "Press $9,000\nFreight €850\nDuty cad 300\nCAD drawings $500"
+
+test "a row in another currency is shown as written, and can't be ticked" {
+  tab = paste(mixed_currencies)
+  expect tab.texts(css(".tally")) == ["2 lines, for $9,500 once. 2 rows won't be added."]
+  expect tab.texts(css(".paste li .muted")) == ["Freight €850", "Duty cad 300"]
+  expect tab.texts(css(".paste .badge")) == ["Another currency", "Another currency"]
+  expect tab.count(css(".paste li input")) == 2
+  tab.click("Add 2 lines")
+  expect totals(tab)[1] == "$22,100"
+}
+
+test "a plain dollar sign fits a paste in Canadian dollars" {
+  tab = paste(mixed_currencies, currency: :cad)
+  expect tab.texts(css(".paste li .muted")) == ["Freight €850"]
+  tab.click("Add 3 lines")
+  expect totals(tab)[1] == "CA$22,400"
+}
+
+test "only the row in euros is added to a comparison in euros" {
+  tab = paste(mixed_currencies, currency: :eur)
+  expect tab.texts(css(".tally")) == ["1 line, for €850 once. 3 rows won't be added."]
+  tab.click("Add 1 line")
+  expect totals(tab)[1] == "€13,450"
 }
