@@ -4,6 +4,17 @@ import ./sheet { Currency }
 
 pub const currency_signs: List<Text> = ["US$", "CA$", "A$", "$", "€", "£", "₹"]
 
+table sign_fits(sign: Str, currency: Currency) -> Bool {
+  "$"   | :usd or :cad or :aud => true
+  "US$" | :usd                 => true
+  "CA$" | :cad                 => true
+  "A$"  | :aud                 => true
+  "€"   | :eur                 => true
+  "£"   | :gbp                 => true
+  "₹"   | :inr                 => true
+  _     | _                    => false
+}
+
 // Reads "$1,200.50", "1.200,50 €" or "(300)", as cents. `decimal_mark` is the reader's own.
 // Anything that could be two different sums is refused, and so is a fraction of a cent.
 pub fn read_amount(typed: Str, decimal_mark: Str) -> Price? {
@@ -18,7 +29,19 @@ pub fn read_amount(typed: Str, decimal_mark: Str) -> Price? {
 
 // A currency sign between digits, as in "8 $390", parts two numbers. A paste's preview shows how
 // those were read, but a field has none, so it refuses them.
-pub fn read_field(typed: Str, decimal_mark: Str) -> Price? {
+pub fn read_field(typed: Str, decimal_mark: Str, currency: Currency) -> Price? {
+  // A sum that has another currency's code or sign anywhere in it is never taken.
+  spec written = typed.upper_ascii()
+  claim every other: Currency {
+    if result is not none and written.contains(other.code) { other == currency }
+  }
+
+  claim every sign in currency_signs {
+    if result is not none and written.contains(sign) {
+      sign_fits(sign, currency) or (sign == "A$" and written.contains("CA$"))
+    }
+  }
+
   first = try typed.bytes.find_where(byte => byte.is_digit())
   last = try typed.bytes.find_last_where(byte => byte.is_digit())
   number = with_plain_spaces(typed.bytes[first..last + 1].utf8_lossy())

@@ -1,18 +1,20 @@
+import ./samples { Mark }
+
 test "amounts are read as people write them" {
-  (text, cents) = each(
-    ("1200", 1_200_00),
-    (" $1,200.5 ", 1_200_50),
-    ("1.200,50 €", 1_200_50),
-    ("1 200,50", 1_200_50),
-    ("CHF 1'200", 1_200_00),
-    ("₹12,34,567", 1_234_567_00),
-    (".05", 5),
-    ("0", 0),
-    ("-$300", -300_00),
-    ("($300)", -300_00),
-    ("−0.01", -1),
+  (text, currency, cents) = each(
+    ("1200", Currency.usd, 1_200_00),
+    (" $1,200.5 ", Currency.usd, 1_200_50),
+    ("1.200,50 €", Currency.eur, 1_200_50),
+    ("1 200,50", Currency.eur, 1_200_50),
+    ("CHF 1'200", Currency.chf, 1_200_00),
+    ("₹12,34,567", Currency.inr, 1_234_567_00),
+    (".05", Currency.usd, 5),
+    ("0", Currency.usd, 0),
+    ("-$300", Currency.usd, -300_00),
+    ("($300)", Currency.usd, -300_00),
+    ("−0.01", Currency.usd, -1),
   )
-  expect read_amount(text, ".") == cents and read_field(text, ".") == cents
+  expect read_amount(text, ".") == cents and read_field(text, ".", currency) == cents
 }
 
 test "anything doubtful is refused" {
@@ -32,15 +34,39 @@ test "anything doubtful is refused" {
     "10000000000",
     "99999999999999999999",
   )
-  expect read_amount(text, ".") is none and read_field(text, ".") is none
+  expect read_amount(text, ".") is none and read_field(text, ".", :usd) is none
 }
 
 test "three digits after a mark depend on the reader's language" {
   expect read_amount("1.234", ",") == 1_234_00 and read_amount("1,234", ",") is none
 }
 
-test "an amount reads back from its field" (cents: Price) {
+test "an amount reads back from its field" (cents: Price, currency: Currency) {
   expect read_amount(write_amount(cents), ".") == cents
   expect read_amount(write_amount(cents), ",") == cents
-  expect read_field(write_amount(cents), each(".", ",")) == cents
+  expect read_field(write_amount(cents), each(".", ","), currency) == cents
+}
+
+test "a typed sum is taken exactly when all its signs and codes fit" (
+  cents: Price,
+  currency: Currency,
+) {
+  sum = write_amount(cents)
+  for one in Mark.all {
+    for other in Mark.all {
+      expected = if one.fits.has(currency) and other.fits.has(currency) {
+        some(cents)
+      } else {
+        none
+      }
+
+      for typed in [
+        "{one.text}{sum}{other.text}",
+        "{one.text}{other.text}{sum}",
+        "{sum} {one.text} {other.text}",
+      ] {
+        expect (typed, read_field(typed, ".", currency)) == (typed, expected)
+      }
+    }
+  }
 }

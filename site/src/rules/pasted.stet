@@ -5,6 +5,7 @@ import ./billing { Billing }
 import ./figures { Figure, figures_in, names_currency }
 import ./periods { billing_after_price, billing_in_name }
 import ./quote { Line, Side }
+import ./sheet { Currency }
 
 const total_words: List<Text> = [
   "total", "totals", "subtotal", "subtotals", "balance", "due", "payable",
@@ -43,7 +44,7 @@ pub fn Row.line(self) -> Line? {
 }
 
 // Every row that isn't blank gives one result, so that none can go missing unseen.
-pub fn read_rows(text: Str, side: Side, decimal_mark: Str) -> List<Row> {
+pub fn read_rows(text: Str, side: Side, decimal_mark: Str, currency: Currency) -> List<Row> {
   claim result.size == with_plain_spaces(text).lines().count(row => not row.is_blank())
   claim every row in result {
     if row.line() is some(line) { line.side == side and line.need_ids.is_empty() }

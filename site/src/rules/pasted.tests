@@ -1,11 +1,18 @@
 import ./preview { Choices, preview_of }
 import ./amounts { write_amount }
 import ./billing { Billing }
+import ./samples { Mark }
+import ./sheet { Currency }
 
 // What a paste adds if the buyer touches no tick.
-fn added(text: Str) -> List<(Int, Billing)> {
-  preview_of(read_rows(text, :a, "."), Choices()).to_add
+fn added(text: Str, currency: Currency = :usd) -> List<(Int, Billing)> {
+  preview_of(read_rows(text, :a, ".", currency), Choices()).to_add
     .map(line => (Int(line.price), line.billing))
+}
+
+// The rows that are written out below are in US dollars, unless they say otherwise.
+fn currency_of(row: Str) -> Currency {
+  if row.contains("€") { :eur } else if row.contains("AUD") { :aud } else { :usd }
 }
 
 test "a row is a description, a price and perhaps a period" {
@@ -21,7 +28,8 @@ test "a row is a description, a price and perhaps a period" {
     ("Discount ($250)", "Discount", -250_00, Billing.once),
     ("Discount -$ 250", "Discount", -250_00, Billing.once),
   )
-  expect read_rows(row, :b, ".") == [:priced(Line { side: :b, name, price, billing })]
+  expect read_rows(row, :b, ".", currency_of(row))
+    == [:priced(Line { side: :b, name, price, billing })]
 }
 
 test "a row with no clear price is left unread" {
@@ -37,17 +45,18 @@ test "a row with no clear price is left unread" {
     "Tax 20%",
     "Discount - $250",
   )
-  expect read_rows("\n{row}\n \n", :a, ".") == [:unread(row)]
+  expect read_rows("\n{row}\n \n", :a, ".", :usd) == [:unread(row)]
 }
 
 test "a total is told from a line" {
-  expect read_rows(each("TOTAL: $5", "Sub-total 5", "Amount due 5"), :a, ".") is [:total(_, none)]
+  expect read_rows(each("TOTAL: $5", "Sub-total 5", "Amount due 5"), :a, ".", :usd)
+    is [:total(_, none)]
 }
 
 test "a total is held back by any of its words, whatever marks surround them" {
   name = each("TOTALS", "Balance", "Amount payable", "Subtotals", "Sub-total", "Total", "Now due")
   for written in [name, "**{name}**", "{name}*", "{name}=", "[{name}]", "{name}…", "{name}____"] {
-    expect read_rows("{written} $12,000", :a, ".") is [:total(_, none)]
+    expect read_rows("{written} $12,000", :a, ".", :usd) is [:total(_, none)]
   }
 }
 
@@ -63,7 +72,7 @@ test "a discount with no minus isn't added as a charge, whatever marks surround 
 }
 
 test "any text can be pasted" (text: Text) {
-  expect read_rows("Setup $5\n{text}", :a, ".") is [:priced(_), ..]
+  expect read_rows("Setup $5\n{text}", :a, ".", :usd) is [:priced(_), ..]
 }
 
 test "a row whose period is in doubt isn't added" {
@@ -160,17 +169,17 @@ test "a row with several figures isn't added" {
   expect added(row) == []
 }
 
-table Style        | before: Str | after: Str {
-  dollars          | "$"         | ""
-  spaced_pounds    | "£ "        | ""
-  us_dollars       | "US$"       | ""
-  euros            | ""          | "€"
-  spaced_euros     | ""          | " €"
-  canadian_dollars | ""          | " CA$"
-  code_first       | "CHF "      | ""
-  joined_code      | "inr"       | ""
-  code_last        | ""          | " usd"
-  sign_and_code    | "$"         | " AUD"
+table Style        | before: Str | after: Str | currency: Currency {
+  dollars          | "$"         | ""         | :usd
+  spaced_pounds    | "£ "        | ""         | :gbp
+  us_dollars       | "US$"       | ""         | :usd
+  euros            | ""          | "€"        | :eur
+  spaced_euros     | ""          | " €"       | :eur
+  canadian_dollars | ""          | " CA$"     | :cad
+  code_first       | "CHF "      | ""         | :chf
+  joined_code      | "inr"       | ""         | :inr
+  code_last        | ""          | " usd"     | :usd
+  sign_and_code    | "$"         | " AUD"     | :aud
 }
 
 fn Style.write(self, cents: Int) -> Text {
@@ -190,20 +199,21 @@ test "a row of several sums is added only if it multiplies out" (
       (one, product) = (style.write(unit), count * unit)
       for last in [product, product - 1, product + 1, other] {
         expected: List<(Int, Billing)> = if last == product { [(product, :once)] } else { [] }
-        expect added("Cat 6 leads{gap}{count}{gap}{one}{gap}{style.write(last)}") == expected
-        expect added("Leads {count} x {one} ={gap}{style.write(last)}") == expected
+        expect added("Cat 6 leads{gap}{count}{gap}{one}{gap}{style.write(last)}", style.currency)
+          == expected
+        expect added("Leads {count} x {one} ={gap}{style.write(last)}", style.currency) == expected
       }
 
       all = style.write(product)
-      expect added("Leads, {count} in a box{gap}{one}") == [(unit, :once)]
-      expect added("Leads{gap}{count}{gap}{one}{gap}{all} a month") == []
-      expect added("Leads{gap}{style.write(count * 100)}{gap}{one}{gap}{all}") == []
+      expect added("Leads, {count} in a box{gap}{one}", style.currency) == [(unit, :once)]
+      expect added("Leads{gap}{count}{gap}{one}{gap}{all} a month", style.currency) == []
+      expect added("Leads{gap}{style.write(count * 100)}{gap}{one}{gap}{all}", style.currency) == []
       for link in [gap, " plus ", " to{gap}"] {
-        expect added("Leads {one}{link}{style.write(other)}") == []
+        expect added("Leads {one}{link}{style.write(other)}", style.currency) == []
       }
 
       for times in [" x", "x", " X", " ×", "×", " @", "@", " boxes x"] {
-        expect added("Leads {count}{times}{gap}{one}") == []
+        expect added("Leads {count}{times}{gap}{one}", style.currency) == []
       }
     }
   }
@@ -222,7 +232,7 @@ test "a quantity and a unit price that multiply out raise no doubt" {
     ("Trade-in 2 -$50 -$100", -100_00),
     ("Trade-in 2 ($50) ($100)", -100_00),
   )
-  expect added(row) == [(price, :once)]
+  expect added(row, currency_of(row)) == [(price, :once)]
 }
 
 test "a second sum is found however it's written" {
@@ -235,7 +245,7 @@ test "a second sum is found however it's written" {
     "Setup\t$500 $250",
     "Grains 9,999,999,999 $9,999,999,999 $1",
   )
-  expect read_rows(row, :a, ".") is [:doubtful(_, :other_sum)]
+  expect read_rows(row, :a, ".", currency_of(row)) is [:doubtful(_, :other_sum)]
 }
 
 test "a number or an x in a description raises no doubt" {
@@ -265,10 +275,11 @@ test "once a paste names a currency, a number is added only if it looks like mon
 
     for style in Style.all {
       priced = "Setup {style.write(cents)}"
-      expect added("{bare}\n{priced}\n{bare} a month") == [(cents, :once)]
-      expect added("{label}{number.with_commas()}\n{priced}") == [(cents, :once)]
+      expect added("{bare}\n{priced}\n{bare} a month", style.currency) == [(cents, :once)]
+      expect added("{label}{number.with_commas()}\n{priced}", style.currency) == [(cents, :once)]
       for money in ["{number}.00", "{number},0", "{style.before}{number}{style.after}"] {
-        expect added("{priced}\n{label}{money}") == [(cents, :once), (number * 100, :once)]
+        expect added("{priced}\n{label}{money}", style.currency)
+          == [(cents, :once), (number * 100, :once)]
       }
     }
   }
@@ -332,10 +343,11 @@ test "a row is added only if its words and its marks leave one sign" (cents: Cen
     for (names, is_reduction) in [(reductions, true), (charges, false)] {
       for name in names.split('|') {
         off: List<(Int, Billing)> = [(-cents, :once)]
-        expect added("{name}\t-{sum}") == off
-        expect added("{name}\t{sum}") == if is_reduction { [] } else { [(cents, :once)] }
+        expect added("{name}\t-{sum}", style.currency) == off
+        expect added("{name}\t{sum}", style.currency)
+          == if is_reduction { [] } else { [(cents, :once)] }
         if style.after.is_empty() {
-          expect added("{name} ({sum})") == if is_reduction { off } else { [] }
+          expect added("{name} ({sum})", style.currency) == if is_reduction { off } else { [] }
         }
       }
     }
@@ -344,7 +356,7 @@ test "a row is added only if its words and its marks leave one sign" (cents: Cen
 
 test "a discount's minus or brackets raise no doubt, with or without a currency" {
   price = each("(250)", "(250.00)", "$(250)", "($ 250)", "-250", "USD -250", "−250 €")
-  expect added("Discount{each(" ", "\t")}{price}") == [(-250_00, :once)]
+  expect added("Discount{each(" ", "\t")}{price}", currency_of(price)) == [(-250_00, :once)]
 }
 
 test "a rate in other words isn't added as if it were the whole price" {
@@ -407,10 +419,82 @@ test "a price is added whole or not at all, whatever leads up to it" (cents: Cen
     for lead in [" ", "\t", ":", ": ", "=", "......", "…", "___", " –", "—"] {
       for space in [",", " ", "\u{a0}", "\u{2009}", "'"] {
         row = "Cabling{lead}{style.write(cents).replace(",", space)}"
-        expect (row, added(row).all(line => line.0 == cents)) == (row, true)
+        expect (row, added(row, style.currency).all(line => line.0 == cents)) == (row, true)
       }
     }
   }
 
   expect added("Cat6 250\nRJ-45 250\nSupport 24/7 250\nApp v2.1 250").size == 4
+}
+
+// Each way that a row can put two signs or codes on its price.
+fn rows_marked(one: Str, other: Str, sum: Str) -> List<Text> {
+  [
+    "Fee {one}{sum}{other}",
+    "Fee {one}{other}{sum}",
+    "Fee {one} {other}{sum}",
+    "Fee {one} {other} {sum}",
+    "Fee {sum} {one} {other}",
+    "Fee {one}{sum} a month {other}",
+    "Fee....{one} {other}{sum}",
+    "Fee:{one} {sum} {other}",
+    "Fee\t{one} {sum}\t{other}",
+    "Fee\t{one}\t{other}{sum}",
+    "Fee\t2\t{one}\t\t {other} \t{sum}",
+    "Discount {one} -{other}{sum}",
+    "Discount ({one} {sum}) {other}",
+    "Goodwill\t-{one}\t{sum}{other}",
+    "Weekly fee {one}{sum} {other}",
+    "Total {one}{sum} {other}",
+  ]
+}
+
+test "a row can be ticked exactly when all the signs and codes on its price fit" (
+  cents: Cents,
+  one: Mark,
+  other: Mark,
+) {
+  for second in [other, Mark.unmarked] {
+    for row in rows_marked(one.text, second.text, write_amount(cents)) {
+      for currency in Currency.all {
+        does_fit = one.fits.has(currency) and second.fits.has(currency)
+        for read in read_rows("{row}\n{row.lower_ascii()}", :a, ".", currency) {
+          expect (row, currency, read.line() is not none) == (row, currency, does_fit)
+        }
+      }
+    }
+  }
+}
+
+test "a sign or code that ends a description is the price's, if that has no other" {
+  for mark in Mark.all {
+    for row in ["Fee {mark.text}\t850", "Fee/{mark.text} 850", "Fee,{mark.text} -850"] {
+      for currency in Currency.all {
+        expect (row, currency, added(row, currency).size == 1)
+          == (row, currency, mark.fits.has(currency))
+      }
+    }
+  }
+}
+
+test "a sign or code elsewhere in a description doesn't matter" {
+  for mark in Mark.all {
+    for row in [
+      "{mark.text} drawings $50",
+      "{mark.text} drawings 50.00",
+      "{mark.text} drawings....$ 50",
+      "Drawings in {mark.text}\t$50",
+      "Drawings in {mark.text}\t$\t50",
+      "Drawings in {mark.text}: $50",
+      "Drawings in {mark.text} - $50",
+      "Drawings in {mark.text} .... $50",
+      "Drawings ({mark.text}) $50",
+      "Drawings, were 45{mark.text} 50.00",
+      "Drawings\t45 {mark.text}\t50.00",
+      "Auto{mark.text} $50",
+      "AutoCAD 50",
+    ] {
+      expect (row, read_rows(row, :a, ".", :usd)[0].line()?.price) == (row, some(50_00))
+    }
+  }
 }

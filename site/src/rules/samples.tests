@@ -1,7 +1,7 @@
-// Sheets for the other tests to use.
+// Sheets and currency marks for the other tests to use.
 import ./billing { Billing, Term }
 import ./quote { Estimate, Line, Side }
-import ./sheet { Sheet }
+import ./sheet { Currency, Sheet }
 
 pub const tiles = 1
 pub const gutters = 2
@@ -75,4 +75,23 @@ pub fn generated(term: Term, entries: [Entry]) -> Sheet {
   }
 
   sheet
+}
+
+// Each way to mark a sum's currency, and the comparisons that it fits.
+pub table Mark      | text: Str | fits: [Currency] {
+  unmarked          | ""        | [:usd, :eur, :gbp, :cad, :aud, :chf, :inr]
+  dollar            | "$"       | [:usd, :cad, :aud]
+  us_dollar         | "US$"     | [:usd]
+  canadian_dollar   | "CA$"     | [:cad]
+  australian_dollar | "A$"      | [:aud]
+  euro              | "€"       | [:eur]
+  pound             | "£"       | [:gbp]
+  rupee             | "₹"       | [:inr]
+  usd               | "USD"     | [:usd]
+  eur               | "EUR"     | [:eur]
+  gbp               | "GBP"     | [:gbp]
+  cad               | "CAD"     | [:cad]
+  aud               | "AUD"     | [:aud]
+  chf               | "CHF"     | [:chf]
+  inr               | "INR"     | [:inr]
 }

@@ -9,7 +9,9 @@ import ../rules/quote { Line }
 import ../rules/sheet { Sheet }
 import ../state
 
-pub fn typed_amount(text: Str) -> Price? { read_field(text, locale.decimal_mark()) }
+pub fn typed_amount(text: Str) -> Price? {
+  read_field(text, locale.decimal_mark(), state.sheet.currency)
+}
 
 pub view BillingField(edit billing: Billing) {
   <label>

@@ -11,7 +11,7 @@ import ./words { as_quoted, quoted_price, vendor }
 pub view PasteDialog(side: Side, on.close) {
   var text = ""
   var choices = Choices()
-  live rows = read_rows(@text, side, locale.decimal_mark())
+  live rows = read_rows(@text, side, locale.decimal_mark(), state.sheet.currency)
   live shown = preview_of(@rows, @choices)
   live chosen = @shown.to_add
 
