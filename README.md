@@ -36,6 +36,7 @@ These are proved too, as far as the last column says.
 | Other terms (timeline) | Each term is in exactly one stretch, which has that term's own verdict. | The chart. |
 | Questions (questions, tipping) | What a question says would happen is true. A line for just that gap, at 0 or more and billed as the question says, wins or loses at the tipping prices to the cent. The verdict without an extra line, or on another term, is right. | Which questions are asked, their order, and what's copied for a vendor. |
 | Editing (sheet) | Adding, changing or removing a line, a need or an estimate does just that, and leaves the rest as it was. Moving a need loses nothing. No two needs or lines share an id. | Where a moved need lands, reading typed amounts, and that each form asks for the right change. |
+| Currencies (amounts, preview) | A typed sum is never taken if it has a sign or code that doesn't fit. A row marked "Another currency" is never ticked. | Which currencies each sign fits; that a sum which fits is taken; refusing "A$" in a sum that also has "CA$"; which rows are marked; and that each form uses the comparison's currency. |
 | Pasting (pasted, preview, sheet) | A marked row is ticked only if you tick it. The lines to add are exactly those of the ticked rows, for that vendor, and every other row that isn't blank is counted as left out. Each is added once, as it was read, and no other line changes. | How a row is read, which rows are marked, that a tick follows its row as the text changes, and that the tick boxes and the Add button pass on the right things. |
 
 **These are only tested too:** saving, files, undo and two tabs at once; that the page hands the open comparison and its term to the rules; and all that's drawn, including the lists of each vendor's lines and gaps. Page tests read the figures, bars, wires and bands back, and compare them with sums worked out by hand. For generated comparisons, they add up the map and compare it with the summary and its verdict. The totals are also compared with a plain model that pays month by month.
@@ -58,6 +59,17 @@ Nothing can check that you've connected the lines correctly, or that your estima
 - Escape is Cancel, so it throws away a paste or a line's form without asking. Half an estimate isn't kept when you go to another step.
 - Terms run from 1 to 120 months, and a price is under ten billion. There's no tax, inflation or discounting, and changing the currency converts nothing.
 - Questions are ranked by a rule, and not by probabilities. First come unpriced gaps; then gaps where a price within your estimate would settle it; then dropping an unconnected line, or a term within a year of yours; then the widest other estimates; and last the long shots.
+
+## Currencies
+
+A comparison has one currency, and the page can't convert another. A plain "$" fits USD, CAD and AUD. Each of US$, CA$, A$, €, £, ₹ and the seven codes fits only its own currency. An amount with no sign or code fits any, and if it has several, all must fit.
+
+A typed price, low or high that doesn't fit is refused, and nothing changes. If you then change the currency, a refused estimate's fields go back to what's saved.
+
+A pasted row whose price doesn't fit is shown as written, and marked "Another currency". It can't be ticked, and isn't taken for a total. Only a sign or code that's read as part of the price matters:
+
+- One that's on the price or after it, or just before it in a word or a cell of its own. So in USD, "Duty CAD $300" is refused, but "CAD drawings $500" and "Drawings in CAD: $500" aren't.
+- One that ends the description, if the price has no other, as in "Freight€ 850", or a cell "Freight EUR" and then a cell "850".
 
 ## Pasting a quote
 
@@ -86,7 +98,8 @@ A row in doubt starts unticked, and shows how it was read and why it's held back
 - A second sum with no sign or code, as in "Setup 500 plus $50/month", or one that comes before three numbers that multiply out. A lone sign or code midway between two numbers is taken as the second's, which suits "Office 365 USD 300" but not "Setup 500 USD 50".
 - A period in other words, in another language, or only in a heading such as "Monthly charges".
 - A word that isn't meant as a period, as in "Annual report design $3,000", which is read as yearly.
-- An option or an exclusion that has a price, and a price in another currency, which is taken at face value.
+- An option or an exclusion that has a price.
+- A price whose currency is only named elsewhere, as in a heading or in "Freight (EUR) 850.00", or isn't written with one of the page's signs or codes, as in "Freight JPY 850".
 
 ## Working on it
 

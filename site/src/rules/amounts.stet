@@ -15,6 +15,18 @@ table sign_fits(sign: Str, currency: Currency) -> Bool {
   _     | _                    => false
 }
 
+// Whether every sign and code in an amount could be this currency's, in upper or lower case.
+pub fn fits_currency(amount: Str, currency: Currency) -> Bool {
+  written = amount.upper_ascii()
+  Currency.all.all(other => other == currency or not written.contains(other.code))
+    and currency_signs.all(sign => sign_fits(sign, currency) or not has_sign(written, sign))
+}
+
+// The end of "CA$" isn't Australia's sign.
+fn has_sign(text: Str, sign: Str) -> Bool {
+  text.contains(sign) and (sign != "A$" or text.replace("CA$", "$").contains(sign))
+}
+
 // Reads "$1,200.50", "1.200,50 €" or "(300)", as cents. `decimal_mark` is the reader's own.
 // Anything that could be two different sums is refused, and so is a fraction of a cent.
 pub fn read_amount(typed: Str, decimal_mark: Str) -> Price? {
@@ -27,25 +39,29 @@ pub fn read_amount(typed: Str, decimal_mark: Str) -> Price? {
   read_unsigned(text, decimal_mark)
 }
 
+pub type Typed = amount(Price) | another_currency | unclear
+
 // A currency sign between digits, as in "8 $390", parts two numbers. A paste's preview shows how
 // those were read, but a field has none, so it refuses them.
-pub fn read_field(typed: Str, decimal_mark: Str, currency: Currency) -> Price? {
+pub fn read_field(typed: Str, decimal_mark: Str, currency: Currency) -> Typed {
   // A sum that has another currency's code or sign anywhere in it is never taken.
   spec written = typed.upper_ascii()
   claim every other: Currency {
-    if result is not none and written.contains(other.code) { other == currency }
+    if result is :amount(_) and written.contains(other.code) { other == currency }
   }
 
   claim every sign in currency_signs {
-    if result is not none and written.contains(sign) {
+    if result is :amount(_) and written.contains(sign) {
       sign_fits(sign, currency) or (sign == "A$" and written.contains("CA$"))
     }
   }
 
-  first = try typed.bytes.find_where(byte => byte.is_digit())
-  last = try typed.bytes.find_last_where(byte => byte.is_digit())
+  first = typed.bytes.find_where(byte => byte.is_digit()) else return :unclear
+  last = typed.bytes.find_last_where(byte => byte.is_digit()) else return :unclear
   number = with_plain_spaces(typed.bytes[first..last + 1].utf8_lossy())
-  if without_currency(number) == number { read_amount(typed, decimal_mark) } else { none }
+  if without_currency(number) != number { return :unclear }
+  if not fits_currency(typed, currency) { return :another_currency }
+  :amount(read_amount(typed, decimal_mark) else return :unclear)
 }
 
 // The text for a field, which `read_amount` reads back in any language.

@@ -14,7 +14,7 @@ test "amounts are read as people write them" {
     ("($300)", Currency.usd, -300_00),
     ("−0.01", Currency.usd, -1),
   )
-  expect read_amount(text, ".") == cents and read_field(text, ".", currency) == cents
+  expect read_amount(text, ".") == cents and read_field(text, ".", currency) == :amount(cents)
 }
 
 test "anything doubtful is refused" {
@@ -34,7 +34,7 @@ test "anything doubtful is refused" {
     "10000000000",
     "99999999999999999999",
   )
-  expect read_amount(text, ".") is none and read_field(text, ".", :usd) is none
+  expect read_amount(text, ".") is none and read_field(text, ".", :usd) == :unclear
 }
 
 test "three digits after a mark depend on the reader's language" {
@@ -44,7 +44,7 @@ test "three digits after a mark depend on the reader's language" {
 test "an amount reads back from its field" (cents: Price, currency: Currency) {
   expect read_amount(write_amount(cents), ".") == cents
   expect read_amount(write_amount(cents), ",") == cents
-  expect read_field(write_amount(cents), each(".", ","), currency) == cents
+  expect read_field(write_amount(cents), each(".", ","), currency) == :amount(cents)
 }
 
 test "a typed sum is taken exactly when all its signs and codes fit" (
@@ -55,9 +55,9 @@ test "a typed sum is taken exactly when all its signs and codes fit" (
   for one in Mark.all {
     for other in Mark.all {
       expected = if one.fits.has(currency) and other.fits.has(currency) {
-        some(cents)
+        Typed.amount(cents)
       } else {
-        none
+        Typed.another_currency
       }
 
       for typed in [

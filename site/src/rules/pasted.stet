@@ -1,6 +1,6 @@
 // Reads a quote's lines from text that was copied out of a spreadsheet, a PDF or an email.
 import unicode
-import ./amounts { read_amount, with_plain_spaces, without_currency }
+import ./amounts { currency_signs, fits_currency, read_amount, with_plain_spaces, without_currency }
 import ./billing { Billing }
 import ./figures { Figure, figures_in, names_currency }
 import ./periods { billing_after_price, billing_in_name }
@@ -33,13 +33,14 @@ pub type Row =
   | doubtful(Line, Doubt)
   // A total repeats the lines above it, so adding it too would count them twice.
   | total(Line, Doubt?)
+  | another_currency(Text)
   | unread(Text)
 
 // How the row was read, which is what's added if it's ticked.
 pub fn Row.line(self) -> Line? {
   match self {
     :priced(line) | :doubtful(line, _) | :total(line, _) => line
-    :unread(_) => none
+    :another_currency(_) | :unread(_) => none
   }
 }
 
@@ -60,7 +61,14 @@ pub fn read_rows(text: Str, side: Side, decimal_mark: Str, currency: Currency) -
       continue
     }
 
-    found = doubt_about(row, line, decimal_mark, paste_has_currency)
+    var others = figures_in(row, decimal_mark)
+    price = others.pop() else panic("a row that has a price has a number")
+    if not fits_currency(price_as_written(row, price), currency) {
+      results.push(:another_currency(row))
+      continue
+    }
+
+    found = doubt_about(row, line, price, others, paste_has_currency)
     is_sum = Billing.all.any(billing => is_sum_of(results, billing, line.price))
     if is_sum or has_word(line.name, total_words) {
       results.push(:total(line, found))
@@ -89,11 +97,14 @@ fn is_sum_of(above: [Row], billing: Billing, price: Int) -> Bool {
   false
 }
 
-// `line` is how the row was read.
-fn doubt_about(row: Str, line: Line, decimal_mark: Str, paste_has_currency: Bool) -> Doubt? {
-  var others = figures_in(row, decimal_mark)
-  price = others.pop() else panic("a row that has a price has a number")
-
+// `line` is how the row was read, and `others` are the numbers before its price.
+fn doubt_about(
+  row: Str,
+  line: Line,
+  price: Figure,
+  others: [Figure],
+  paste_has_currency: Bool,
+) -> Doubt? {
   // A cell such as "8 $390" is read as 8,390, though it holds two numbers.
   is_run_together = price.hundredths?.abs() != line.price.abs()
   has_other_sum = others.any(other => other.has_currency) and not multiplies_out(others, line)
@@ -134,7 +145,8 @@ fn read_line(row: Str, side: Side, decimal_mark: Str) -> Line? {
   spaced = description.words().list().join(" ")
   name = spaced.strip_suffix(" -") else spaced.strip_suffix(":") else spaced
   if name.is_empty() { return none }
-  billing = if ending.is_blank() { billing_in_name(name) } else { try billing_after_price(ending) }
+  period = without_any_currency(ending)
+  billing = if period.is_blank() { billing_in_name(name) } else { try billing_after_price(period) }
   price = try read_amount(without_any_currency(amount), decimal_mark)
 
   // Quotes often print a discount with no minus, and it mustn't be added as a charge.
@@ -145,7 +157,7 @@ fn read_line(row: Str, side: Side, decimal_mark: Str) -> Line? {
 fn cut_after_price(text: Str) -> (Text, Text) {
   last = text.bytes.find_last_where(byte => byte.is_digit()) else return (text, "")
   end = if text.bytes.get(last + 1) == ')' { last + 2 } else { last + 1 }
-  (text.bytes[..end].utf8_lossy(), without_any_currency(text.bytes[end..].utf8_lossy()))
+  (text.bytes[..end].utf8_lossy(), text.bytes[end..].utf8_lossy())
 }
 
 // A spreadsheet's tab says where the price begins. Otherwise it's the last word, unless the word
@@ -154,9 +166,7 @@ fn cut_before_price(text: Str) -> (Text, Text)? {
   if text.cut_last('\t') is (description, some(amount)) { return (description, amount) }
   var words = text.words().list()
   var amount = Text(try words.pop())
-  if words.last() is some(sign) and sign != "-" and without_any_currency(sign) is "" | "-" | "(" {
-    amount = "{try words.pop()}{amount}"
-  }
+  if words.last() is some(sign) and is_sign(sign) { amount = "{try words.pop()}{amount}" }
 
   follows_number = ends_with_number(try words.last())
   could_be_hundreds = amount.size >= 3 and amount.bytes[..3].all(byte => byte.is_digit())
@@ -166,9 +176,51 @@ fn cut_before_price(text: Str) -> (Text, Text)? {
 
 // "Cabling....1" does, but the digits in "RJ-45" and "v2.1" are part of a name.
 fn ends_with_number(word: Str) -> Bool {
-  plain = without_any_currency(word).replace("..", "…")
+  cut_at_leaders(without_any_currency(word)).last()?.to_int() is not none
+}
+
+// A leader is what leads from a description to its price, such as a colon or a row of dots.
+fn cut_at_leaders(word: Str) -> List<Text> {
+  plain = word.replace("..", "…")
   pieces = unicode.split_where(plain, c => c is '…' | ':' | '=' | '_' | '–' | '—')
-  pieces.last()?.trim_prefix(".").to_int() is not none
+  pieces.map(piece => Text(piece.trim_prefix(".")))
+}
+
+// A row's price and its period, with each sign and code that's read as theirs. That includes any
+// that stand just before the price, in words or cells of their own.
+fn price_as_written(row: Str, price: Figure) -> Text {
+  (priced, ending) = cut_after_price(row)
+  var parts = if priced.has('\t') {
+    priced.split('\t').list().filter(cell => not cell.is_blank()).map(cell => Text(cell.trim()))
+  } else {
+    priced.words().list().flat_map(word => cut_at_leaders(word))
+  }
+
+  var written = "{parts.pop() else panic("the price is a part")}{ending}"
+  while parts.pop() is some(part) {
+    if not is_sign(part) {
+      // The price's only sign may end the description, as in "Freight€ 850".
+      lacks_its_sign = price.has_currency and not names_currency(written)
+      return if lacks_its_sign { "{last_sign_in(part)} {written}" } else { written }
+    }
+
+    written = "{part} {written}"
+  }
+
+  written
+}
+
+// Whether this is only currency signs and codes, or the bracket or the minus that goes with them.
+fn is_sign(text: Str) -> Bool {
+  text is not "" | "-" and without_any_currency(text) is "" | "-" | "("
+}
+
+// The sign or code that a description ends with. "Data$" has a plain one, and not Australia's.
+fn last_sign_in(description: Str) -> Text {
+  words = unicode.split_where(description, c => not unicode.is_letter(c) and not is_sign("{c}"))
+  word = words.last_where(piece => not piece.is_empty()) else return ""
+  if is_sign(word) { return word }
+  currency_signs.first_where(sign => word.ends_with(sign)) else word
 }
 
 // A pasted currency code may be in lower case, though a typed one may not.

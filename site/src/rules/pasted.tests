@@ -460,6 +460,7 @@ test "a row can be ticked exactly when all the signs and codes on its price fit"
         does_fit = one.fits.has(currency) and second.fits.has(currency)
         for read in read_rows("{row}\n{row.lower_ascii()}", :a, ".", currency) {
           expect (row, currency, read.line() is not none) == (row, currency, does_fit)
+          expect does_fit or read is :another_currency(_)
         }
       }
     }
@@ -493,8 +494,15 @@ test "a sign or code elsewhere in a description doesn't matter" {
       "Drawings\t45 {mark.text}\t50.00",
       "Auto{mark.text} $50",
       "AutoCAD 50",
+      "Data$ 50",
     ] {
       expect (row, read_rows(row, :a, ".", :usd)[0].line()?.price) == (row, some(50_00))
     }
   }
+}
+
+test "a row in another currency is neither a total nor part of one" {
+  expect read_rows("Desk $500\nChair $300\n{each("Total", "Sum")} €800", :a, ".", :usd)
+    is [:priced(_), :priced(_), :another_currency(_)]
+  expect added("Desk $500\nChair €300\nTable $800") == [(500_00, :once), (800_00, :once)]
 }

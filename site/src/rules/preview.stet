@@ -21,7 +21,7 @@ fn Choices.get(self, rows: [Row], at: Int) -> Bool? {
 }
 
 pub fn Choices.set(edit self, rows: [Row], at: Int, is_wanted: Bool) {
-  claim rows[at] is :unread(_) or @get(rows, at) == is_wanted
+  claim rows[at] is :another_currency(_) | :unread(_) or @get(rows, at) == is_wanted
   claim every other in 0..rows.size { other == at or @get(rows, other) == old @get(rows, other) }
 
   line = rows[at].line() else return
@@ -45,6 +45,11 @@ pub fn preview_of(rows: [Row], choices: Choices) -> Preview {
       // The buyer has the last word on any row that has a price.
       some(is_wanted) => result.ticks[at] == is_wanted
     }
+  }
+
+  // No choice ticks a row in another currency.
+  claim every at, row in rows {
+    if row is :another_currency(_) { not result.ticks[at] }
   }
 
   // What's added is exactly the lines that the ticked rows show.

@@ -3,13 +3,13 @@ import locale
 import text_search
 import unicode
 import widgets/combobox { Option }
-import ../rules/amounts { read_field }
-import ../rules/billing { Billing, Price }
+import ../rules/amounts { Typed, read_field }
+import ../rules/billing { Billing }
 import ../rules/quote { Line }
 import ../rules/sheet { Sheet }
 import ../state
 
-pub fn typed_amount(text: Str) -> Price? {
+pub fn typed_amount(text: Str) -> Typed {
   read_field(text, locale.decimal_mark(), state.sheet.currency)
 }
 

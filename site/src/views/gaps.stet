@@ -9,7 +9,7 @@ import ../steps
 import ./controls { BillingField, typed_amount }
 import ./line_dialog { add_line_for }
 import ./unsaved { AskBeforeLeaving }
-import ./words { cost_range, estimated_price, money, months, vendor }
+import ./words { cost_range, currency_refusal, estimated_price, money, months, vendor }
 
 pub fn show_gap(side: Side, need: Need) {
   steps.go_to(:gaps)
@@ -98,19 +98,25 @@ fn yardstick(other: Side, need: Need) -> Text {
   "{vendor(other)} charges {price} for this alone, over {months(state.term)}."
 }
 
-table Problem  | text: Str {
-  half_filled  | "Enter both a low and a high."
-  not_a_number | "Enter numbers, such as 1250 or 99.50."
-  free         | "A gap is never free, so the low has to be above zero."
-  upside_down  | "The low can't be more than the high."
+type Problem = another_currency | half_filled | not_a_number | free | upside_down
+
+fn Problem.text(self) -> Text {
+  match self {
+    :another_currency => currency_refusal()
+    :half_filled => "Enter both a low and a high."
+    :not_a_number => "Enter numbers, such as 1250 or 99.50."
+    :free => "A gap is never free, so the low has to be above zero."
+    :upside_down => "The low can't be more than the high."
+  }
 }
 
 // Two blank fields mean that there's no estimate.
 fn read_estimate(typed_low: Str, typed_high: Str, billing: Billing) -> Estimate? {
   if typed_low.is_blank() and typed_high.is_blank() { return none }
+  amounts = [typed_amount(typed_low), typed_amount(typed_high)]
+  if amounts.has(:another_currency) { fail Problem.another_currency }
   if typed_low.is_blank() or typed_high.is_blank() { fail Problem.half_filled }
-  low = typed_amount(typed_low) else fail Problem.not_a_number
-  high = typed_amount(typed_high) else fail Problem.not_a_number
+  [:amount(low), :amount(high)] = amounts else fail Problem.not_a_number
   if low <= 0 { fail Problem.free }
   if low > high { fail Problem.upside_down }
   Estimate { low, high, billing }
@@ -124,9 +130,20 @@ view EstimateFields(side: Side, need_id: Int, saved: Estimate?, hint: Str) {
   var problem: Problem? = none
   live is_saved = (read_estimate(@low, @high, @billing) == saved) catch _ { false }
 
-  task show_saved {
+  task follow_saved {
     restart on saved
 
+    show_saved()
+  }
+
+  // A refusal no longer holds once the currency has changed, but what it refused wasn't saved.
+  task follow_currency {
+    restart on state.sheet.currency
+
+    if @problem == :another_currency { show_saved() }
+  }
+
+  fn show_saved() {
     @low = saved.map(estimate => write_amount(estimate.low)) else ""
     @high = saved.map(estimate => write_amount(estimate.high)) else ""
     if saved is some(estimate) { @billing = estimate.billing }
@@ -154,7 +171,7 @@ view EstimateFields(side: Side, need_id: Int, saved: Estimate?, hint: Str) {
   if @problem is some(reason) {
     // Everyone is halfway through a first estimate at some point, so that isn't shown as a mistake.
     <p class.danger={reason != :half_filled or saved is not none} role="alert">
-      {reason.text}
+      {reason.text()}
       if saved is some(estimate) { " The totals still use {estimated_price(estimate)}." }
     </p>
   } else {

@@ -158,3 +158,13 @@ test "an estimate has to fit whichever currency is chosen" {
   enter(tab, "High", taken)
   expect totals(tab)[0].ends_with("10,300") and tab.count(css(".gap-card [role=alert]")) == 0
 }
+
+test "half an estimate in another currency is refused, until that's the comparison's" {
+  tab = open_gaps()
+  enter(tab, "Low", "€100")
+  expect tab.has_text(css(".gap-card [role=alert]"), "This comparison is in USD.")
+  tab.type("Currency", "EUR")
+  expect tab.count(css(".gap-card [role=alert]")) == 0 and tab.value("Low") == ""
+  estimate(tab, "€100", "€300")
+  expect totals(tab)[0] == "€10,100 – €10,300"
+}

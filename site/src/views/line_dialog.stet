@@ -8,7 +8,7 @@ import ./controls {
   BillingField, NeedPicker, is_up_to_date, picked_needs, save_with_needs, typed_amount,
 }
 import ./unsaved { AskBeforeLeaving }
-import ./words { vendor }
+import ./words { currency_refusal, vendor }
 
 // What the form starts with. A line that hasn't been saved has the id 0.
 var opened: Line? = none
@@ -61,8 +61,12 @@ view LineForm(line: Line) {
     }
 
     if @name.is_blank() { return refuse("Say what the line is for.") }
-    cents =
-      typed_amount(@price) else return refuse("Enter the price as a number, such as 1250 or 99.50.")
+    cents = match typed_amount(@price) {
+      :amount(amount) => amount
+      :another_currency => return refuse(currency_refusal())
+      :unclear => return refuse("Enter the price as a number, such as 1250 or 99.50.")
+    }
+
     free = typed_free_months() else return refuse("From 0 to {max_months - 1} months can be free.")
     entered = Line {
       ..line,

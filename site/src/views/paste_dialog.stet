@@ -70,9 +70,11 @@ view PastedRow(row: Row, is_ticked: Bool, on.tick: Bool) {
       }
       <span class="price">{quoted_price(line)}</span>
     }
-    :unread(text) => {
+    :another_currency(text) | :unread(text) => {
       <span class="muted">{text}</span>
-      <span class="badge danger">"No clear price"</span>
+      <span class="badge danger">
+        if row is :unread(_) { "No clear price" } else { "Another currency" }
+      </span>
     }
   }
 }

@@ -15,6 +15,12 @@ pub fn money(cents: Int) -> Text {
   locale.money_minor(cents, code)
 }
 
+// Why a sum in another currency is refused.
+pub fn currency_refusal() -> Text {
+  "This comparison is in {state.sheet.currency.code}. "
+    + "Convert the sum, or change the currency if both quotes are in the other one."
+}
+
 pub fn money_range(low: Int, high: Int) -> Text {
   if low == high { money(low) } else { "{money(low)} – {money(high)}" }
 }
