@@ -194,3 +194,54 @@ test "only the row in euros is added to a comparison in euros" {
   tab.click("Add 1 line")
   expect totals(tab)[1] == "€13,450"
 }
+
+fn warnings(tab: BrowserTab) -> List<Text> { tab.texts(css(".paste footer .mismatch p")) }
+
+test "a paste that misses the vendor's total says so, and follows each change" {
+  tab = paste("Cabling $4,000\n2 x switch $390\nTotal $4,780")
+  expect warnings(tab)
+    == ["The ticked rows come to $4,390 once, but the vendor's total is $4,780 once."]
+  expect not tab.is_disabled("Add 2 lines")
+  corrected = "Cabling $4,000\nTwo switches $780\nTotal $4,780"
+  tab.type(css("textarea"), corrected)
+  expect warnings(tab) == []
+  tab.type(css("textarea"), "{corrected}\nOptional: extended warranty $900")
+  expect warnings(tab)
+    == ["The ticked rows come to $5,680 once, but the vendor's total is $4,780 once."]
+  tab.click("Optional: extended warranty")
+  expect warnings(tab) == []
+}
+
+test "a line that looks like a total by chance is missed until it's ticked" {
+  tab = paste("Desk $500\nChair $500\nTable $1,000\nLamp $80\nTotal $2,080")
+  expect warnings(tab)
+    == ["The ticked rows come to $1,080 once, but the vendor's total is $2,080 once."]
+  tab.click("Table")
+  expect warnings(tab) == []
+}
+
+test "only the way of billing that misses its total is warned of, and Add still works" {
+  tab = paste("""
+    Cabling $4,000
+    Switch $780
+    Total $4,780
+    Deposit due $1,000
+    Support $85 a month
+    Backup $20 a month
+    Total $115 a month
+    """)
+  expect warnings(tab)
+    == ["The ticked rows come to $105 a month, but the vendor's total is $115 a month."]
+  tab.click("Add 4 lines")
+  expect totals(tab)[1] == "$21,160"
+}
+
+test "no ticked rows come to 0, but a paste with no total isn't checked" {
+  tab = paste("Switches 2 x $390\nTotal $780")
+  expect warnings(tab) == ["The ticked rows come to $0 once, but the vendor's total is $780 once."]
+  expect tab.count(css(".paste :checked")) == 0
+  for text in ["Switches 2 x $390\nTotal €780", "Switches 2 x $390"] {
+    tab.type(css("textarea"), text)
+    expect warnings(tab) == []
+  }
+}
