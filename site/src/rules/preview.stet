@@ -1,9 +1,18 @@
-// Which of the pasted rows will be added.
+// Which of the pasted rows will be added, and whether they come to the vendor's own totals.
+import ./billing { Billing }
 import ./pasted { Row }
 import ./quote { Line }
 
+// The ticked rows that are billed one way come to `sum`, which isn't any of the vendor's totals.
+pub data Mismatch { key billing: Billing, sum: Int, last_total: Int }
+
 // `ticks` has a place for each row, and `left_out` counts the rows that won't be added.
-pub data Preview { ticks: List<Bool>, to_add: List<Line>, left_out: Int }
+pub data Preview {
+  ticks: List<Bool>,
+  to_add: List<Line>,
+  left_out: Int,
+  mismatches: List<Mismatch>,
+}
 
 // The ticks that the buyer has set. Each goes by the line that its row shows, and then by which of
 // the rows that show that line it is, so it stays with the row while the text around it changes.
@@ -36,6 +45,19 @@ pub fn Choices.set(edit self, rows: [Row], at: Int, is_wanted: Bool) {
 
 fn repeats(rows: [Row], line: Line) -> Int { rows.count(row => row.line() == line) }
 
+// The price of a row that looks like a total, is billed this way, and isn't ticked as a line.
+spec fn total_at(rows: [Row], ticks: [Bool], at: Int, billing: Billing) -> Int? {
+  if rows[at] is :total(line, _) and line.billing == billing and not ticks[at] {
+    line.price
+  } else {
+    none
+  }
+}
+
+spec fn sum_billed(lines: [Line], billing: Billing) -> Int {
+  lines.sum(line => if line.billing == billing { line.price } else { 0 })
+}
+
 pub fn preview_of(rows: [Row], choices: Choices) -> Preview {
   claim result.ticks.size == rows.size
   claim every at, row in rows {
@@ -59,11 +81,32 @@ pub fn preview_of(rows: [Row], choices: Choices) -> Preview {
   // No row goes missing unseen.
   claim result.to_add.size + result.left_out == rows.size
 
+  // There's a warning for just those ways of billing that have a total, and match none.
+  claim every billing: Billing {
+    sum = sum_billed(result.to_add, billing)
+    has_total = any at in 0..rows.size { total_at(rows, result.ticks, at, billing) is not none }
+    has_match = any at in 0..rows.size { total_at(rows, result.ticks, at, billing) == sum }
+    result.mismatches.any(found => found.billing == billing) == (has_total and not has_match)
+  }
+
+  // It gives what would be added, and the last of those totals.
+  claim every found in result.mismatches {
+    found.sum == sum_billed(result.to_add, found.billing) and any at in 0..rows.size {
+      total_at(rows, result.ticks, at, found.billing) == found.last_total
+        and every later in at + 1..rows.size {
+          total_at(rows, result.ticks, later, found.billing) is none
+        }
+    }
+  }
+
+  // The buyer is never sent to look for a difference that isn't there.
+  claim every found in result.mismatches { found.sum != found.last_total }
+
   ticks = List.filled_by(rows.size, at => choices.get(rows, at) else (rows[at] is :priced(_)))
   var to_add = List<Line>()
   for at, row in rows {
     if ticks[at] and row.line() is some(line) { to_add.push(line) }
   }
 
-  Preview { ticks, to_add, left_out: rows.size - to_add.size }
+  Preview { ticks, to_add, left_out: rows.size - to_add.size, mismatches: [] }
 }
