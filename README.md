@@ -38,6 +38,7 @@ These are proved too, as far as the last column says.
 | Editing (sheet) | Adding, changing or removing a line, a need or an estimate does just that, and leaves the rest as it was. Moving a need loses nothing. No two needs or lines share an id. | Where a moved need lands, reading typed amounts, and that each form asks for the right change. |
 | Currencies (amounts, preview) | A typed sum is never taken if it has a sign or code that doesn't fit. A row marked "Another currency" is never ticked. | Which currencies each sign fits; that a sum which fits is taken; refusing "A$" in a sum that also has "CA$"; which rows are marked; and that each form uses the comparison's currency. |
 | Pasting (pasted, preview, sheet) | A marked row is ticked only if you tick it. The lines to add are exactly those of the ticked rows, for that vendor, and every other row that isn't blank is counted as left out. Each is added once, as it was read, and no other line changes. | How a row is read, which rows are marked, that a tick follows its row as the text changes, and that the tick boxes and the Add button pass on the right things. |
+| A paste's totals (preview) | A way of billing gets a warning exactly when it has an unticked total, and the lines to add match none of them. The warning has their sum and the last of those totals, which always differ. | Which rows look like totals, and that the warning is drawn once, in sight, and doesn't stop Add. |
 
 **These are only tested too:** saving, files, undo and two tabs at once; that the page hands the open comparison and its term to the rules; and all that's drawn, including the lists of each vendor's lines and gaps. Page tests read the figures, bars, wires and bands back, and compare them with sums worked out by hand. For generated comparisons, they add up the map and compare it with the summary and its verdict. The totals are also compared with a plain model that pays month by month.
 
@@ -88,6 +89,8 @@ A row in doubt starts unticked, and shows how it was read and why it's held back
 - The paste has a currency sign or code somewhere, and this row's price has no sign, no code and no decimals.
 
 "Each" and "every" before a period mean "per", and so does a slash, or the "a" in "once a week" and "twice a year". "Per annum" means yearly. Upper and lower case are alike. The signs are $, €, £ and ₹, and the codes are those of the page's seven currencies, as whole words.
+
+**The ticked rows are checked against the vendor's totals.** A total here is a row that's marked "Looks like a total" and is unticked. For each way of billing that has one, the page adds up all the ticked rows that are billed that way, above or below it, and no rows come to 0. If none of those totals is exactly that sum, a warning beside Add gives the sum and the last of them. It follows each tick and each change to the text, but never changes a tick or stops Add. A paste with no total isn't checked, and a total that mixes periods may warn needlessly.
 
 **These rules can't catch everything,** so compare the sums under the preview with the vendor's. These still come up ticked:
 

@@ -58,6 +58,22 @@ spec fn sum_billed(lines: [Line], billing: Billing) -> Int {
   lines.sum(line => if line.billing == billing { line.price } else { 0 })
 }
 
+// Whether this way of billing has a total, and the lines to add match none.
+spec fn misses_totals(rows: [Row], ticks: [Bool], to_add: [Line], billing: Billing) -> Bool {
+  sum = sum_billed(to_add, billing)
+  has_total = any at in 0..rows.size { total_at(rows, ticks, at, billing) is not none }
+  has_match = any at in 0..rows.size { total_at(rows, ticks, at, billing) == sum }
+  has_total and not has_match
+}
+
+// Whether a warning gives what would be added, and the last of its totals.
+spec fn has_true_figures(found: Mismatch, rows: [Row], ticks: [Bool], to_add: [Line]) -> Bool {
+  found.sum == sum_billed(to_add, found.billing) and any at in 0..rows.size {
+    total_at(rows, ticks, at, found.billing) == found.last_total
+      and every later in at + 1..rows.size { total_at(rows, ticks, later, found.billing) is none }
+  }
+}
+
 pub fn preview_of(rows: [Row], choices: Choices) -> Preview {
   claim result.ticks.size == rows.size
   claim every at, row in rows {
@@ -81,22 +97,14 @@ pub fn preview_of(rows: [Row], choices: Choices) -> Preview {
   // No row goes missing unseen.
   claim result.to_add.size + result.left_out == rows.size
 
-  // There's a warning for just those ways of billing that have a total, and match none.
+  // There's a warning for just those ways of billing that miss their totals.
   claim every billing: Billing {
-    sum = sum_billed(result.to_add, billing)
-    has_total = any at in 0..rows.size { total_at(rows, result.ticks, at, billing) is not none }
-    has_match = any at in 0..rows.size { total_at(rows, result.ticks, at, billing) == sum }
-    result.mismatches.any(found => found.billing == billing) == (has_total and not has_match)
+    result.mismatches.any(found => found.billing == billing)
+      == misses_totals(rows, result.ticks, result.to_add, billing)
   }
 
-  // It gives what would be added, and the last of those totals.
   claim every found in result.mismatches {
-    found.sum == sum_billed(result.to_add, found.billing) and any at in 0..rows.size {
-      total_at(rows, result.ticks, at, found.billing) == found.last_total
-        and every later in at + 1..rows.size {
-          total_at(rows, result.ticks, later, found.billing) is none
-        }
-    }
+    has_true_figures(found, rows, result.ticks, result.to_add)
   }
 
   // The buyer is never sent to look for a difference that isn't there.
@@ -108,5 +116,30 @@ pub fn preview_of(rows: [Row], choices: Choices) -> Preview {
     if ticks[at] and row.line() is some(line) { to_add.push(line) }
   }
 
-  Preview { ticks, to_add, left_out: rows.size - to_add.size, mismatches: [] }
+  mismatches = Billing.all.filter_map(billing => mismatch_in(rows, ticks, to_add, billing))
+  Preview { ticks, to_add, left_out: rows.size - to_add.size, mismatches }
+}
+
+fn mismatch_in(rows: [Row], ticks: [Bool], to_add: [Line], billing: Billing) -> Mismatch? {
+  proved require ticks.size == rows.size
+  claim (result is not none) == misses_totals(rows, ticks, to_add, billing)
+  claim if result is some(found) {
+    found.billing == billing and has_true_figures(found, rows, ticks, to_add)
+  }
+
+  sum = to_add.filter(line => line.billing == billing).sum(line => line.price)
+  var last_total: Int? = none
+  for at, row in rows {
+    invariant last_total is none or any last in 0..at {
+      total_at(rows, ticks, last, billing) == last_total
+        and every later in last + 1..at { total_at(rows, ticks, later, billing) is none }
+    }
+
+    if row is :total(line, _) and line.billing == billing and not ticks[at] {
+      if line.price == sum { return none }
+      last_total = line.price
+    }
+  }
+
+  Mismatch { billing, sum, last_total: try last_total }
 }

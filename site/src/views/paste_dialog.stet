@@ -6,7 +6,7 @@ import ../rules/preview { Choices, preview_of }
 import ../rules/quote { Side }
 import ../state
 import ./unsaved { AskBeforeLeaving }
-import ./words { as_quoted, quoted_price, vendor }
+import ./words { as_quoted, quoted_price, vendor, with_period }
 
 pub view PasteDialog(side: Side, on.close) {
   var text = ""
@@ -48,6 +48,16 @@ pub view PasteDialog(side: Side, on.close) {
         if @shown.left_out > 0 { "{@shown.left_out.with_noun("row", "rows")} won't be added." }
       </p>
       <footer>
+        if not @shown.mismatches.is_empty() {
+          <div class="mismatch alert warning" role="alert">
+            for found in @shown.mismatches {
+              <p>
+                "The ticked rows come to {with_period(found.sum, found.billing)}, "
+                "but the vendor's total is {with_period(found.last_total, found.billing)}."
+              </p>
+            }
+          </div>
+        }
         <button type="button" on.click={on.close()}>"Cancel"</button>
         <button class="primary" disabled={@chosen.is_empty()}>
           "Add {@chosen.size.with_noun("line", "lines")}"

@@ -204,12 +204,12 @@ test "a paste that misses the vendor's total says so, and follows each change" {
   expect not tab.is_disabled("Add 2 lines")
   corrected = "Cabling $4,000\nTwo switches $780\nTotal $4,780"
   tab.type(css("textarea"), corrected)
-  expect warnings(tab) == []
+  expect tab.count(css(".mismatch")) == 0
   tab.type(css("textarea"), "{corrected}\nOptional: extended warranty $900")
   expect warnings(tab)
     == ["The ticked rows come to $5,680 once, but the vendor's total is $4,780 once."]
   tab.click("Optional: extended warranty")
-  expect warnings(tab) == []
+  expect tab.count(css(".mismatch")) == 0
 }
 
 test "a line that looks like a total by chance is missed until it's ticked" {
@@ -217,7 +217,7 @@ test "a line that looks like a total by chance is missed until it's ticked" {
   expect warnings(tab)
     == ["The ticked rows come to $1,080 once, but the vendor's total is $2,080 once."]
   tab.click("Table")
-  expect warnings(tab) == []
+  expect tab.count(css(".mismatch")) == 0
 }
 
 test "only the way of billing that misses its total is warned of, and Add still works" {
@@ -242,6 +242,25 @@ test "no ticked rows come to 0, but a paste with no total isn't checked" {
   expect tab.count(css(".paste :checked")) == 0
   for text in ["Switches 2 x $390\nTotal €780", "Switches 2 x $390"] {
     tab.type(css("textarea"), text)
-    expect warnings(tab) == []
+    expect tab.count(css(".mismatch")) == 0
+  }
+}
+
+test "the warnings and Add stay in sight, however long the paste is" {
+  set_time_limit(2m)
+  tab = paste("Patch lead $7\n".repeat(60) + "Total $400\nTotal $90 a year\nTotal $30 a quarter")
+  expect warnings(tab) == [
+    "The ticked rows come to $420 once, but the vendor's total is $400 once.",
+    "The ticked rows come to $0 a quarter, but the vendor's total is $30 a quarter.",
+    "The ticked rows come to $0 a year, but the vendor's total is $90 a year.",
+  ]
+  for (width, height) in [(1280, 800), (1280, 500), (360, 640)] {
+    tab.resize(width, height)
+    frame = tab.bounding_box(css(".paste"))
+    for box in [tab.bounding_box(css(".mismatch")), tab.bounding_box("Add 60 lines")] {
+      expect 0.0 <= frame.y <= box.y < box.y + box.height <= frame.y + frame.height <= F64(height)
+    }
+
+    expect not tab.overflows_horizontally(css(".paste"))
   }
 }

@@ -54,14 +54,19 @@ pub fn saving(lower: Cost, higher: Cost) -> Text {
   money_range(saved.least, most)
 }
 
+// As in "$300 once" or "$85 a month".
+pub fn with_period(cents: Int, billing: Billing) -> Text {
+  suffix = if billing == :once { " once" } else { billing.suffix }
+  "{money(cents)}{suffix}"
+}
+
 // The sums that the vendor's own paper should end with.
 pub fn as_quoted(lines: [Line]) -> Text {
   var sums = List<Text>()
   for billing in Billing.all {
     billed = lines.filter(line => line.billing == billing)
     if billed.is_empty() { continue }
-    suffix = if billing == :once { " once" } else { billing.suffix }
-    sums.push("{money(billed.sum(line => line.price))}{suffix}")
+    sums.push(with_period(billed.sum(line => line.price), billing))
   }
 
   "{lines.size.with_noun("line", "lines")}, for {locale.list(sums)}"
