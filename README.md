@@ -51,15 +51,39 @@ Nothing can check that you've connected the lines correctly, or that your estima
 - Ranges that only touch count as overlapping, so a tie has no winner.
 - An estimate's low has to be above zero. If a vendor includes something at no charge, connect it to one of their lines, or add a line for 0.
 - A quote with an unpriced gap can't win. It can lose, if it already costs more without that gap. If it's exactly level without it, it doesn't lose until the gap has an estimate.
-- A need is a gap whether the vendor excludes it or just doesn't mention it. Any connected line but a discount covers it in full, so make two needs of one that's partly covered.
-- A line covers its need for the whole term, which is a limit of the page. A one-year warranty covers every year, on every term in Over time, unless you make the later years a need of their own.
+- A need is a gap whether the vendor excludes it or just doesn't mention it. Any connected line but a discount covers all of it for as long as its cover lasts, so make two needs of one that's only covered in part.
 - A discount, which is any line below zero, is grouped with the needs that it's connected to, but never closes a gap. A buy-back that includes the work needs a line for 0 too.
 - A line that covers no need, such as delivery or a discount, still counts, and is shown apart.
 - A quarter or a year that has begun is paid in full. A fee can start after some free months.
 - A typed amount that could be two sums, such as "$100 $200", is refused.
 - Escape is Cancel, so it throws away a paste or a line's form without asking. Half an estimate isn't kept when you go to another step.
-- Terms run from 1 to 120 months, and a price is under ten billion. There's no tax, inflation or discounting, and changing the currency converts nothing.
+- Terms run from 1 to 120 months, and a price is under ten billion. There's no tax or discounting, and no inflation but a fee's own rise, and changing the currency converts nothing.
 - Questions are ranked by a rule, and not by probabilities. First come unpriced gaps; then gaps where a price within your estimate would settle it; then dropping an unconnected line, or a term within a year of yours; then the widest other estimates; and last the long shots.
+
+## Fees that rise or stop
+
+A fee is a monthly, quarterly or yearly line, and only a fee can rise or stop. Blank means that it doesn't.
+
+- **A rise** is from 0 to 25% a year, with up to two decimals. The first bill is the price that you typed. After that bill's month, the price rises at each of months 13, 25, 37 and so on. Each rise is on the last price, rounded to the cent, with halves away from zero. A bill has the price of its first month.
+- **A stop** is a last month, from 1 to 120 and later than the free months. No bill begins after it, and a period that has begun is still paid in full.
+
+## Cover that runs out
+
+For each need that a line covers, you can give a last month, from 1 to 120, or say "for good". That never changes the line's cost. Cover starts at month 1, and includes free months.
+
+- Where you don't say, a fee covers the need until the month that it stops, even if its last period runs on, or for good if it never stops.
+- Where you don't say, a one-time line is passed over, since a setup charge mustn't hide the end of a service. If the vendor has only such lines for the need, it's covered for good.
+- Among a vendor's lines, the latest end counts. A discount neither gives cover nor ends it.
+- If you disconnect a need from a line, what you said about its cover goes too.
+
+If the cover ends before the term does, the remaining months are a gap, which uses your estimate for that need and vendor. Over time judges and draws each term with that term's own gaps.
+
+- A recurring estimate is paid only for those months, with its periods counted from the first of them. A one-time estimate counts in full. Estimates don't rise.
+- The gap and its question name the months, and its tipping prices are for those months alone.
+- "They've given a price" starts a fee with the covered months free, or a one-time line that covers the need until the term's last month. It follows how you say that the line is paid.
+- "It's already in a line…" makes the chosen line cover the need until the term's last month. For a need that had no cover at all, it only connects the line, so a fee that stops leaves the later months as a gap.
+
+A rise, a stop or a last month outside these limits is refused with a reason, and so is a file that has one.
 
 ## Currencies
 
