@@ -18,3 +18,10 @@ pub fn enter(tab: BrowserTab, field: Str, text: Str) {
   tab.type(field, text)
   tab.press("enter")
 }
+
+// Each run of terms in Over time, as in "1 to 35 months: Birch".
+pub fn runs(tab: BrowserTab) -> List<Text> {
+  tab.click("Over time")
+  (terms, winners) = (tab.texts(css(".run span")), tab.texts(css(".run strong")))
+  List.filled_by(terms.size, at => "{terms[at]}: {winners[at]}")
+}

@@ -1,5 +1,5 @@
 // Reads sums of money as people type them, or copy them from a quote.
-import ./billing { Price, max_cents }
+import ./billing { Percent, Price, Rise, max_cents }
 import ./sheet { Currency }
 
 pub const currency_signs: List<Text> = ["US$", "CA$", "A$", "$", "€", "£", "₹"]
@@ -69,6 +69,19 @@ pub fn write_amount(cents: Price) -> Text {
   sign = if cents < 0 { "-" } else { "" }
   (whole, fraction) = (cents.abs() / 100, cents.abs() % 100)
   if fraction == 0 { "{sign}{whole}" } else { "{sign}{whole}.{fraction.zero_pad(2)}" }
+}
+
+// Reads "5", "2.5%" or "2,5 %". A blank is no rise.
+pub fn read_rise(typed: Str, decimal_mark: Str) -> Rise? {
+  if typed.is_blank() { return 0 }
+  text = with_plain_spaces(typed)
+  number = (text.trim().strip_suffix("%") else text).trim()
+  Rise.of(Percent.units(try read_unsigned(number, decimal_mark)))
+}
+
+// The text for a field, which `read_rise` reads back in any language.
+pub fn write_rise(rise: Rise) -> Text {
+  if rise == 0 { "" } else { write_amount(rise.units) }
 }
 
 pub fn without_currency(typed: Str) -> Text {

@@ -70,3 +70,17 @@ test "a typed sum is taken exactly when all its signs and codes fit" (
     }
   }
 }
+
+test "a rise is from 0 to 25%, with up to two decimals" {
+  mark = each(".", ",")
+  expect ["", "0", "5", " 2.5% ", "2,5\u{a0}%", "0.01", "25"].map(
+    typed => read_rise(typed, mark)?.units
+  ) == [0, 0, 5_00, 2_50, 2_50, 1, 25_00]
+  for typed in ["25.01", "-1", "2.345", "2,345", "0.005", "%", "$5", "(5)", "five"] {
+    expect read_rise(typed, mark) is none
+  }
+}
+
+test "a rise reads back from its field" (rise: Rise) {
+  expect read_rise(write_rise(rise), each(".", ",")) == rise
+}

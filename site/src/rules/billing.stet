@@ -11,6 +11,10 @@ pub type Price = Int where -max_cents <= it <= max_cents
 pub type Term = Int where 1 <= it <= max_months, "A contract runs for 1 to 120 months."
 pub type FreeMonths = Int where 0 <= it < max_months, "From 0 to 119 months can be free."
 
+// How much a fee goes up each year, in percent.
+pub type Percent = Decimal(2)
+pub type Rise = Percent where 0 <= it <= 25
+
 pub table Billing | label: Str  | suffix: Str  | period: Int? {
   once            | "One time"  | ""           | none
   monthly         | "Monthly"   | " a month"   | 1
@@ -37,3 +41,15 @@ pub fn Billing.payments(self, months: Int) -> Int {
 expect Billing.all.map(billing => billing.payments(36)) == [1, 36, 12, 3]
 expect Billing.all.map(billing => billing.payments(13)) == [1, 13, 5, 2]
 expect Billing.all.map(billing => billing.payments(0)) == [1, 0, 0, 0]
+
+// A price after one rise.
+pub fn raised(price: Int, rise: Rise) -> Int {
+  // It's the nearest cent, and a half goes away from zero.
+  spec excess = result * 10_000 - price * (10_000 + rise.units)
+  claim if price >= 0 { -5_000 < excess <= 5_000 } else { -5_000 <= excess < 5_000 }
+
+  half = if price < 0 { -5_000 } else { 5_000 }
+  (price * (10_000 + rise.units) + half) / 10_000
+}
+
+expect [1_102_50, -1_102_50, 9, 10].map(price => raised(price, 5)) == [1_157_63, -1_157_63, 9, 11]

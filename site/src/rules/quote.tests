@@ -14,3 +14,16 @@ test "a saved estimate that's free or upside down can't be read" {
   expect json.try_decode<Estimate>(`{"low":0,"high":5}`) is none
   expect json.try_decode<Estimate>(`{"low":6,"high":5}`) is none
 }
+
+fn fee(price: Price, billing: Billing, free_months: FreeMonths, rise: Rise) -> Line {
+  Line { side: :a, name: "Fee", price, billing, free_months, rise }
+}
+
+test "a fee rises at months 13, 25 and so on, once its first bill is past" {
+  expect fee(1_050_00, :monthly, 0, 5).cost_over(12) == 12_600_00
+  expect fee(1_050_00, :monthly, 0, 5).cost_over(13) == 13_702_50
+  expect fee(1_050_00, :monthly, 0, 5).cost_over(36) == 39_721_56
+  expect fee(-1_050_00, :monthly, 0, 5).cost_over(36) == -39_721_56
+  expect fee(5_400_00, :yearly, 12, 5).cost_over(36) == 11_070_00
+  expect fee(100_00, :monthly, 3, 2.5).cost_over(36) == 3_390_72
+}

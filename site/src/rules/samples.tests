@@ -1,5 +1,5 @@
 // Sheets and currency marks for the other tests to use.
-import ./billing { Billing, Term }
+import ./billing { Billing, Percent, Rise, Term }
 import ./quote { Estimate, Line, Side }
 import ./sheet { Currency, Sheet }
 
@@ -31,12 +31,42 @@ pub fn roof_with_upkeep(estimate: Estimate?) -> Sheet {
   sheet
 }
 
+// Ash and Birch, with these needs, which are numbered from 1, and these lines.
+pub fn comparison(needs: [Str], lines: [Line]) -> Sheet {
+  var sheet = Sheet()
+  sheet.vendors = roof().vendors
+  for name in needs { sheet.add_need(name) }
+  sheet.add_lines(lines)
+  sheet
+}
+
+// Over 36 months, Birch's fee is $1,200 less than Ash's price, unless it rises.
+pub fn hosting(rise: Rise) -> Sheet {
+  comparison(
+    ["Hosting"],
+    [
+      Line { side: :a, name: "Server", price: 39_000_00, need_ids: [1] },
+      Line { side: :b, name: "Cloud", price: 1_050_00, billing: :monthly, rise, need_ids: [1] },
+    ],
+  )
+}
+
 // The numbers are small, so that generated bundles often overlap and totals often tie.
 pub type NeedId = Int where 1 <= it <= 4
 pub type Small = Int where 0 <= it <= 40
 
+// A plain line is as likely as one that has each of these.
+pub data Terms { rise: Rise? }
+
 pub type Entry =
-  | line(side: Side, price: Small, billing: Billing, free_months: Small, covered: List<NeedId>)
+  | line(
+    side: Side,
+    price: Small,
+    billing: Billing,
+    free_months: Small,
+    covered: List<NeedId>,
+    terms: Terms,
+  )
   | estimate(side: Side, need: NeedId, low: Small, spread: Small, billing: Billing)
   | no_estimate(side: Side, need: NeedId)
   | no_need(NeedId)
@@ -54,7 +84,7 @@ pub fn generated(term: Term, entries: [Entry]) -> Sheet {
 
   for entry in entries {
     match entry {
-      :line(side, price, billing, free_months, covered) => {
+      :line(side, price, billing, free_months, covered, terms) => {
         need_ids = covered[..covered.size % 3].map(id => Int(id))
         sheet.save_line(Line {
           side,
@@ -62,6 +92,7 @@ pub fn generated(term: Term, entries: [Entry]) -> Sheet {
           price: price - 5,
           billing,
           free_months,
+          rise: if billing == :once { 0 } else { terms.rise else 0 },
           need_ids,
         })
       }

@@ -1,7 +1,8 @@
 // The form that adds a line to a quote, or changes one.
+import locale
 import widgets/dialog
-import ../rules/amounts { write_amount }
-import ../rules/billing { FreeMonths, max_months }
+import ../rules/amounts { read_rise, write_amount, write_rise }
+import ../rules/billing { FreeMonths, Rise, max_months }
 import ../rules/quote { Line, Need, Side }
 import ../state
 import ./controls {
@@ -45,12 +46,17 @@ view LineForm(line: Line) {
   var price = if line.id == 0 { "" } else { write_amount(line.price) }
   var billing = line.billing
   var free_months = "{line.free_months}"
+  var rise = write_rise(line.rise)
   var picked = picked_needs(line)
   var problem: Text? = none
 
   fn typed_free_months() -> FreeMonths? {
     if @billing == :once or @free_months.is_blank() { return 0 }
     FreeMonths.of(try @free_months.trim().to_int())
+  }
+
+  fn typed_rise() -> Rise? {
+    if @billing == :once { 0 } else { read_rise(@rise, locale.decimal_mark()) }
   }
 
   fn refuse(reason: Text) { @problem = reason }
@@ -68,12 +74,16 @@ view LineForm(line: Line) {
     }
 
     free = typed_free_months() else return refuse("From 0 to {max_months - 1} months can be free.")
+    percent =
+      typed_rise() else return refuse("A rise is from 0 to 25% a year, with up to two decimals.")
+
     entered = Line {
       ..line,
       name: @name.trim(),
       price: cents,
       billing: @billing,
       free_months: free,
+      rise: percent,
     }
 
     save_with_needs(entered, @picked)
@@ -94,6 +104,21 @@ view LineForm(line: Line) {
       <legend>"Needs that it covers"</legend>
       <NeedPicker label="Pick a need" picked={@picked} on.change={@picked = value}/>
     </fieldset>
+    // Most lines have none of these, so they're folded away.
+    <details open={line.rise != 0}>
+      <summary>"Rise, stop and length of cover"</summary>
+      <div class="stack">
+        if @billing == :once {
+          <small class="muted">"Only a monthly, quarterly or yearly fee can rise or stop."</small>
+        } else {
+          <div class="field-row">
+            <label>
+              "Rise, % a year" <input inputmode="decimal" placeholder="None" value={edit @rise}/>
+            </label>
+          </div>
+        }
+      </div>
+    </details>
     if @problem is some(reason) { <p class="danger" role="alert">{reason}</p> }
     <footer>
       <button type="button" on.click={@opened = none}>"Cancel"</button>

@@ -1,6 +1,6 @@
 import test_tabs { BrowserTab, css, open_tab }
-import ../driver { enter, headline, open_with, totals }
-import ../rules/samples { roof }
+import ../driver { enter, headline, open_with, runs, totals }
+import ../rules/samples { hosting, roof }
 import ../rules/sheet { Sheet }
 
 with test_tabs
@@ -70,4 +70,33 @@ test "a price in the comparison's currency, or in none, is taken" {
   tab = change_birchs_price(each("$9,000", "US$9,000", "9000 USD", "9000"))
   expect headline(tab) == "Birch is cheaper" and totals(tab) == ["$10,000", "$9,000"]
   expect tab.has_text(css(".verdict"), "$1,000")
+}
+
+fn open_line(sheet: Sheet, name: Str) -> BrowserTab {
+  tab = open_with(sheet)
+  tab.click(css(".name", text: name))
+  tab
+}
+
+fn unfold(tab: BrowserTab) { tab.click(css("dialog summary")) }
+
+test "a rise changes the winner, and is shown on the map" {
+  tab = open_line(hosting(0), "Cloud")
+  expect tab.has_text(css(".verdict"), "Birch saves you $1,200.")
+  expect not tab.is_visible("Rise, % a year")
+  unfold(tab)
+  enter(tab, "Rise, % a year", "5")
+  expect totals(tab) == ["$39,000", "$39,721.56"]
+  expect tab.has_text(css(".verdict"), "Ash saves you $721.56.")
+  expect tab.texts(css(".box small")) == ["36 bills: $1,050 a month, rising 5% a year"]
+  expect runs(tab) == ["1 to 35 months: Birch", "36 to 120 months: Ash"]
+}
+
+test "a rise that's out of range is refused, and a blank one is none" {
+  tab = open_line(hosting(5), "Cloud")
+  enter(tab, "Rise, % a year", each("25.01", "-1", "2.345"))
+  expect tab.is_visible("A rise is from 0 to 25% a year, with up to two decimals.")
+  expect totals(tab)[1] == "$39,721.56"
+  enter(tab, "Rise, % a year", "")
+  expect totals(tab)[1] == "$37,800"
 }

@@ -124,6 +124,12 @@ fn without_winner(costs: Pair<cost.Cost>) -> Str {
   if is_level { "The same price" } else { "Too close to call" }
 }
 
+// A fee that rises isn't its price times its bills.
+fn bills(line: Line) -> Text {
+  count = line.payments(state.term)
+  if line.rise == 0 { "{count} ×" } else { "{count.with_noun("bill", "bills")}:" }
+}
+
 view RowBox(row: Row, side: Side, is_marked: Bool) {
   fn open() {
     @pointed = none
@@ -146,7 +152,7 @@ view RowBox(row: Row, side: Side, is_marked: Bool) {
         <span class="name">{line.name}</span>
         <span class="amount">{money(line.cost_over(state.term))}</span>
         if line.billing != :once {
-          <small>"{line.payments(state.term)} × {quoted_price(line)}"</small>
+          <small>"{bills(line)} {quoted_price(line)}"</small>
         }
       }
       :gap(need) => {

@@ -36,11 +36,13 @@ pub fn terms(run: Stretch) -> Text {
   if run.first == run.last { months(run.first) } else { "{run.first} to {months(run.last)}" }
 }
 
-// A line's price as the vendor gave it, as in "$5,400 a year from month 13".
+// A line's price as the vendor gave it, as in "$5,400 a year from month 13, rising 5% a year".
 pub fn quoted_price(line: Line) -> Text {
   is_delayed = line.billing != :once and line.free_months > 0
   start = if is_delayed { " from month {line.free_months + 1}" } else { "" }
-  "{money(line.price)}{line.billing.suffix}{start}"
+  percent = locale.number(line.rise, max_decimals: 2)
+  rise = if line.rise == 0 { "" } else { ", rising {percent}% a year" }
+  "{money(line.price)}{line.billing.suffix}{start}{rise}"
 }
 
 pub fn estimated_price(estimate: Estimate) -> Text {
