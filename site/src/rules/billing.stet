@@ -15,6 +15,11 @@ pub type FreeMonths = Int where 0 <= it < max_months, "From 0 to 119 months can 
 pub type Percent = Decimal(2)
 pub type Rise = Percent where 0 <= it <= 25
 
+// A run of a contract's months, with both ends included.
+pub data Months { first: Term, last: Term } where first <= last
+
+pub fn Months.count(self) -> Term { @last - @first + 1 }
+
 pub table Billing | label: Str  | suffix: Str  | period: Int? {
   once            | "One time"  | ""           | none
   monthly         | "Monthly"   | " a month"   | 1

@@ -1,7 +1,7 @@
 // What a quote, or a part of one, really costs once its gaps are priced in.
 import ./billing { Term }
 import ./quote { Line, Need, Pair, Side }
-import ./sheet { Sheet }
+import ./sheet { Sheet, is_covered_in, supplies }
 
 // `gaps_low` and `gaps_high` add up the estimates, and `unpriced` counts the gaps that have none.
 pub data Cost { quoted: Int, gaps_low: Int, gaps_high: Int, unpriced: Int }
@@ -63,11 +63,11 @@ pub fn quoted_for(line: Line, side: Side, term: Term) -> Int {
   if line.side == side { line.cost_over(term) } else { 0 }
 }
 
-// The buyer's low and high for a need over the term, if it's a gap that they've priced.
+// The buyer's low and high for the months that a need isn't covered, if they've priced it.
 spec fn estimated(sheet: Sheet, side: Side, need: Need, term: Term) -> (Int, Int) {
-  if not sheet.is_gap(side, need) { return (0, 0) }
+  if not sheet.is_gap(side, need, term) { return (0, 0) }
   estimate = (if side == :a { need.estimates.a } else { need.estimates.b }) else return (0, 0)
-  payments = estimate.billing.payments(term)
+  payments = estimate.billing.payments(term - sheet.covered_until(side, need))
   (estimate.low * payments, estimate.high * payments)
 }
 
@@ -76,23 +76,23 @@ pub fn gap_cost(sheet: Sheet, side: Side, need: Need, term: Term) -> Cost {
   claim 0 <= result.gaps_low <= result.gaps_high and result.unpriced >= 0
 
   // A gap is never free, and a need that's covered is never paid for again.
-  claim sheet.is_gap(side, need) == (result.gaps_low > 0 or result.unpriced > 0)
-  claim sheet.is_gap(side, need) or result.gaps_high == 0
+  claim sheet.is_gap(side, need, term) == (result.gaps_low > 0 or result.unpriced > 0)
+  claim sheet.is_gap(side, need, term) or result.gaps_high == 0
 
   // A need adds nothing only if the vendor has put a price on it, even if that's 0.
-  claim result.gaps_low > 0 or result.unpriced > 0 or any line in sheet.lines {
-    line.side == side and line.need_ids.has(need.id) and line.price >= 0
-  }
+  claim result.gaps_low > 0
+    or result.unpriced > 0
+    or any line in sheet.lines { supplies(line, side, need) }
 
   // It adds the buyer's estimate for this vendor, and not a cent more or less.
   claim (result.gaps_low, result.gaps_high) == estimated(sheet, side, need, term)
-  spec is_unpriced = sheet.is_gap(side, need) and need.estimates.on(side) is none
+  spec is_unpriced = sheet.is_gap(side, need, term) and need.estimates.on(side) is none
   claim result.quoted == 0 and result.unpriced == if is_unpriced { 1 } else { 0 }
 
   nothing = Cost { quoted: 0, gaps_low: 0, gaps_high: 0, unpriced: 0 }
-  if not sheet.is_gap(side, need) { return nothing }
+  months = sheet.gap_months(side, need, term) else return nothing
   estimate = need.estimates.on(side) else return Cost { ..nothing, unpriced: 1 }
-  Cost { ..nothing, gaps_low: estimate.low_over(term), gaps_high: estimate.high_over(term) }
+  Cost { ..nothing, gaps_low: estimate.low_over(months), gaps_high: estimate.high_over(months) }
 }
 
 // The cost of some of the sheet's needs and lines.
@@ -120,10 +120,12 @@ pub fn total(sheet: Sheet, side: Side, term: Term) -> Cost {
   claim result.gaps_low == sheet.needs.sum(need => estimated(sheet, side, need, term).0)
   claim result.gaps_high == sheet.needs.sum(need => estimated(sheet, side, need, term).1)
   claim 0 <= result.gaps_low <= result.gaps_high
-  claim (result.unpriced > 0)
-    == any need in sheet.needs { sheet.is_gap(side, need) and need.estimates.on(side) is none }
+  claim (result.unpriced > 0) == any need in sheet.needs {
+    sheet.is_gap(side, need, term) and need.estimates.on(side) is none
+  }
+
   claim every need in sheet.needs {
-    if sheet.is_gap(side, need) { result.gaps_low > 0 or result.unpriced > 0 }
+    if sheet.is_gap(side, need, term) { result.gaps_low > 0 or result.unpriced > 0 }
   }
 
   of_part(sheet, side, term, sheet.needs, sheet.lines)
@@ -144,6 +146,7 @@ pub proof fn a_line_replaces_an_estimate(
   term: Term,
 ) {
   require sheet.needs.has(gap) and line.need_ids == [gap.id] and line.price >= 0
+  require not filled.is_gap(line.side, gap, term)
   require identical(filled.needs, sheet.needs) and identical(filled.lines, sheet.lines + [line])
   require every side: Side {
     total(sheet, side, term) returns _ and total(filled, side, term) returns _
@@ -160,9 +163,12 @@ pub proof fn a_line_replaces_an_estimate(
 
   (own, rival, needs) = (line.side, line.side.other(), sheet.needs)
   at = needs.find(gap) else return
-  prove every need in needs { filled.is_gap(rival, need) == sheet.is_gap(rival, need) }
+  prove every need in needs {
+    filled.is_gap(rival, need, term) == sheet.is_gap(rival, need, term)
+  }
+
   prove every i, need in needs {
-    filled.is_gap(own, need) == (i != at and sheet.is_gap(own, need))
+    filled.is_gap(own, need, term) == (i != at and sheet.is_gap(own, need, term))
   }
 
   sum_differs_at(

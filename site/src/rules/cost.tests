@@ -1,5 +1,6 @@
 import ./billing { Billing, Percent }
-import ./samples { Entry, generated }
+import ./quote { Estimate }
+import ./samples { Entry, generated, warranty }
 
 // Goes through the contract a month at a time, and shares none of the real arithmetic.
 fn paid_by_month(
@@ -30,8 +31,23 @@ fn paid_by_month(
   paid
 }
 
+// Asks each line in turn about one month.
+fn has_cover(sheet: Sheet, side: Side, need: Need, month: Int) -> Bool {
+  var answers = List<Bool>(), has_setup = false
+  for line in sheet.lines {
+    if line.side != side or line.price < 0 or not line.need_ids.has(need.id) { continue }
+    match line.stated.filter(stated => stated.need_id == need.id).map(stated => stated.cover) {
+      [:until(last), ..] => answers.push(month <= last)
+      [:for_good, ..] => answers.push(true)
+      else => if line.billing == :once { has_setup = true } else { answers.push(true) }
+    }
+  }
+
+  answers.has(true) or (answers.is_empty() and has_setup)
+}
+
 fn plain_total(sheet: Sheet, side: Side) -> Cost {
-  var sum = Cost { quoted: 0, gaps_low: 0, gaps_high: 0, unpriced: 0 }, covered = List<Int>()
+  var sum = Cost { quoted: 0, gaps_low: 0, gaps_high: 0, unpriced: 0 }
   for line in sheet.lines {
     if line.side != side { continue }
     sum.quoted += paid_by_month(
@@ -41,16 +57,20 @@ fn plain_total(sheet: Sheet, side: Side) -> Cost {
       sheet.term,
       rise: line.rise,
     )
-    if line.price >= 0 { covered.extend(line.need_ids) }
   }
 
   for need in sheet.needs {
-    if covered.has(need.id) { continue }
+    var left = 0
+    for month in 1..=sheet.term {
+      if not has_cover(sheet, side, need, month) { left += 1 }
+    }
+
+    if left == 0 { continue }
     match if side == :a { need.estimates.a } else { need.estimates.b } {
       none => sum.unpriced += 1
       some(estimate) => {
-        sum.gaps_low += paid_by_month(estimate.low, estimate.billing, 0, sheet.term)
-        sum.gaps_high += paid_by_month(estimate.high, estimate.billing, 0, sheet.term)
+        sum.gaps_low += paid_by_month(estimate.low, estimate.billing, 0, left)
+        sum.gaps_high += paid_by_month(estimate.high, estimate.billing, 0, left)
       }
     }
   }
@@ -66,4 +86,21 @@ test "the totals are what would be paid month by month" (term: Term, entries: Li
 test "a line of any size costs what would be paid month by month" (line: Line, term: Term) {
   expect line.cost_over(term)
     == paid_by_month(line.price, line.billing, line.free_months, term, rise: line.rise)
+}
+
+fn added(sheet: Sheet, term: Term) -> (Int, Int) {
+  cost = total(sheet, :a, term)
+  (cost.gaps_low, cost.gaps_high)
+}
+
+test "a recurring estimate is paid for the months that are left, counted from the first" {
+  sheet = warranty(6, estimate: Estimate { low: 1_000_00, high: 1_500_00, billing: :yearly })
+  expect added(sheet, 6) == (0, 0)
+  expect added(sheet, each(7, 18)) == (1_000_00, 1_500_00)
+  expect added(sheet, 19) == (2_000_00, 3_000_00)
+}
+
+test "a one-time estimate counts in full once cover has run out" {
+  sheet = warranty(6, estimate: Estimate { low: 1_000_00, high: 1_500_00 })
+  expect added(sheet, 6) == (0, 0) and added(sheet, each(7..=120)) == (1_000_00, 1_500_00)
 }

@@ -1,5 +1,5 @@
 // Finds the questions whose answers could change the winner, and puts the likeliest first.
-import ./billing { Billing, max_months }
+import ./billing { Billing, Months, max_months }
 import ./cost { Cost, gap_cost }
 import ./quote { Estimate, Line, Need, Pair, Side }
 import ./sheet { Sheet }
@@ -19,8 +19,8 @@ pub table Weight | label: Str {
   long_shot      | "A long shot"
 }
 
-// The tipping points are billed as the estimate is. With no estimate, they're for the whole term.
-pub data Gap { side: Side, need: Need, billing: Billing, tipping: Tipping }
+// The tipping points are billed as the estimate is. With no estimate, they're for all its months.
+pub data Gap { side: Side, need: Need, months: Months, billing: Billing, tipping: Tipping }
 
 pub fn Gap.estimate(self) -> Estimate? { @need.estimates.on(@side) }
 
@@ -38,8 +38,8 @@ spec fn tips_truly(sheet: Sheet, totals: Pair<Cost>, gap: Gap) -> Bool {
   rest = totals.on(gap.side).without(gap_cost(sheet, gap.side, gap.need, sheet.term))
   rival = totals.on(gap.side.other())
   sheet.needs.has(gap.need)
-    and sheet.is_gap(gap.side, gap.need)
-    and gap.tipping == tipping_points(rest, rival, gap.billing.payments(sheet.term))
+    and sheet.gap_months(gap.side, gap.need, sheet.term) == gap.months
+    and gap.tipping == tipping_points(rest, rival, gap.billing.payments(gap.months.count()))
 }
 
 // Whether this is a line that no need relies on, and the verdict once its cost is taken off.
@@ -78,7 +78,7 @@ pub fn rank_questions(sheet: Sheet) -> List<Question> {
   for side in Side.all {
     invariant every question in found { is_truthful(sheet, totals, question) }
 
-    found.append(gaps_of(sheet, totals, side).filter_map(gap => ask_about_gap(sheet, now, gap)))
+    found.append(gaps_of(sheet, totals, side).filter_map(gap => ask_about_gap(now, gap)))
   }
 
   for line in sheet.lines {
@@ -97,21 +97,23 @@ fn gaps_of(sheet: Sheet, totals: Pair<Cost>, side: Side) -> List<Gap> {
 
   term = sheet.term
   (own, rival) = (totals.on(side), totals.on(side.other()))
-  sheet.gaps(side).map(need => {
+  sheet.needs.filter_map(need => {
+    months = try sheet.gap_months(side, need, term)
     billing = need.estimates.on(side)?.billing else :once
     rest = own.without(gap_cost(sheet, side, need, term))
-    Gap { side, need, billing, tipping: tipping_points(rest, rival, billing.payments(term)) }
+    tipping = tipping_points(rest, rival, billing.payments(months.count()))
+    Gap { side, need, months, billing, tipping }
   })
 }
 
-fn ask_about_gap(sheet: Sheet, now: Verdict, gap: Gap) -> Question? {
+fn ask_about_gap(now: Verdict, gap: Gap) -> Question? {
   claim if result is some(question) { identical(question.subject, :gap(gap)) }
 
   // The vendor would lose even if they gave it away.
   if gap.tipping.loses_at(0) { return none }
   subject = Subject.gap(gap)
   estimate = gap.estimate() else return Question { subject, weight: :blocking }
-  (low, high) = (estimate.low_over(sheet.term), estimate.high_over(sheet.term))
+  (low, high) = (estimate.low_over(gap.months), estimate.high_over(gap.months))
 
   // Once there's a winner, only a wrong estimate can upset it, and a large one needs to be less
   // wrong.

@@ -1,5 +1,6 @@
 import ./billing { Term }
 import ./example
+import ./quote { StatedCover }
 import ./samples { Entry, generated, roof, roof_with_upkeep }
 
 fn topics(sheet: Sheet) -> List<Text> {
@@ -53,11 +54,13 @@ test "entering a firm price gives the verdict that its question promised" (
           name: "",
           price,
           billing: gap.billing,
+          free_months: gap.months.first - 1,
           need_ids: [gap.need.id],
+          stated: [StatedCover { need_id: gap.need.id, cover: :until(term) }],
         })
 
         // A discount isn't a price for the need, so it leaves the question open.
-        expect answered.is_gap(gap.side, gap.need) == (price < 0)
+        expect answered.is_gap(gap.side, gap.need, term) == (price < 0)
         if price < 0 { continue }
         verdict = judge(answered, term)
         expect (verdict == :winner(gap.side)) == gap.tipping.wins_at(price)

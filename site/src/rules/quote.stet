@@ -1,6 +1,6 @@
 // The things that a comparison is made of: needs, the vendors' lines, and the buyer's estimates.
 import json { Json }
-import ./billing { Billing, FreeMonths, Price, Rise, Term, raised }
+import ./billing { Billing, FreeMonths, Months, Price, Rise, Term, max_months, raised }
 
 // Which of the two quotes something belongs to.
 pub type Side = a | b
@@ -26,21 +26,28 @@ pub fn Pair.on(self, side: Side) -> edit T {
 pub data Estimate { low: Price, high: Price, billing: Billing = :once } where 0 < low <= high
 Estimate is Json
 
-pub fn Estimate.low_over(self, term: Term) -> Int {
+pub fn Estimate.low_over(self, months: Months) -> Int {
   claim result >= @low
 
-  @low * @billing.payments(term)
+  @low * @billing.payments(months.count())
 }
 
-pub fn Estimate.high_over(self, term: Term) -> Int {
-  claim result >= @low_over(term)
+pub fn Estimate.high_over(self, months: Months) -> Int {
+  claim result >= @low_over(months)
 
-  @high * @billing.payments(term)
+  @high * @billing.payments(months.count())
 }
 
 // An estimate is kept while a line covers the need, in case that changes, but it isn't counted.
 pub data Need { key id: Int, name: Text, estimates: Pair<Estimate?> = Pair { a: none, b: none } }
 Need is Json
+
+// How long a line covers a need.
+pub type Cover = until(Term) | for_good
+Cover is Json
+
+pub data StatedCover { need_id: Int, cover: Cover }
+StatedCover is Json
 
 // One priced line of a quote. A line that covers several needs is a bundle.
 pub data Line {
@@ -52,6 +59,7 @@ pub data Line {
   free_months: FreeMonths = 0,
   rise: Rise = 0,
   need_ids: List<Int> = [],
+  stated: List<StatedCover> = [],
 } where billing != :once or rise == 0
 
 // A plain line takes no more room in a file than it used to, so a full file can be saved again.
@@ -60,6 +68,21 @@ Line is Json { omits_defaults = true }
 pub fn Line.covers(self, need: Need) -> Bool { @need_ids.has(need.id) }
 
 pub fn Line.is_discount(self) -> Bool { @price < 0 }
+
+// What the buyer has said about how long this line covers a need.
+pub fn Line.stated_cover(self, need_id: Int) -> Cover? {
+  @stated.first_where(stated => stated.need_id == need_id)?.cover
+}
+
+// The last month of cover for a need that it's connected to. A one-time line has no say unless the
+// buyer gives it one, since a setup charge mustn't hide the end of a service.
+pub fn Line.cover_end(self, need: Need) -> Term? {
+  match @stated_cover(need.id) {
+    some(:until(month)) => month
+    some(:for_good) => max_months
+    none => if @billing == :once { none } else { max_months }
+  }
+}
 
 // How many bills have begun by the end of this month.
 pub fn Line.payments(self, term: Term) -> Int { @billing.payments(max(term - @free_months, 0)) }

@@ -1,6 +1,6 @@
 // Sheets and currency marks for the other tests to use.
 import ./billing { Billing, Percent, Rise, Term }
-import ./quote { Estimate, Line, Side }
+import ./quote { Cover, Estimate, Line, Side, StatedCover }
 import ./sheet { Currency, Sheet }
 
 pub const tiles = 1
@@ -51,12 +51,31 @@ pub fn hosting(rise: Rise) -> Sheet {
   )
 }
 
+pub const install = 1
+pub const support = 2
+
+// Ash's $20,000 includes support for a while, and Birch's quote is $24,000 over 36 months.
+pub fn warranty(last_month: Term, estimate: Estimate? = none) -> Sheet {
+  stated: List<StatedCover> = [StatedCover { need_id: support, cover: :until(last_month) }]
+  var sheet = comparison(
+    ["Install", "Support"],
+    [
+      Line { side: :a, name: "Lump sum", price: 20_000_00, need_ids: [install, support], stated },
+      Line { side: :b, name: "Fitting", price: 15_000_00, need_ids: [install] },
+      Line { side: :b, name: "Care plan", price: 250_00, billing: :monthly, need_ids: [support] },
+    ],
+  )
+
+  sheet.set_estimate(:a, support, estimate)
+  sheet
+}
+
 // The numbers are small, so that generated bundles often overlap and totals often tie.
 pub type NeedId = Int where 1 <= it <= 4
 pub type Small = Int where 0 <= it <= 40
 
 // A plain line is as likely as one that has each of these.
-pub data Terms { rise: Rise? }
+pub data Terms { rise: Rise?, covers: (Cover?, Cover?) }
 
 pub type Entry =
   | line(
@@ -86,6 +105,12 @@ pub fn generated(term: Term, entries: [Entry]) -> Sheet {
     match entry {
       :line(side, price, billing, free_months, covered, terms) => {
         need_ids = covered[..covered.size % 3].map(id => Int(id))
+        var stated = List<StatedCover>()
+        for at, need_id in need_ids {
+          cover = (if at == 0 { terms.covers.0 } else { terms.covers.1 }) else continue
+          stated.push(StatedCover { need_id, cover })
+        }
+
         sheet.save_line(Line {
           side,
           name: "Line",
@@ -94,6 +119,7 @@ pub fn generated(term: Term, entries: [Entry]) -> Sheet {
           free_months,
           rise: if billing == :once { 0 } else { terms.rise else 0 },
           need_ids,
+          stated,
         })
       }
       :estimate(side, need, low, spread, billing) => {

@@ -1,7 +1,7 @@
 // A sheet is all that the buyer has entered for one comparison. Everything else is worked out.
 import json { Json }
 import unicode
-import ./billing { Term }
+import ./billing { Months, Term, max_months }
 import ./quote { Estimate, Line, Need, Pair, Side }
 
 pub table Currency | code: Str {
@@ -63,17 +63,65 @@ pub fn Sheet.lines_of(self, side: Side) -> List<Line> { @lines.filter(line => li
 
 pub fn Sheet.needs_of(self, line: Line) -> List<Need> { @needs.filter(need => line.covers(need)) }
 
-// A gap is a need that none of a quote's lines covers, whether it's excluded or never mentioned.
 // A discount is grouped with the needs that it's for, but doesn't supply them.
-pub fn Sheet.is_gap(self, side: Side, need: Need) -> Bool {
-  claim result == every line in @lines {
-    line.side != side or not line.need_ids.has(need.id) or line.price < 0
-  }
-
-  not @lines.any(line => line.side == side and line.covers(need) and not line.is_discount())
+pub spec fn supplies(line: Line, side: Side, need: Need) -> Bool {
+  line.side == side and line.need_ids.has(need.id) and line.price >= 0
 }
 
-pub fn Sheet.gaps(self, side: Side) -> List<Need> { @needs.filter(need => @is_gap(side, need)) }
+// Whether one of the vendor's lines covers the need in this month.
+pub spec fn is_covered_in(lines: [Line], side: Side, need: Need, month: Int) -> Bool {
+  has_only_setup = every line in lines {
+    not supplies(line, side, need) or (line.billing == :once and line.stated_cover(need.id) is none)
+  }
+
+  any line in lines {
+    supplies(line, side, need) and match line.stated_cover(need.id) {
+      some(:until(last)) => month <= last
+      some(:for_good) => true
+      none => if line.billing == :once { has_only_setup } else { true }
+    }
+  }
+}
+
+// The last month that a quote covers a need. It's 0 if the need is excluded or never mentioned, and
+// the longest term if it's covered for good.
+pub fn Sheet.covered_until(self, side: Side, need: Need) -> Int {
+  claim 0 <= result <= max_months
+  claim every month: Term {
+    (month <= result) == is_covered_in(@lines, side, need, month)
+  }
+
+  var is_supplied = false, latest: Term? = none
+  for line in @lines {
+    if line.side != side or not line.covers(need) or line.is_discount() { continue }
+    is_supplied = true
+    end = line.cover_end(need) else continue
+    latest = max(end, latest else end)
+  }
+
+  latest else if is_supplied { max_months } else { 0 }
+}
+
+// A gap is the months of the term that are left once a quote's cover of a need has run out.
+pub fn Sheet.gap_months(self, side: Side, need: Need, term: Term) -> Months? {
+  claim every month: Term {
+    (result is some(gap) and gap.first <= month <= gap.last)
+      == (month <= term and not is_covered_in(@lines, side, need, month))
+  }
+
+  covered = @covered_until(side, need)
+  if covered >= term { none } else { Months { first: covered + 1, last: term } }
+}
+
+pub fn Sheet.is_gap(self, side: Side, need: Need, term: Term) -> Bool {
+  claim result == not is_covered_in(@lines, side, need, term)
+
+  @gap_months(side, need, term) is not none
+}
+
+pub fn Sheet.gaps(self, side: Side) -> List<Need> {
+  @needs.filter(need => @is_gap(side, need, @term))
+}
 
 // Returns the id of the need that has this name, in upper or lower case.
 pub fn Sheet.need_named(self, name: Str) -> Int? {
@@ -97,7 +145,7 @@ spec fn only_lines_differ(one: Sheet, other: Sheet) -> Bool {
 // Returns the new need's id.
 pub fn Sheet.add_need(edit self, name: Str) -> ignorable Int {
   claim @needs == old @needs + [Need { id: result, name }]
-  claim every side: Side { @is_gap(side, Need { id: result, name }) }
+  claim every side: Side { @covered_until(side, Need { id: result, name }) == 0 }
   claim only_needs_differ(self, old self)
 
   @needs.push(Need { id: @next_id, name })

@@ -2,7 +2,7 @@
 import ./billing { Term }
 import ./cost { Cost }
 import ./quote { Need, Side }
-import ./sheet { Sheet }
+import ./sheet { Sheet, is_covered_in }
 
 pub type Verdict = incomplete | overlap | winner(Side)
 
@@ -45,14 +45,9 @@ pub fn judge(sheet: Sheet, term: Term) -> Verdict {
 
 // Whether a buyer who took this quote could end up paying `extra` for this need.
 spec fn could_pay(sheet: Sheet, side: Side, term: Term, need: Need, extra: Int) -> Bool {
-  if any line in sheet.lines {
-    line.side == side and line.need_ids.has(need.id) and line.price >= 0
-  } {
-    return extra == 0
-  }
-
+  if is_covered_in(sheet.lines, side, need, term) { return extra == 0 }
   estimate = (if side == :a { need.estimates.a } else { need.estimates.b }) else return extra > 0
-  payments = estimate.billing.payments(term)
+  payments = estimate.billing.payments(term - sheet.covered_until(side, need))
   estimate.low * payments <= extra <= estimate.high * payments
 }
 

@@ -88,7 +88,7 @@ view GapCard(side: Side, need: Need) {
 
 // The other quote is a guide only if it prices the need by itself. A share of a bundle is a guess.
 fn yardstick(other: Side, need: Need) -> Text {
-  if state.sheet.is_gap(other, need) { return "{vendor(other)} leaves this out too." }
+  if state.sheet.covered_until(other, need) == 0 { return "{vendor(other)} leaves this out too." }
   lines = state.sheet.lines_of(other).filter(line => line.covers(need))
   if lines.first_where(line => state.sheet.needs_of(line).size > 1) is some(bundle) {
     return "{vendor(other)} bundles this in “{bundle.name}”, so it has no price of its own there."

@@ -80,7 +80,7 @@ view NeedRow(need: Need) {
       on.save={rename(value)}
     />
     for side in Side.all {
-      is_gap = state.sheet.is_gap(side, need)
+      is_gap = state.sheet.is_gap(side, need, state.term)
       <span class="coverage side-{side.name}" class.missing={is_gap}>
         <Icon name={if is_gap { icons.circle_dashed } else { icons.check }}/>
         if is_gap { "{vendor(side)} leaves it out" } else { "{vendor(side)} covers it" }

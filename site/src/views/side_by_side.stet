@@ -33,7 +33,7 @@ fn Row.reaches(self, need: Need) -> Bool {
 fn rows_of(group: Group, side: Side) -> List<Row> {
   var rows = group.lines.filter(line => line.side == side).map(line => Row.line(line))
   for at, need in group.needs {
-    if not state.sheet.is_gap(side, need) { continue }
+    if not state.sheet.is_gap(side, need, state.term) { continue }
     below = rows.find_where(row => not group.needs[..at].any(above => row.reaches(above)))
     rows.insert(below else rows.size, :gap(need))
   }
