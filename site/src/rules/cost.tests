@@ -9,6 +9,7 @@ fn paid_by_month(
   free_months: Int,
   term: Term,
   rise: Percent = 0,
+  stop: Term? = none,
 ) -> Int {
   months_bought = match billing {
     :once => return first_price
@@ -24,11 +25,16 @@ fn paid_by_month(
     }
 
     if month <= paid_through { continue }
+    if stop is some(last) and month > last { break }
     paid += price
     paid_through += months_bought
   }
 
   paid
+}
+
+fn paid_for(line: Line, term: Term) -> Int {
+  paid_by_month(line.price, line.billing, line.free_months, term, rise: line.rise, stop: line.stop)
 }
 
 // Asks each line in turn about one month.
@@ -39,7 +45,8 @@ fn has_cover(sheet: Sheet, side: Side, need: Need, month: Int) -> Bool {
     match line.stated.filter(stated => stated.need_id == need.id).map(stated => stated.cover) {
       [:until(last), ..] => answers.push(month <= last)
       [:for_good, ..] => answers.push(true)
-      else => if line.billing == :once { has_setup = true } else { answers.push(true) }
+      _ if line.billing == :once => has_setup = true
+      else => answers.push(month <= (line.stop else month))
     }
   }
 
@@ -50,13 +57,7 @@ fn plain_total(sheet: Sheet, side: Side) -> Cost {
   var sum = Cost { quoted: 0, gaps_low: 0, gaps_high: 0, unpriced: 0 }
   for line in sheet.lines {
     if line.side != side { continue }
-    sum.quoted += paid_by_month(
-      line.price,
-      line.billing,
-      line.free_months,
-      sheet.term,
-      rise: line.rise,
-    )
+    sum.quoted += paid_for(line, sheet.term)
   }
 
   for need in sheet.needs {
@@ -84,8 +85,7 @@ test "the totals are what would be paid month by month" (term: Term, entries: Li
 }
 
 test "a line of any size costs what would be paid month by month" (line: Line, term: Term) {
-  expect line.cost_over(term)
-    == paid_by_month(line.price, line.billing, line.free_months, term, rise: line.rise)
+  expect line.cost_over(term) == paid_for(line, term)
 }
 
 fn added(sheet: Sheet, term: Term) -> (Int, Int) {

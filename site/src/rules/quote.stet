@@ -58,9 +58,11 @@ pub data Line {
   billing: Billing = :once,
   free_months: FreeMonths = 0,
   rise: Rise = 0,
+  // No bill begins after this month.
+  stop: Term? = none,
   need_ids: List<Int> = [],
   stated: List<StatedCover> = [],
-} where billing != :once or rise == 0
+} where (billing != :once or (rise == 0 and stop is none)) and free_months < (stop else max_months)
 
 // A plain line takes no more room in a file than it used to, so a full file can be saved again.
 Line is Json { omits_defaults = true }
@@ -80,15 +82,17 @@ pub fn Line.cover_end(self, need: Need) -> Term? {
   match @stated_cover(need.id) {
     some(:until(month)) => month
     some(:for_good) => max_months
-    none => if @billing == :once { none } else { max_months }
+    none => if @billing == :once { none } else { @stop else max_months }
   }
 }
 
 // How many bills have begun by the end of this month.
-pub fn Line.payments(self, term: Term) -> Int { @billing.payments(max(term - @free_months, 0)) }
+pub fn Line.payments(self, term: Term) -> Int {
+  @billing.payments(max(min(term, @stop else term) - @free_months, 0))
+}
 
 pub fn Line.cost_over(self, term: Term) -> Int {
-  spec paid_months = max(term - @free_months, 0)
+  spec paid_months = max(min(term, @stop else term) - @free_months, 0)
   claim @rise != 0 or match @billing {
     :once => result == @price
     :monthly => result == @price * paid_months

@@ -27,3 +27,9 @@ test "a fee rises at months 13, 25 and so on, once its first bill is past" {
   expect fee(5_400_00, :yearly, 12, 5).cost_over(36) == 11_070_00
   expect fee(100_00, :monthly, 3, 2.5).cost_over(36) == 3_390_72
 }
+
+test "no bill begins after a stop, and each has the price of its first month" {
+  stopping = Line { ..fee(300_00, :quarterly, 2, 10), stop: 16 }
+  expect [2, 3, 6, 9, 12, 14, 15, 36].map(term => stopping.cost_over(term) / 100)
+    == [0, 300, 600, 900, 1_200, 1_200, 1_530, 1_530]
+}

@@ -70,12 +70,30 @@ pub fn warranty(last_month: Term, estimate: Estimate? = none) -> Sheet {
   sheet
 }
 
+// Birch's $500 a month stops at month 24, and Ash's $15,000 is for good.
+pub fn lease() -> Sheet {
+  comparison(
+    ["Copier", "Servicing"],
+    [
+      Line { side: :a, name: "Outright", price: 15_000_00, need_ids: [1, 2] },
+      Line {
+        side: :b,
+        name: "Lease",
+        price: 500_00,
+        billing: :monthly,
+        stop: 24,
+        need_ids: [1, 2],
+      },
+    ],
+  )
+}
+
 // The numbers are small, so that generated bundles often overlap and totals often tie.
 pub type NeedId = Int where 1 <= it <= 4
 pub type Small = Int where 0 <= it <= 40
 
 // A plain line is as likely as one that has each of these.
-pub data Terms { rise: Rise?, covers: (Cover?, Cover?) }
+pub data Terms { rise: Rise?, paid_months: Small?, covers: (Cover?, Cover?) }
 
 pub type Entry =
   | line(
@@ -118,6 +136,11 @@ pub fn generated(term: Term, entries: [Entry]) -> Sheet {
           billing,
           free_months,
           rise: if billing == :once { 0 } else { terms.rise else 0 },
+          stop: if billing == :once {
+            none
+          } else {
+            terms.paid_months.map(paid => free_months + paid + 1)
+          },
           need_ids,
           stated,
         })

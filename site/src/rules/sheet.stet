@@ -78,7 +78,7 @@ pub spec fn is_covered_in(lines: [Line], side: Side, need: Need, month: Int) -> 
     supplies(line, side, need) and match line.stated_cover(need.id) {
       some(:until(last)) => month <= last
       some(:for_good) => true
-      none => if line.billing == :once { has_only_setup } else { true }
+      none => if line.billing == :once { has_only_setup } else { month <= (line.stop else month) }
     }
   }
 }

@@ -1,4 +1,5 @@
-import ./samples { Entry, generated }
+import ./quote { StatedCover }
+import ./samples { Entry, comparison, generated }
 
 fn roofing() -> Sheet {
   var sheet = Sheet()
@@ -81,4 +82,31 @@ test "any sheet reads back as it was saved" (
   sheet.vendors.b = name
   sheet.currency = currency
   expect json.try_decode<Sheet>(json.encode(sheet)) == sheet
+}
+
+test "neither a setup charge nor a discount hides the end of a fee" {
+  line = Line { side: :b, name: "Onboarding", price: 600_00, need_ids: [1] }
+  var sheet = comparison(["Help desk"], [line])
+  need = copy sheet.needs[0]
+  expect sheet.gap_months(:b, need, 120) is none
+  sheet.save_line(Line { ..line, price: 400_00, billing: :monthly, stop: 24 })
+  expect sheet.lines.sum(saved => saved.cost_over(36)) == 10_200_00
+  expect sheet.gap_months(:b, need, 36) == Months { first: 25, last: 36 }
+  sheet.save_line(Line { ..line, price: -50_00, billing: :monthly })
+  expect sheet.lines.sum(saved => saved.cost_over(36)) == 8_400_00
+  expect sheet.gap_months(:b, need, 36) == Months { first: 25, last: 36 }
+  sheet.save_line(Line {
+    ..line,
+    price: 0,
+    stated: [StatedCover { need_id: 1, cover: :until(30) }],
+  })
+
+  expect sheet.gap_months(:b, need, 36) == Months { first: 31, last: 36 }
+}
+
+test "a discount that stops doesn't end the cover that it's for" {
+  line = Line { side: :b, name: "Licence", price: 600_00, need_ids: [1] }
+  sheet =
+    comparison(["Software"], [line, Line { ..line, price: -5_00, billing: :monthly, stop: 6 }])
+  expect sheet.gaps(:b).is_empty()
 }

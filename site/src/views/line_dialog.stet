@@ -2,7 +2,7 @@
 import locale
 import widgets/dialog
 import ../rules/amounts { read_rise, write_amount, write_rise }
-import ../rules/billing { FreeMonths, Rise, max_months }
+import ../rules/billing { FreeMonths, Rise, Term, max_months }
 import ../rules/quote { Line, Need, Side }
 import ../state
 import ./controls {
@@ -41,12 +41,15 @@ pub view LineDialog() {
   </dialog.AlertDialog>
 }
 
+fn read_month(typed: Str) -> Term? { Term.of(try typed.trim().to_int()) }
+
 view LineForm(line: Line) {
   var name = line.name
   var price = if line.id == 0 { "" } else { write_amount(line.price) }
   var billing = line.billing
   var free_months = "{line.free_months}"
   var rise = write_rise(line.rise)
+  var stop = line.stop.map(month => "{month}") else ""
   var picked = picked_needs(line)
   var problem: Text? = none
 
@@ -77,6 +80,17 @@ view LineForm(line: Line) {
     percent =
       typed_rise() else return refuse("A rise is from 0 to 25% a year, with up to two decimals.")
 
+    var last_month: Term? = none
+    if @billing != :once and not @stop.is_blank() {
+      month =
+        read_month(@stop) else return refuse("A fee can stop at a month from 1 to {max_months}.")
+      if month <= free {
+        return refuse("A fee has to stop later than its free months.")
+      }
+
+      last_month = month
+    }
+
     entered = Line {
       ..line,
       name: @name.trim(),
@@ -84,6 +98,7 @@ view LineForm(line: Line) {
       billing: @billing,
       free_months: free,
       rise: percent,
+      stop: last_month,
     }
 
     save_with_needs(entered, @picked)
@@ -105,7 +120,7 @@ view LineForm(line: Line) {
       <NeedPicker label="Pick a need" picked={@picked} on.change={@picked = value}/>
     </fieldset>
     // Most lines have none of these, so they're folded away.
-    <details open={line.rise != 0}>
+    <details open={line.rise != 0 or line.stop is not none}>
       <summary>"Rise, stop and length of cover"</summary>
       <div class="stack">
         if @billing == :once {
@@ -114,6 +129,10 @@ view LineForm(line: Line) {
           <div class="field-row">
             <label>
               "Rise, % a year" <input inputmode="decimal" placeholder="None" value={edit @rise}/>
+            </label>
+            <label>
+              "Stops after month"
+              <input inputmode="numeric" placeholder="Never" value={edit @stop}/>
             </label>
           </div>
         }

@@ -1,6 +1,6 @@
 import test_tabs { BrowserTab, css, open_tab }
 import ../driver { enter, headline, open_with, runs, totals }
-import ../rules/samples { hosting, roof }
+import ../rules/samples { hosting, lease, roof }
 import ../rules/sheet { Sheet }
 
 with test_tabs
@@ -99,4 +99,36 @@ test "a rise that's out of range is refused, and a blank one is none" {
   expect totals(tab)[1] == "$39,721.56"
   enter(tab, "Rise, % a year", "")
   expect totals(tab)[1] == "$37,800"
+}
+
+test "a fee that stops costs less, and leaves a gap" {
+  tab = open_line(hosting(0), "Cloud")
+  unfold(tab)
+  enter(tab, "Stops after month", "24")
+  expect totals(tab)[1] == "More than $25,200" and headline(tab) == "No winner yet"
+  expect tab.texts(css(".box:not(.gap) small")) == ["24 × $1,050 a month until month 24"]
+}
+
+test "a stop that's out of range, or within the free months, is refused" {
+  (stop, reason) = each(
+    ("0", "A fee can stop at a month from 1 to 120."),
+    ("121", "A fee can stop at a month from 1 to 120."),
+    ("4.5", "A fee can stop at a month from 1 to 120."),
+    ("3", "A fee has to stop later than its free months."),
+  )
+  tab = open_line(lease(), "Lease")
+  tab.type("Free months", "3")
+  enter(tab, "Stops after month", stop)
+  expect tab.is_visible(reason) and totals(tab)[1] == "More than $12,000"
+  enter(tab, "Stops after month", "4")
+  expect totals(tab)[1] == "More than $500"
+}
+
+test "a fee that's made one-time loses its rise and its stop" {
+  tab = open_line(lease(), "Lease")
+  tab.type("Rise, % a year", "5")
+  tab.type("Paid", "One time")
+  expect not tab.is_visible("Rise, % a year")
+  tab.click("Save line")
+  expect totals(tab)[1] == "$500"
 }

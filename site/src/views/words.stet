@@ -42,7 +42,8 @@ pub fn quoted_price(line: Line) -> Text {
   start = if is_delayed { " from month {line.free_months + 1}" } else { "" }
   percent = locale.number(line.rise, max_decimals: 2)
   rise = if line.rise == 0 { "" } else { ", rising {percent}% a year" }
-  "{money(line.price)}{line.billing.suffix}{start}{rise}"
+  end = line.stop.map(month => " until month {month}") else ""
+  "{money(line.price)}{line.billing.suffix}{start}{end}{rise}"
 }
 
 pub fn estimated_price(estimate: Estimate) -> Text {
