@@ -76,6 +76,23 @@ pub fn Line.stated_cover(self, need_id: Int) -> Cover? {
   @stated.first_where(stated => stated.need_id == need_id)?.cover
 }
 
+// Connects a need, if it isn't already, and replaces whatever was said about its cover.
+pub fn Line.connect(edit self, need_id: Int, cover: Cover?) {
+  claim every id: Int {
+    @need_ids.has(id) == (id == need_id or old @need_ids.has(id))
+  }
+
+  claim every id: Int {
+    @stated_cover(id) == if id == need_id { cover } else { old @stated_cover(id) }
+  }
+
+  claim identical(self, Line { ..old self, need_ids: @need_ids, stated: @stated })
+
+  if not @need_ids.has(need_id) { @need_ids.push(need_id) }
+  @stated.retain(stated => stated.need_id != need_id)
+  if cover is some(given) { @stated.push(StatedCover { need_id, cover: given }) }
+}
+
 // The last month of cover for a need that it's connected to. A one-time line has no say unless the
 // buyer gives it one, since a setup charge mustn't hide the end of a service.
 pub fn Line.cover_end(self, need: Need) -> Term? {

@@ -4,14 +4,16 @@ import text_search
 import unicode
 import widgets/combobox { Option }
 import ../rules/amounts { Typed, read_field }
-import ../rules/billing { Billing }
-import ../rules/quote { Line }
+import ../rules/billing { Billing, Term }
+import ../rules/quote { Cover, Line }
 import ../rules/sheet { Sheet }
 import ../state
 
 pub fn typed_amount(text: Str) -> Typed {
   read_field(text, locale.decimal_mark(), state.sheet.currency)
 }
+
+pub fn typed_month(text: Str) -> Term? { Term.of(try text.trim().to_int()) }
 
 pub view BillingField(edit billing: Billing) {
   <label>
@@ -39,10 +41,17 @@ pub fn is_up_to_date(line: Line, picked: [Option]) -> Bool {
   })
 }
 
-pub fn save_with_needs(line: Line, picked: [Option]) {
+// What's been said about how long a line covers a picked need.
+pub fn stated_for(line: Line, option: Option) -> Cover? {
+  line.stated_cover(try option.value.to_int())
+}
+
+// `covers` has a place for each picked need.
+pub fn save_with_needs(line: Line, picked: [Option], covers: [Cover?]) {
   state.change(sheet => {
-    need_ids = add_picked(edit sheet, picked)
-    sheet.save_line(Line { ..line, need_ids })
+    var connected = Line { ..line, need_ids: [], stated: [] }
+    for at, id in add_picked(edit sheet, picked) { connected.connect(id, covers[at]) }
+    sheet.save_line(connected)
   })
 }
 

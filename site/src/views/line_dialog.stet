@@ -1,13 +1,16 @@
 // The form that adds a line to a quote, or changes one.
 import locale
+import widgets/combobox { Option }
 import widgets/dialog
 import ../rules/amounts { read_rise, write_amount, write_rise }
 import ../rules/billing { FreeMonths, Rise, Term, max_months }
-import ../rules/quote { Line, Need, Side }
+import ../rules/quote { Cover, Line, Need, Side }
 import ../state
 import ./controls {
-  BillingField, NeedPicker, is_up_to_date, picked_needs, save_with_needs, typed_amount,
+  BillingField, NeedPicker, is_up_to_date, picked_needs, save_with_needs, stated_for, typed_amount,
+  typed_month,
 }
+import ./cover_field { CoverField, TypedCover, read_cover, write_cover }
 import ./unsaved { AskBeforeLeaving }
 import ./words { currency_refusal, vendor }
 
@@ -41,8 +44,6 @@ pub view LineDialog() {
   </dialog.AlertDialog>
 }
 
-fn read_month(typed: Str) -> Term? { Term.of(try typed.trim().to_int()) }
-
 view LineForm(line: Line) {
   var name = line.name
   var price = if line.id == 0 { "" } else { write_amount(line.price) }
@@ -53,6 +54,13 @@ view LineForm(line: Line) {
   var picked = picked_needs(line)
   var problem: Text? = none
 
+  // Only the covers that the buyer has touched, by their options' values.
+  var changed_covers = Map<Text, TypedCover>()
+
+  fn typed_cover(option: Option) -> TypedCover {
+    @changed_covers.get(option.value) else write_cover(stated_for(line, option))
+  }
+
   fn typed_free_months() -> FreeMonths? {
     if @billing == :once or @free_months.is_blank() { return 0 }
     FreeMonths.of(try @free_months.trim().to_int())
@@ -60,6 +68,19 @@ view LineForm(line: Line) {
 
   fn typed_rise() -> Rise? {
     if @billing == :once { 0 } else { read_rise(@rise, locale.decimal_mark()) }
+  }
+
+  fn cover_hint() -> Str {
+    if @picked.is_empty() { return "Pick a need, and you can say how long it's covered." }
+    if typed_amount(@price) is :amount(cents) and cents < 0 {
+      return "A discount neither gives cover nor ends it."
+    }
+
+    if @billing != :once {
+      return "Cover starts at month 1, and never changes the line's cost."
+    }
+
+    "If it's not stated, the vendor's other lines decide, or else the need is covered for good."
   }
 
   fn refuse(reason: Text) { @problem = reason }
@@ -83,12 +104,21 @@ view LineForm(line: Line) {
     var last_month: Term? = none
     if @billing != :once and not @stop.is_blank() {
       month =
-        read_month(@stop) else return refuse("A fee can stop at a month from 1 to {max_months}.")
+        typed_month(@stop) else return refuse("A fee can stop at a month from 1 to {max_months}.")
       if month <= free {
         return refuse("A fee has to stop later than its free months.")
       }
 
       last_month = month
+    }
+
+    var covers = List<Cover?>()
+    for option in @picked {
+      cover = read_cover(typed_cover(option)) catch _ {
+        return refuse("The last month for “{option.label}” has to be from 1 to {max_months}.")
+      }
+
+      covers.push(cover)
     }
 
     entered = Line {
@@ -101,7 +131,7 @@ view LineForm(line: Line) {
       stop: last_month,
     }
 
-    save_with_needs(entered, @picked)
+    save_with_needs(entered, @picked, covers)
     @opened = none
   }
 
@@ -120,7 +150,7 @@ view LineForm(line: Line) {
       <NeedPicker label="Pick a need" picked={@picked} on.change={@picked = value}/>
     </fieldset>
     // Most lines have none of these, so they're folded away.
-    <details open={line.rise != 0 or line.stop is not none}>
+    <details open={line.rise != 0 or line.stop is not none or not line.stated.is_empty()}>
       <summary>"Rise, stop and length of cover"</summary>
       <div class="stack">
         if @billing == :once {
@@ -136,6 +166,15 @@ view LineForm(line: Line) {
             </label>
           </div>
         }
+        for option in @picked key option.value {
+          <CoverField
+            need={option.label}
+            is_fee={@billing != :once}
+            typed={typed_cover(option)}
+            on.change={@changed_covers[option.value] = value}
+          />
+        }
+        <small class="muted">{cover_hint()}</small>
       </div>
     </details>
     if @problem is some(reason) { <p class="danger" role="alert">{reason}</p> }

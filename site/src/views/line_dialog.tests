@@ -1,6 +1,6 @@
 import test_tabs { BrowserTab, css, open_tab }
 import ../driver { enter, headline, open_with, runs, totals }
-import ../rules/samples { hosting, lease, roof }
+import ../rules/samples { hosting, lease, roof, warranty }
 import ../rules/sheet { Sheet }
 
 with test_tabs
@@ -131,4 +131,58 @@ test "a fee that's made one-time loses its rise and its stop" {
   expect not tab.is_visible("Rise, % a year")
   tab.click("Save line")
   expect totals(tab)[1] == "$500"
+}
+
+test "a lump sum's cover of one need can end, without changing its cost" {
+  tab = open_line(roof(), "New roof")
+  enter(tab, "Pick a need", "Warranty")
+  unfold(tab)
+  tab.type("Cover for Warranty", "Until a month")
+  enter(tab, "Last month for Warranty", "12")
+  expect tab.texts(css(".side-a .box:not(.gap) small")) == ["Covers Warranty until month 12"]
+  expect totals(tab)[0] == "More than $10,000" and tab.count(css(".side-a .box.gap")) == 2
+  enter(tab, "Contract term in months", "12")
+  expect tab.count(css(".side-a .box.gap")) == 1
+}
+
+test "a last month of cover that's out of range is refused, and one can be taken back" {
+  tab = open_line(warranty(12), "Lump sum")
+  expect tab.value("Last month for Support") == "12"
+  enter(tab, "Last month for Support", each("0", "121", "", "a year"))
+  expect tab.is_visible("The last month for “Support” has to be from 1 to 120.")
+  expect totals(tab)[0] == "More than $20,000"
+  tab.type("Cover for Support", "Not stated")
+  tab.click("Save line")
+  expect totals(tab)[0] == "$20,000"
+}
+
+test "a need that's paid off stays covered, even when another is connected" {
+  var sheet = lease()
+  sheet.add_need("Toner")
+  tab = open_line(sheet, "Lease")
+  expect tab.count(css(".side-b .box.gap")) == 3
+  tab.type("Cover for Copier", "For good")
+  tab.click("Save line")
+  tab.click("Quotes")
+  enter(tab, "Needs covered by Lease", "Toner")
+  expect tab.texts(css(".cover")) == ["Covers Copier for good"]
+  expect tab.is_visible("$500 a month until month 24") and totals(tab)[1] == "More than $12,000"
+  enter(tab, "Contract term in months", each("25", "120"))
+  tab.click("Next: Gaps")
+  expect tab.texts(css(".side-b .gap-card h3")) == ["Servicing", "Toner"]
+}
+
+test "a need that's disconnected and connected again has no stated cover" {
+  tab = open_with(warranty(12))
+  tab.click("Quotes")
+  tab.press_in("Needs covered by Lump sum", "backspace")
+  enter(tab, "Needs covered by Lump sum", "Support")
+  expect totals(tab)[0] == "$20,000" and tab.count(css(".cover")) == 0
+}
+
+test "opening a line with the new terms and saving it changes nothing" {
+  (sheet, name) = each((hosting(2.5), "Cloud"), (lease(), "Lease"), (warranty(12), "Lump sum"))
+  tab = open_line(sheet, name)
+  tab.click("Save line")
+  expect not tab.is_visible("Save line") and tab.is_disabled("Undo")
 }

@@ -4,6 +4,7 @@ h2 { flex: 1 1 12rem; color: var(--side) }
 h2 input { width: 100%; max-width: 24rem; padding-inline: 0.4rem; margin-inline-start: -0.45rem }
 .quote :global(.multi-select:not(:hover, :focus-within)) { border-color: var(--border) }
 .quote :global(.chip) { background: var(--side-wash); color: var(--side) }
+.cover { display: block; margin-top: 0.2rem }
 .check { text-align: end }
 .actions { display: flex }
 .actions button { flex: none; margin: 0 }

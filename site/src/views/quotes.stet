@@ -4,11 +4,11 @@ import icons { Icon }
 import extra/data_table { column }
 import ../rules/quote { Line, Side }
 import ../state
-import ./controls { NeedPicker, picked_needs, save_with_needs }
+import ./controls { NeedPicker, picked_needs, save_with_needs, stated_for }
 import ./line_dialog { add_line, edit_line }
 import ./paste_dialog { PasteDialog }
 import ./unsaved { InPlaceField }
-import ./words { as_quoted, money, months, quoted_price, vendor }
+import ./words { as_quoted, money, months, quoted_price, stated_covers, vendor }
 
 pub view Quotes() {
   <p class="lead">
@@ -82,11 +82,14 @@ view LineCell(line: Line, field: Str) {
 
   match field {
     "name" => "{line.name}"
-    "needs" => <NeedPicker
-      label="Needs covered by {line.name}"
-      picked={picked_needs(line)}
-      on.change={save_with_needs(line, value)}
-    />
+    "needs" => {
+      <NeedPicker
+        label="Needs covered by {line.name}"
+        picked={picked_needs(line)}
+        on.change={save_with_needs(line, value, value.map(option => stated_for(line, option)))}
+      />
+      for at, words in stated_covers(line) key at { <small class="cover muted">{words}</small> }
+    }
     "price" => "{quoted_price(line)}"
     "total" => <strong>{money(line.cost_over(state.term))}</strong>
     else => <div class="actions">

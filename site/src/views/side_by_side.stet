@@ -9,7 +9,9 @@ import ../state
 import ./gaps { show_gap }
 import ./line_dialog { edit_line }
 import ./reckoning { Reckoning }
-import ./words { cost_range, estimated_price, money, months, quoted_price, saving, vendor }
+import ./words {
+  cost_range, estimated_price, money, months, quoted_price, saving, stated_covers, vendor,
+}
 
 // A row in a vendor's column is one of their lines, or a need that they leave out.
 type Row = line(Line) | gap(Need)
@@ -154,6 +156,7 @@ view RowBox(row: Row, side: Side, is_marked: Bool) {
         if line.billing != :once {
           <small>"{bills(line)} {quoted_price(line)}"</small>
         }
+        for at, words in stated_covers(line) key at { <small>{words}</small> }
       }
       :gap(need) => {
         <span class="name">"Left out: {need.name}"</span>

@@ -46,6 +46,15 @@ pub fn quoted_price(line: Line) -> Text {
   "{money(line.price)}{line.billing.suffix}{start}{end}{rise}"
 }
 
+// As in "Covers Support until month 12", for each need that the buyer has given an end.
+pub fn stated_covers(line: Line) -> List<Text> {
+  if line.is_discount() or line.stated.is_empty() { return [] }
+  state.sheet.needs_of(line).filter_map(need => match try line.stated_cover(need.id) {
+    :until(month) => "Covers {need.name} until month {month}"
+    :for_good => "Covers {need.name} for good"
+  })
+}
+
 pub fn estimated_price(estimate: Estimate) -> Text {
   "{money_range(estimate.low, estimate.high)}{estimate.billing.suffix}"
 }
