@@ -9,7 +9,7 @@ import ../steps
 import ./controls { BillingField, typed_amount }
 import ./line_dialog { add_line_for }
 import ./unsaved { AskBeforeLeaving }
-import ./words { cost_range, currency_refusal, estimated_price, money, months, vendor }
+import ./words { cost_range, currency_refusal, estimated_price, gap_name, money, months, vendor }
 
 pub fn show_gap(side: Side, need: Need) {
   steps.go_to(:gaps)
@@ -51,10 +51,10 @@ view GapCard(side: Side, need: Need) {
     id="gap-{side.name}-{need.id}"
     class="panel gap-card"
     class.unpriced={@estimate is none}
-    aria-label="{need.name}, left out by {vendor(side)}"
+    aria-label="{gap_name(side, need)}, left out by {vendor(side)}"
   >
     <header>
-      <h3>{need.name}</h3>
+      <h3>{gap_name(side, need)}</h3>
       <strong>
         if @estimate is none {
           "Needs an estimate"
@@ -69,7 +69,7 @@ view GapCard(side: Side, need: Need) {
       saved={@estimate}
       hint={yardstick(side.other(), need)}
     />
-    if @own_lines.first_where(line => line.covers(need)) is some(discount) {
+    if @own_lines.first_where(line => line.covers(need) and line.is_discount()) is some(discount) {
       <p class="muted">
         "“{discount.name}” only takes money off. If this is included, give it a price of 0."
       </p>
@@ -88,14 +88,17 @@ view GapCard(side: Side, need: Need) {
 
 // The other quote is a guide only if it prices the need by itself. A share of a bundle is a guess.
 fn yardstick(other: Side, need: Need) -> Text {
-  if state.sheet.covered_until(other, need) == 0 { return "{vendor(other)} leaves this out too." }
+  covered = state.sheet.covered_until(other, need)
+  if covered == 0 { return "{vendor(other)} leaves this out too." }
+  ending = if covered < state.term { " Their cover ends after month {covered}." } else { "" }
   lines = state.sheet.lines_of(other).filter(line => line.covers(need))
   if lines.first_where(line => state.sheet.needs_of(line).size > 1) is some(bundle) {
     return "{vendor(other)} bundles this in “{bundle.name}”, so it has no price of its own there."
+      + ending
   }
 
   price = money(lines.sum(line => line.cost_over(state.term)))
-  "{vendor(other)} charges {price} for this alone, over {months(state.term)}."
+  "{vendor(other)} charges {price} for this alone, over {months(state.term)}.{ending}"
 }
 
 type Problem = another_currency | half_filled | not_a_number | free | upside_down

@@ -1,7 +1,7 @@
 import json
 import test_tabs { BrowserTab, css, open_tab, role }
 import ../driver { enter, headline, open_with, totals }
-import ../rules/samples { roof, roof_with_upkeep }
+import ../rules/samples { lease, roof, roof_with_upkeep, warranty }
 
 with test_tabs
 
@@ -167,4 +167,30 @@ test "half an estimate in another currency is refused, until that's the comparis
   expect tab.count(css(".gap-card [role=alert]")) == 0 and tab.value("Low") == ""
   estimate(tab, "€100", "€300")
   expect totals(tab)[0] == "€10,100 – €10,300"
+}
+
+test "a gap names its months, and its estimate is paid only for those" {
+  tab = open_with(warranty(12))
+  tab.click(css(".box.gap"))
+  expect tab.texts(css(".gap-card h3")) == ["Support, months 13 to 36"]
+
+  // The lump sum is connected to this gap, but isn't a discount.
+  expect tab.texts(css(".gap-card p")) == ["Birch charges $9,000 for this alone, over 36 months."]
+  tab.type("Paid", "Monthly")
+  estimate(tab, "100", "200")
+  expect tab.is_visible("Adds $2,400 – $4,800")
+}
+
+test "the hint says when the other vendor's cover ends early" {
+  var sheet = warranty(12)
+  sheet.save_line(Line { ..sheet.lines[2], stop: 24 })
+  tab = open_with(sheet)
+  tab.click("Gaps 2 to price")
+  expect tab.texts(css(".hint")) == [
+    "Birch charges $6,000 for this alone, over 36 months. Their cover ends after month 24.",
+    "Ash bundles this in “Lump sum”, so it has no price of its own there. "
+      + "Their cover ends after month 12.",
+  ]
+  enter(tab, "Contract term in months", "24")
+  expect tab.texts(css(".hint")) == ["Birch charges $6,000 for this alone, over 24 months."]
 }

@@ -167,9 +167,10 @@ test "a need that's paid off stays covered, even when another is connected" {
   enter(tab, "Needs covered by Lease", "Toner")
   expect tab.texts(css(".cover")) == ["Covers Copier for good"]
   expect tab.is_visible("$500 a month until month 24") and totals(tab)[1] == "More than $12,000"
-  enter(tab, "Contract term in months", each("25", "120"))
+  (term, left) = each(("25", "month 25"), ("36", "months 25 to 36"), ("120", "months 25 to 120"))
+  enter(tab, "Contract term in months", term)
   tab.click("Next: Gaps")
-  expect tab.texts(css(".side-b .gap-card h3")) == ["Servicing", "Toner"]
+  expect tab.texts(css(".side-b .gap-card h3")) == ["Servicing, {left}", "Toner, {left}"]
 }
 
 test "a need that's disconnected and connected again has no stated cover" {

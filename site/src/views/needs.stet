@@ -61,6 +61,11 @@ fn usable_name(typed: Str, own_id: Int?) -> Text? {
   name
 }
 
+fn coverage(side: Side, need: Need) -> Text {
+  gap = state.sheet.gap_months(side, need, state.term) else return "covers it"
+  if gap.first == 1 { "leaves it out" } else { "covers it until month {gap.first - 1}" }
+}
+
 view NeedRow(need: Need) {
   fn rename(typed: Str) {
     name = usable_name(typed, need.id) else return
@@ -83,7 +88,7 @@ view NeedRow(need: Need) {
       is_gap = state.sheet.is_gap(side, need, state.term)
       <span class="coverage side-{side.name}" class.missing={is_gap}>
         <Icon name={if is_gap { icons.circle_dashed } else { icons.check }}/>
-        if is_gap { "{vendor(side)} leaves it out" } else { "{vendor(side)} covers it" }
+        "{vendor(side)} {coverage(side, need)}"
       </span>
     }
     <button class="ghost icon" aria-label="Remove {need.name}" on.click={remove()}>

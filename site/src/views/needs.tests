@@ -1,6 +1,6 @@
 import test_tabs { BrowserTab, css }
 import ../driver { enter, headline, open_with, totals }
-import ../rules/samples { roof }
+import ../rules/samples { roof, warranty }
 
 with test_tabs
 
@@ -55,4 +55,11 @@ test "the groups follow the order of the needs" {
   tab.focus(css("[aria-label='Your needs'] li:last-child > button"))
   for key in ["space", "up", "up", "space"] { tab.press(key) }
   expect mapped_needs(tab) == ["Upkeep", "Tiles", "Gutters"]
+}
+
+test "a need whose cover runs out within the term says when" {
+  (last_month, words) = each((35, "Ash covers it until month 35"), (36, "Ash covers it"))
+  tab = open_with(warranty(last_month))
+  tab.click("Needs")
+  expect tab.texts(css(".coverage.side-a")) == ["Ash covers it", words]
 }

@@ -25,9 +25,7 @@ pub view OverTime() {
       for side in Side.all {
         <li class="side-{side.name}">
           <i></i>
-          {vendor(side)} if state.totals.on(side).unpriced > 0 {
-            ", with no upper end until its gaps are priced"
-          }
+          "{vendor(side)}{open_end(side, @longest)}"
         </li>
       }
     </ul>
@@ -52,6 +50,16 @@ pub view OverTime() {
       for run in @runs { <Run run={run}/> }
     </div>
   </section>
+}
+
+// A band runs off the top from the first month of a gap that has no estimate, which may be after
+// the buyer's own term.
+fn open_end(side: Side, longest: Term) -> Text {
+  unpriced = state.sheet.needs.filter(need => need.estimates.on(side) is none)
+  starts = unpriced.filter_map(need => state.sheet.gap_months(side, need, longest)?.first)
+  first = starts.min() else return ""
+  when = if first == 1 { "" } else { " from month {first}" }
+  ", with no upper end{when} until its gaps are priced"
 }
 
 fn tone(run: Stretch) -> Literal {

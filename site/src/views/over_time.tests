@@ -1,7 +1,7 @@
 import test_tabs { BrowserTab, css, role }
-import ../driver { headline, open_with }
+import ../driver { headline, open_with, runs }
 import ../rules/quote { Estimate }
-import ../rules/samples { roof, roof_with_upkeep }
+import ../rules/samples { roof, roof_with_upkeep, warranty }
 
 with test_tabs
 
@@ -43,4 +43,16 @@ test "a long contract gets a ten-year chart, with its own term marked" {
   tab.click("Over time")
   expect tab.count(css(".years > span")) == 10
   expect tab.attribute(css(".now"), "style") == "left: 66.25%;"
+}
+
+test "a band runs off the top once cover ends, even if that's after the buyer's term" {
+  var sheet = warranty(12)
+  sheet.term = each(12, 36)
+  tab = open_with(sheet)
+  expect runs(tab) == ["1 to 19 months: Birch", "20 to 120 months: No winner"]
+
+  // The axis runs from $15,000 to $35,000, so Ash's $20,000 is three quarters of the way down.
+  expect points(tab, "a").contains(" 13,-50 12,-50 12,750 11,750")
+  expect tab.texts(css(".stack .legend li"))
+    == ["Ash, with no upper end from month 13 until its gaps are priced", "Birch"]
 }

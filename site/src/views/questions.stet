@@ -8,7 +8,7 @@ import ../state
 import ../steps
 import ./gaps { show_gap }
 import ./line_dialog { add_line_for, edit_line }
-import ./words { estimated_price, money, months, terms, vendor }
+import ./words { estimated_price, money, months, months_left, terms, vendor }
 
 pub view Questions() {
   if state.outcome == :incomplete {
@@ -57,7 +57,10 @@ pub fn whom_to_ask(subject: Subject) -> Text {
 
 pub fn wording(subject: Subject) -> Text {
   match subject {
-    :gap(gap) => "What's your firm price to include “{gap.need.name}”?"
+    :gap(gap) => {
+      when = months_left(gap.months).map(left => " for {left}") else ""
+      "What's your firm price to include “{gap.need.name}”{when}?"
+    }
     :extra(line, _) => "Can you take “{line.name}” off the quote?"
     :term(_) => "Is {months(state.term)} really how long you'll stay?"
   }

@@ -1,7 +1,7 @@
 import test_tabs { css, open_tab }
-import ../driver { enter, headline, open_with }
+import ../driver { enter, headline, open_with, totals }
 import ../rules/quote { Estimate, Line }
-import ../rules/samples { roof, roof_with_upkeep }
+import ../rules/samples { roof, roof_with_upkeep, warranty }
 
 with test_tabs
 
@@ -78,4 +78,18 @@ test "no tipping price is promised while the other gaps could cost anything" {
   tab.click("Questions")
   alone = "This answer can't settle it alone."
   expect tab.texts(css(".consequence")) == [alone, alone, alone]
+}
+
+const upkeep = Estimate { low: 100_00, high: 200_00, billing: :monthly }
+
+test "a question names the months that are left, and its prices are for those alone" {
+  tab = open_with(warranty(12, estimate: upkeep))
+  expect totals(tab)[0] == "$22,400 – $24,800"
+  tab.click("Questions")
+  asked = "What's your firm price to include “Support” for months 13 to 36?"
+  expect tab.texts(css(".ask h3"))[0] == asked
+  expect tab.texts(css(".consequence"))[0]
+    == "Under $166.67 a month, Ash wins. Over $166.66 a month, Birch wins."
+  tab.click("Copy questions for Ash")
+  expect tab.copied() == "- {asked}"
 }

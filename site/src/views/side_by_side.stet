@@ -10,7 +10,7 @@ import ./gaps { show_gap }
 import ./line_dialog { edit_line }
 import ./reckoning { Reckoning }
 import ./words {
-  cost_range, estimated_price, money, months, quoted_price, saving, stated_covers, vendor,
+  cost_range, estimated_price, gap_name, money, months, quoted_price, saving, stated_covers, vendor,
 }
 
 // A row in a vendor's column is one of their lines, or a need that they leave out.
@@ -159,7 +159,7 @@ view RowBox(row: Row, side: Side, is_marked: Bool) {
         for at, words in stated_covers(line) key at { <small>{words}</small> }
       }
       :gap(need) => {
-        <span class="name">"Left out: {need.name}"</span>
+        <span class="name">"Left out: {gap_name(side, need)}"</span>
         <span class="amount">{cost_range(cost.gap_cost(state.sheet, side, need, state.term))}</span>
         match need.estimates.on(side) {
           some(estimate) if estimate.billing == :once => <small>"Your estimate"</small>

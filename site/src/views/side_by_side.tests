@@ -1,6 +1,6 @@
 import test_tabs { css, open_tab }
-import ../driver { open_with, totals }
-import ../rules/samples { roof }
+import ../driver { enter, headline, open_with, totals }
+import ../rules/samples { roof, warranty }
 
 with test_tabs
 
@@ -66,4 +66,16 @@ test "the foot of the map adds the groups up to the totals in the verdict" {
   expect tab.texts(css(".reckoning .side-a dd"))
     == ["$75,100", "$14,100 – $31,120", "$89,200 – $106,220"]
   expect tab.texts(css("dd.sum")) == totals(tab)
+}
+
+test "a lump sum whose cover runs out stays whole, beside the months that are left" {
+  tab = open_with(warranty(12))
+  expect totals(tab) == ["More than $20,000", "$24,000"] and headline(tab) == "No winner yet"
+  expect tab.count(css(".group")) == 1
+  expect tab.texts(css(".side-a .name")) == ["Lump sum", "Left out: Support, months 13 to 36"]
+  expect tab.texts(css(".side-a .amount")) == ["$20,000", "Unknown"]
+  expect tab.texts(css(".reckoning .side-a dt")) == ["1 line quoted", "1 gap", "Ash"]
+  enter(tab, "Contract term in months", "12")
+  expect tab.texts(css(".side-a .name")) == ["Lump sum"]
+  expect tab.has_text(css(".verdict"), "Birch saves you $2,000.")
 }

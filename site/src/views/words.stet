@@ -1,8 +1,8 @@
 // How sums and names are written, wherever they're shown.
 import locale
-import ../rules/billing { Billing }
+import ../rules/billing { Billing, Months }
 import ../rules/cost { Cost }
-import ../rules/quote { Estimate, Line, Side }
+import ../rules/quote { Estimate, Line, Need, Side }
 import ../rules/timeline { Stretch }
 import ../state
 
@@ -34,6 +34,18 @@ pub fn months(count: Int) -> Text { count.with_noun("month", "months") }
 
 pub fn terms(run: Stretch) -> Text {
   if run.first == run.last { months(run.first) } else { "{run.first} to {months(run.last)}" }
+}
+
+// As in "months 13 to 36". A need that was never covered is a gap throughout, so it names none.
+pub fn months_left(gap: Months) -> Text? {
+  if gap.first == 1 { return none }
+  if gap.first == gap.last { "month {gap.first}" } else { "months {gap.first} to {gap.last}" }
+}
+
+// As in "Support, months 13 to 36".
+pub fn gap_name(side: Side, need: Need) -> Text {
+  gap = state.sheet.gap_months(side, need, state.term) else return need.name
+  months_left(gap).map(left => "{need.name}, {left}") else need.name
 }
 
 // A line's price as the vendor gave it, as in "$5,400 a year from month 13, rising 5% a year".
