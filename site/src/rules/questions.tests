@@ -1,6 +1,6 @@
+import ./answers { line_for }
 import ./billing { Term }
 import ./example
-import ./quote { StatedCover }
 import ./samples { Entry, generated, roof, roof_with_upkeep }
 
 fn topics(sheet: Sheet) -> List<Text> {
@@ -49,15 +49,7 @@ test "entering a firm price gives the verdict that its question promised" (
     for limit in [gap.tipping.wins_below else 0, gap.tipping.loses_above else 0] {
       for price in limit - 1..=limit + 1 {
         var answered = copy sheet
-        answered.save_line(Line {
-          side: gap.side,
-          name: "",
-          price,
-          billing: gap.billing,
-          free_months: gap.months.first - 1,
-          need_ids: [gap.need.id],
-          stated: [StatedCover { need_id: gap.need.id, cover: :until(term) }],
-        })
+        answered.save_line(Line { ..line_for(gap.side, gap.need, gap.months, gap.billing), price })
 
         // A discount isn't a price for the need, so it leaves the question open.
         expect answered.is_gap(gap.side, gap.need, term) == (price < 0)

@@ -1,6 +1,7 @@
 // Asks for a low and a high estimate for each need that a quote leaves out.
 import widgets/menus
 import ../rules/amounts { write_amount }
+import ../rules/answers { including }
 import ../rules/billing { Billing }
 import ../rules/cost { gap_cost }
 import ../rules/quote { Estimate, Line, Need, Side }
@@ -44,7 +45,10 @@ view GapCard(side: Side, need: Need) {
   live charges = @own_lines.filter(line => not line.is_discount())
 
   fn include_in(line: Line) {
-    state.change(sheet => sheet.save_line(Line { ..line, need_ids: line.need_ids + [need.id] }))
+    state.change(sheet => {
+      gap = sheet.gap_months(side, need, sheet.term) else return
+      sheet.save_line(including(line, need, gap))
+    })
   }
 
   <article

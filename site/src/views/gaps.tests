@@ -1,7 +1,7 @@
 import json
 import test_tabs { BrowserTab, css, open_tab, role }
-import ../driver { enter, headline, open_with, totals }
-import ../rules/samples { lease, roof, roof_with_upkeep, warranty }
+import ../driver { enter, headline, open_with, runs, totals }
+import ../rules/samples { roof, roof_with_upkeep, warranty }
 
 with test_tabs
 
@@ -193,4 +193,55 @@ test "the hint says when the other vendor's cover ends early" {
   ]
   enter(tab, "Contract term in months", "24")
   expect tab.texts(css(".hint")) == ["Birch charges $6,000 for this alone, over 24 months."]
+}
+
+test "a price for the months that are left wins or loses to the cent" {
+  (price, total, verdict) =
+    each(("166.66", "$23,999.84", "Ash is cheaper"), ("166.67", "$24,000.08", "Birch is cheaper"))
+  tab = open_with(warranty(12, estimate: Estimate { low: 100_00, high: 200_00, billing: :monthly }))
+  expect runs(tab)
+    == ["1 to 25 months: Birch", "26 to 52 months: No winner", "53 to 120 months: Ash"]
+  tab.click("Gaps")
+  tab.click("They've given a price")
+  expect tab.value("Free months") == "12"
+  enter(tab, "Price", price)
+  expect totals(tab)[0] == total and headline(tab) == verdict
+}
+
+test "a price closes the months that are left, however it turns out to be paid" {
+  estimated = each(Billing.once, Billing.monthly)
+  (paid, total, on_37) =
+    each(("One time", "$20,100", "$20,101 – $20,102"), ("Yearly", "$20,300", "$20,300"))
+  sheet = warranty(6, estimate: Estimate { low: 1_00, high: 2_00, billing: estimated })
+  tab = open_with(sheet)
+  tab.click("Gaps")
+  tab.click("They've given a price")
+  tab.type("Paid", paid)
+  enter(tab, "Price", "100")
+  expect totals(tab)[0] == total and tab.is_visible("Ash leaves out nothing")
+  enter(tab, "Contract term in months", "37")
+  expect tab.texts(css(".gap-card h3")) == if paid == "Yearly" { [] } else { ["Support, month 37"] }
+  expect totals(tab)[0] == on_37
+}
+
+test "a line that already has the months that are left covers them until the term ends" {
+  tab = open_with(warranty(6))
+  tab.click(css(".box.gap"))
+  tab.click("It's already in a line…")
+  tab.click("Lump sum")
+  expect tab.has_text(css(".verdict"), "Ash saves you $4,000.")
+  enter(tab, "Contract term in months", "48")
+  expect tab.texts(css(".gap-card h3")) == ["Support, months 37 to 48"]
+}
+
+test "a need that had no cover is only connected, so its line decides for how long" {
+  var sheet = roof()
+  sheet.save_line(Line { side: :a, name: "Visits", price: 10_00, billing: :monthly, stop: 24 })
+  (name, left) = each(("New roof", List<Text>()), ("Visits", ["Upkeep, months 25 to 120"]))
+  tab = open_with(sheet)
+  tab.click(css(".box.gap"))
+  tab.click("It's already in a line…")
+  tab.click(name)
+  enter(tab, "Contract term in months", "120")
+  expect tab.texts(css(".gap-card h3")) == left
 }

@@ -3,7 +3,8 @@ import locale
 import widgets/combobox { Option }
 import widgets/dialog
 import ../rules/amounts { read_rise, write_amount, write_rise }
-import ../rules/billing { FreeMonths, Rise, Term, max_months }
+import ../rules/answers { line_for }
+import ../rules/billing { FreeMonths, Months, Rise, Term, max_months }
 import ../rules/quote { Cover, Line, Need, Side }
 import ../state
 import ./controls {
@@ -14,22 +15,25 @@ import ./cover_field { CoverField, TypedCover, read_cover, write_cover }
 import ./unsaved { AskBeforeLeaving }
 import ./words { currency_refusal, vendor }
 
-// What the form starts with. A line that hasn't been saved has the id 0.
-var opened: Line? = none
+// What the form starts with, and any gap that it's for. A line that hasn't been saved has the id 0.
+data Start { line: Line, gap: (Need, Months)? = none }
 
-pub fn edit_line(line: Line) { @opened = line }
+var opened: Start? = none
 
-pub fn add_line(side: Side) { @opened = Line { side, name: "", price: 0 } }
+pub fn edit_line(line: Line) { @opened = Start { line } }
+
+pub fn add_line(side: Side) { edit_line(Line { side, name: "", price: 0 }) }
 
 // For when a vendor gives a price for something that they'd left out. It starts out billed as the
 // estimate was, or a monthly fee could be taken for the whole price.
 pub fn add_line_for(side: Side, need: Need) {
   billing = need.estimates.on(side)?.billing else :once
-  @opened = Line { side, name: need.name, price: 0, billing, need_ids: [need.id] }
+  months = state.sheet.gap_months(side, need, state.term) else return
+  @opened = Start { line: line_for(side, need, months, billing), gap: (need, months) }
 }
 
 pub view LineDialog() {
-  line = @opened else return
+  Start { line, gap } = @opened else return
   title = if line.id == 0 {
     "Add a line to {vendor(line.side)}'s quote"
   } else {
@@ -39,16 +43,16 @@ pub view LineDialog() {
   // A stray click outside doesn't close this kind of dialog, so nothing typed is lost by one.
   <dialog.AlertDialog aria-label={title} on.close={@opened = none}>
     <h2>{title}</h2>
-    <LineForm key={line.id} line={line}/>
+    <LineForm key={line.id} line={line} gap={gap}/>
     <AskBeforeLeaving/>
   </dialog.AlertDialog>
 }
 
-view LineForm(line: Line) {
+view LineForm(line: Line, gap: (Need, Months)?) {
   var name = line.name
   var price = if line.id == 0 { "" } else { write_amount(line.price) }
   var billing = line.billing
-  var free_months = "{line.free_months}"
+  var free_months = "{if gap is some((_, months)) { months.first - 1 } else { line.free_months }}"
   var rise = write_rise(line.rise)
   var stop = line.stop.map(month => "{month}") else ""
   var picked = picked_needs(line)
@@ -57,8 +61,15 @@ view LineForm(line: Line) {
   // Only the covers that the buyer has touched, by their options' values.
   var changed_covers = Map<Text, TypedCover>()
 
+  // A price for a gap has to close it, whichever way it turns out to be paid.
+  live suggested = if gap is some((need, months)) {
+    line_for(line.side, need, months, @billing)
+  } else {
+    line
+  }
+
   fn typed_cover(option: Option) -> TypedCover {
-    @changed_covers.get(option.value) else write_cover(stated_for(line, option))
+    @changed_covers.get(option.value) else write_cover(stated_for(@suggested, option))
   }
 
   fn typed_free_months() -> FreeMonths? {
@@ -150,7 +161,7 @@ view LineForm(line: Line) {
       <NeedPicker label="Pick a need" picked={@picked} on.change={@picked = value}/>
     </fieldset>
     // Most lines have none of these, so they're folded away.
-    <details open={line.rise != 0 or line.stop is not none or not line.stated.is_empty()}>
+    <details open={line.rise != 0 or line.stop is not none or not @suggested.stated.is_empty()}>
       <summary>"Rise, stop and length of cover"</summary>
       <div class="stack">
         if @billing == :once {
