@@ -26,7 +26,20 @@ pub action open_example() {
   _ = await replace_with(example.office(), :side_by_side)
 }
 
-pub action open_file(file: File) {
+// A file that has just been chosen.
+var chosen: File? = none
+
+pub fn open_file(file: File) { @chosen = file }
+
+// The Open button's field is replaced once a file is chosen, and a question that its handler had
+// asked would be declined. So a task takes the file over.
+task take_chosen {
+  run while @chosen is not none
+
+  if @chosen.take() is some(file) { open_chosen(file) }
+}
+
+action open_chosen(file: File) {
   skip if running
 
   if await read_sheet(file) is some(opened) {

@@ -58,6 +58,16 @@ test "a saved file opens again, and any other file changes nothing" {
   expect totals(other) == ["More than $10,000", "$12,600"]
 }
 
+test "a file replaces a buyer's own work if they agree" {
+  tab = open_with(roof())
+  tab.add_file("office.json", "application/json", json.encode(example.office()).bytes)
+  for (answer, title) in [("Cancel", ""), ("Replace", "IT for the new office")] {
+    tab.type(css("input[type=file]"), "office.json")
+    tab.click(answer)
+    expect tab.value("Title") == title
+  }
+}
+
 test "a file that breaks a rule, or is over 500 KB, isn't opened" {
   sound = json.encode(roof_with_upkeep(Estimate { low: 100, high: 200 }))
   tab = open_tab("/")
