@@ -8,7 +8,7 @@ import ./rules/sheet { Sheet }
 import ./state
 import ./steps { Step }
 
-// The example's file is 5 KB. Checking one that's far larger than any real quote would freeze the
+// The example's file is 4 KB. Checking one that's far larger than any real quote would freeze the
 // page.
 const max_file_bytes = 500_000
 

@@ -1,7 +1,7 @@
-import test_tabs { css, open_tab }
-import ./driver { enter, headline, open_with, totals }
+import test_tabs { BrowserTab, css, open_tab }
+import ./driver { enter, headline, open_with, runs, totals }
 import ./rules/quote { Estimate }
-import ./rules/samples { roof, roof_with_upkeep }
+import ./rules/samples { hosting, lease, roof, roof_with_upkeep, warranty }
 
 with test_tabs
 
@@ -141,4 +141,86 @@ test "whatever a file's next id is, the buyer can go on adding needs" {
   tab.click("Needs")
   for name in ["Skip hire", "Scaffold"] { enter(tab, "New need", name) }
   expect tab.is_visible("Name of Skip hire") and tab.is_visible("Name of Scaffold")
+}
+
+fn open_text(text: [u8]) -> BrowserTab {
+  tab = open_tab("/", browser: "colleague")
+  tab.add_file("quotes.json", "application/json", text)
+  tab.type(css("input[type=file]"), "quotes.json")
+  tab
+}
+
+// All that the map and Over time say.
+fn answers(tab: BrowserTab) -> List<Text> {
+  tab.click("Side by side")
+  totals(tab) + tab.texts(css(".box")) + runs(tab)
+}
+
+test "a reload, another tab, a file, Undo and Redo all keep a rise, a stop and a cover" {
+  set_time_limit(2m)
+  upkeep = Estimate { low: 100_00, high: 200_00, billing: :monthly }
+  (sheet, name, field, typed, expected) = each(
+    (hosting(1), "Cloud", "Rise, % a year", "5", ["$39,000", "$39,721.56"]),
+    (
+      warranty(6, estimate: upkeep),
+      "Lump sum",
+      "Last month for Support",
+      "12",
+      ["$22,400 – $24,800", "$24,000"],
+    ),
+    (lease(), "Lease", "Cover for Copier", "For good", ["$15,000", "More than $12,000"]),
+  )
+  tab = open_with(sheet)
+  before = answers(tab)
+  other = open_tab("/")
+  tab.click("Side by side")
+  tab.click(css(".name", text: name))
+  tab.type(field, typed)
+  tab.click("Save line")
+  after = answers(tab)
+  expect totals(tab) == expected.map(total => "{total}")
+    and after != before
+    and answers(other) == after
+  tab.click("Undo")
+  expect answers(tab) == before
+  tab.click("Redo")
+  tab.reload()
+  expect answers(tab) == after
+  tab.click("Save")
+  [saved] = tab.downloads() else panic("one file should have been saved")
+  expect answers(open_text(saved.body)) == after
+}
+
+test "a file with a rise, a stop or a cover that's out of range isn't opened" {
+  (sheet, sound, broken) = each(
+    (hosting(5), `"rise":5.00`, `"rise":26`),
+    (hosting(5), `"rise":5.00`, `"rise":25.01`),
+    (hosting(5), `"rise":5.00`, `"rise":-1`),
+    (hosting(5), `"rise":5.00`, `"rise":2.345`),
+    (hosting(5), `"monthly"`, `"once"`),
+    (lease(), `"monthly"`, `"once"`),
+    (lease(), `"stop":24`, `"stop":0`),
+    (lease(), `"stop":24`, `"stop":121`),
+    (lease(), `"stop":24`, `"stop":3,"free_months":3`),
+    (warranty(12), `"until":12`, `"until":0`),
+    (warranty(12), `"until":12`, `"until":121`),
+  )
+  text = json.encode(sheet)
+  expect text.contains(sound)
+  tab = open_text(text.replace(sound, broken).bytes)
+  expect tab.is_visible("That file isn't a comparison that this page can open.")
+  expect tab.is_visible("Made-up example")
+}
+
+// The example, as the page saved it before fees could rise or stop.
+const old_example: [u8] = embed "old_example.json"
+
+test "an old file gives the same answers, and is no larger when it's saved again" {
+  sheet = json.decode<Sheet>(old_example)
+  expect sheet == example.office() and json.encode(sheet).size <= old_example.replace("\n", "").size
+  tab = open_text(json.encode(roof()).bytes)
+  tab.add_file("old.json", "application/json", old_example)
+  tab.type(css("input[type=file]"), "old.json")
+  tab.click("Replace")
+  expect totals(tab) == ["$89,200 – $106,220", "$95,853.50 – $97,353.50"]
 }
