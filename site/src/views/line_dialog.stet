@@ -94,7 +94,11 @@ view LineForm(line: Line, gap: (Need, Months)?) {
     "If it's not stated, the vendor's other lines decide, or else the need is covered for good."
   }
 
-  fn refuse(reason: Text) { @problem = reason }
+  // On a phone, the form can be taller than the screen.
+  fn refuse(reason: Text) {
+    @problem = reason
+    Window.scroll_into_view("line-problem")
+  }
 
   fn save() {
     if not is_up_to_date(line, @picked) {
@@ -188,7 +192,9 @@ view LineForm(line: Line, gap: (Need, Months)?) {
         <small class="muted">{cover_hint()}</small>
       </div>
     </details>
-    if @problem is some(reason) { <p class="danger" role="alert">{reason}</p> }
+    if @problem is some(reason) {
+      <p id="line-problem" class="danger" role="alert">{reason}</p>
+    }
     <footer>
       <button type="button" on.click={@opened = none}>"Cancel"</button>
       <button class="primary">"Save line"</button>

@@ -187,3 +187,22 @@ test "opening a line with the new terms and saving it changes nothing" {
   tab.click("Save line")
   expect not tab.is_visible("Save line") and tab.is_disabled("Undo")
 }
+
+test "the new terms and a refusal can be read on a phone" {
+  var sheet = warranty(12)
+  sheet.save_line(Line { ..sheet.lines[0], billing: :yearly, free_months: 3, rise: 2.5, stop: 30 })
+  tab = open_with(sheet)
+  tab.resize(360, 600)
+  price = "$20,000 a year from month 4 until month 30, rising 2.5% a year"
+  for (step, words) in [("Side by side", "3 bills: {price}"), ("Quotes", "{price}")] {
+    tab.click(step)
+    expect tab.is_visible(words) and tab.is_visible("Covers Support until month 12")
+    expect not tab.overflows_horizontally(css("html"))
+  }
+
+  tab.click("Change Lump sum")
+  enter(tab, "Rise, % a year", "26")
+  box = tab.bounding_box(css("dialog [role=alert]"))
+  expect box.y >= 0.0 and box.y + box.height <= 600.0
+  expect not tab.overflows_horizontally(css("dialog"))
+}

@@ -1,0 +1,2 @@
+/* The footer has a line of its own. */
+details { border: 0 }
