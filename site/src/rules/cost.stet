@@ -1,6 +1,6 @@
 // What a quote, or a part of one, really costs once its gaps are priced in.
-import ./billing { Term }
-import ./quote { Line, Need, Pair, Side }
+import ./billing { Term, months_after }
+import ./quote { Estimate, Line, Need, Pair, Side }
 import ./sheet { Sheet, is_covered_in, supplies }
 
 // `gaps_low` and `gaps_high` add up the estimates, and `unpriced` counts the gaps that have none.
@@ -71,6 +71,20 @@ spec fn estimated(sheet: Sheet, side: Side, need: Need, term: Term) -> (Int, Int
   (estimate.low * payments, estimate.high * payments)
 }
 
+// All that a need's cost to a quote depends on, besides the term. Finding it reads every line.
+data Exposure { covered_until: Int, estimate: Estimate? }
+
+fn exposure(sheet: Sheet, side: Side, need: Need) -> Exposure {
+  Exposure { covered_until: sheet.covered_until(side, need), estimate: need.estimates.on(side) }
+}
+
+fn Exposure.cost_over(self, term: Term) -> Cost {
+  nothing = Cost { quoted: 0, gaps_low: 0, gaps_high: 0, unpriced: 0 }
+  months = months_after(@covered_until, term) else return nothing
+  estimate = @estimate else return Cost { ..nothing, unpriced: 1 }
+  Cost { ..nothing, gaps_low: estimate.low_over(months), gaps_high: estimate.high_over(months) }
+}
+
 // What one need adds to a quote's price.
 pub fn gap_cost(sheet: Sheet, side: Side, need: Need, term: Term) -> Cost {
   claim 0 <= result.gaps_low <= result.gaps_high and result.unpriced >= 0
@@ -89,10 +103,7 @@ pub fn gap_cost(sheet: Sheet, side: Side, need: Need, term: Term) -> Cost {
   spec is_unpriced = sheet.is_gap(side, need, term) and need.estimates.on(side) is none
   claim result.quoted == 0 and result.unpriced == if is_unpriced { 1 } else { 0 }
 
-  nothing = Cost { quoted: 0, gaps_low: 0, gaps_high: 0, unpriced: 0 }
-  months = sheet.gap_months(side, need, term) else return nothing
-  estimate = need.estimates.on(side) else return Cost { ..nothing, unpriced: 1 }
-  Cost { ..nothing, gaps_low: estimate.low_over(months), gaps_high: estimate.high_over(months) }
+  exposure(sheet, side, need).cost_over(term)
 }
 
 // The cost of some of the sheet's needs and lines.
@@ -102,7 +113,11 @@ pub fn of_part(sheet: Sheet, side: Side, term: Term, needs: [Need], lines: [Line
   claim result.gaps_high == needs.sum(need => gap_cost(sheet, side, need, term).gaps_high)
   claim result.unpriced == needs.sum(need => gap_cost(sheet, side, need, term).unpriced)
 
-  gaps = needs.map(need => gap_cost(sheet, side, need, term))
+  add_up(side, term, needs.map(need => exposure(sheet, side, need)), lines)
+}
+
+fn add_up(side: Side, term: Term, exposures: [Exposure], lines: [Line]) -> Cost {
+  gaps = exposures.map(exposed => exposed.cost_over(term))
   Cost {
     quoted: lines.sum(line => quoted_for(line, side, term)),
     gaps_low: gaps.sum(gap => gap.gaps_low),
@@ -129,6 +144,15 @@ pub fn total(sheet: Sheet, side: Side, term: Term) -> Cost {
   }
 
   of_part(sheet, side, term, sheet.needs, sheet.lines)
+}
+
+// The total on each term from 1 month, which finds each need's cover only once.
+pub fn totals_up_to(sheet: Sheet, side: Side, longest: Term) -> List<Cost> {
+  claim result.size == longest
+  claim every at, found in result { found == total(sheet, side, at + 1) }
+
+  exposures = sheet.needs.map(need => exposure(sheet, side, need))
+  List.filled_by(longest, at => add_up(side, at + 1, exposures, sheet.lines))
 }
 
 pub fn totals(sheet: Sheet) -> Pair<Cost> {

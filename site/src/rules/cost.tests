@@ -82,6 +82,7 @@ fn plain_total(sheet: Sheet, side: Side) -> Cost {
 test "the totals are what would be paid month by month" (term: Term, entries: List<Entry>) {
   sheet = generated(term, entries)
   expect totals(sheet) == Pair { a: plain_total(sheet, :a), b: plain_total(sheet, :b) }
+  expect totals_up_to(sheet, :a, term).last() == plain_total(sheet, :a)
 }
 
 test "a line of any size costs what would be paid month by month" (line: Line, term: Term) {

@@ -1,7 +1,7 @@
 // A sheet is all that the buyer has entered for one comparison. Everything else is worked out.
 import json { Json }
 import unicode
-import ./billing { Months, Term, max_months }
+import ./billing { Months, Term, max_months, months_after }
 import ./quote { Estimate, Line, Need, Pair, Side }
 
 pub table Currency | code: Str {
@@ -109,8 +109,7 @@ pub fn Sheet.gap_months(self, side: Side, need: Need, term: Term) -> Months? {
       == (month <= term and not is_covered_in(@lines, side, need, month))
   }
 
-  covered = @covered_until(side, need)
-  if covered >= term { none } else { Months { first: covered + 1, last: term } }
+  months_after(@covered_until(side, need), term)
 }
 
 pub fn Sheet.is_gap(self, side: Side, need: Need, term: Term) -> Bool {

@@ -1,7 +1,7 @@
 // How the verdict depends on the length of the contract.
 import ./billing { Term }
 import ./sheet { Sheet }
-import ./verdict { Verdict, judge }
+import ./verdict { Verdict, judge, verdicts_up_to }
 
 // A run of contract terms that all have one verdict.
 pub data Stretch { key first: Term, last: Term, verdict: Verdict }
@@ -28,8 +28,9 @@ pub fn stretches(sheet: Sheet, longest: Term) -> List<Stretch> {
   claim every run in result { is_true_of(sheet, run) }
 
   var found = List<Stretch>()
+  verdicts = verdicts_up_to(sheet, longest)
   for term in 1..=longest {
-    verdict = judge(sheet, term)
+    verdict = verdicts[term - 1]
     if found.last()?.verdict == verdict {
       found[found.size - 1].last = term
     } else {

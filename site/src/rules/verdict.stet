@@ -43,6 +43,16 @@ pub fn judge(sheet: Sheet, term: Term) -> Verdict {
   compare(cost.total(sheet, :a, term), cost.total(sheet, :b, term))
 }
 
+// The verdict on each term from 1 month.
+pub fn verdicts_up_to(sheet: Sheet, longest: Term) -> List<Verdict> {
+  claim result.size == longest
+  claim every at, verdict in result { verdict == judge(sheet, at + 1) }
+
+  if not is_complete(sheet) { return List.filled(longest, Verdict.incomplete) }
+  (a, b) = (cost.totals_up_to(sheet, :a, longest), cost.totals_up_to(sheet, :b, longest))
+  List.filled_by(longest, at => compare(a[at], b[at]))
+}
+
 // Whether a buyer who took this quote could end up paying `extra` for this need.
 spec fn could_pay(sheet: Sheet, side: Side, term: Term, need: Need, extra: Int) -> Bool {
   if is_covered_in(sheet.lines, side, need, term) { return extra == 0 }

@@ -1,6 +1,6 @@
 // Both ranges of total cost, for every contract term up to the longest that's shown.
 import ../rules/billing { Term }
-import ../rules/cost { Cost }
+import ../rules/cost { Cost, totals_up_to }
 import ../rules/quote { Pair, Side }
 import ../state
 import ./words { money, months }
@@ -50,12 +50,12 @@ fn outline(totals: [Cost], axis: Axis) -> Text {
   points.join(" ")
 }
 
-fn totals_up_to(side: Side, longest: Term) -> List<Cost> {
-  List.filled_by(longest, at => cost.total(state.sheet, side, at + 1))
-}
-
 pub view Chart(longest: Term) {
-  live totals = Pair { a: totals_up_to(:a, longest), b: totals_up_to(:b, longest) }
+  live totals = Pair {
+    a: totals_up_to(state.sheet, :a, longest),
+    b: totals_up_to(state.sheet, :b, longest),
+  }
+
   live axis = axis_for(@totals.a + @totals.b)
 
   <div
