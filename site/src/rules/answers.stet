@@ -4,6 +4,12 @@ import ./quote { Line, Need, Side }
 
 // The line that a price for just these months goes in.
 pub fn line_for(side: Side, need: Need, months: Months, billing: Billing) -> Line {
+  // It's paid as often as an estimate for these months would be, and covers the need to their end.
+  claim result.side == side and result.billing == billing and result.need_ids == [need.id]
+  claim result.rise == 0 and result.payments(months.last) == billing.payments(months.count())
+  claim (result.cover_end(need) else months.last) >= months.last
+  claim months.first == 1 or result.cover_end(need) is not none
+
   var line = Line { side, name: need.name, price: 0, billing }
   if billing == :once { return including(line, need, months) }
   line.free_months = months.first - 1
@@ -13,6 +19,9 @@ pub fn line_for(side: Side, need: Need, months: Months, billing: Billing) -> Lin
 
 // Where cover has run out, just connecting a line might not carry it on, so it's given an end.
 pub fn including(take line: Line, need: Need, months: Months) -> Line {
+  claim result.covers(need) and (months.first == 1 or result.cover_end(need) == months.last)
+  claim identical(result, Line { ..old line, need_ids: result.need_ids, stated: result.stated })
+
   line.connect(need.id, if months.first == 1 { none } else { :until(months.last) })
   line
 }

@@ -21,7 +21,7 @@ pub data Months { first: Term, last: Term } where first <= last
 pub fn Months.count(self) -> Term { @last - @first + 1 }
 
 // The rest of the term after this month, if there's any.
-pub fn months_after(month: Int, term: Term) -> Months? {
+pub fn months_after(month: Size, term: Term) -> Months? {
   if month >= term { none } else { Months { first: month + 1, last: term } }
 }
 

@@ -72,7 +72,7 @@ spec fn estimated(sheet: Sheet, side: Side, need: Need, term: Term) -> (Int, Int
 }
 
 // All that a need's cost to a quote depends on, besides the term. Finding it reads every line.
-data Exposure { covered_until: Int, estimate: Estimate? }
+data Exposure { covered_until: Size, estimate: Estimate? }
 
 fn exposure(sheet: Sheet, side: Side, need: Need) -> Exposure {
   Exposure { covered_until: sheet.covered_until(side, need), estimate: need.estimates.on(side) }
@@ -161,6 +161,30 @@ pub fn totals(sheet: Sheet) -> Pair<Cost> {
   Pair { a: total(sheet, :a, sheet.term), b: total(sheet, :b, sheet.term) }
 }
 
+// The harm to rule out is that a quote looks cheap because some month of a need is paid for by no
+// one.
+pub proof fn no_month_is_free(
+  sheet: Sheet,
+  side: Side,
+  need: Need,
+  term: Term,
+  month: Term,
+  whole: Cost,
+) {
+  require sheet.needs.has(need) and month <= term and whole == total(sheet, side, term)
+  require not is_covered_in(sheet.lines, side, need, month)
+
+  // The months that the estimate's payments buy, after those that are covered, reach this one.
+  spec covered = sheet.covered_until(side, need)
+  claim match need.estimates.on(side) {
+    none => whole.high() is none
+    some(estimate) => any payments in 1..=term {
+      gap_cost(sheet, side, need, term).gaps_low == estimate.low * payments
+        and covered < month <= covered + payments * (estimate.billing.period else term)
+    }
+  }
+}
+
 // A line that fills one gap takes the place of that gap's estimate, and changes nothing else.
 pub proof fn a_line_replaces_an_estimate(
   sheet: Sheet,
@@ -188,7 +212,15 @@ pub proof fn a_line_replaces_an_estimate(
   (own, rival, needs) = (line.side, line.side.other(), sheet.needs)
   at = needs.find(gap) else return
   prove every need in needs {
-    filled.is_gap(rival, need, term) == sheet.is_gap(rival, need, term)
+    filled.covered_until(rival, need) == sheet.covered_until(rival, need)
+  } by {
+    other_lines_change_no_cover(sheet, filled, line, rival, need)
+  }
+
+  prove every i, need in needs {
+    i == at or filled.covered_until(own, need) == sheet.covered_until(own, need)
+  } by {
+    if i != at { other_lines_change_no_cover(sheet, filled, line, own, need) }
   }
 
   prove every i, need in needs {
@@ -213,4 +245,19 @@ pub proof fn a_line_replaces_an_estimate(
     need => gap_cost(sheet, own, need, term).unpriced,
     need => gap_cost(filled, own, need, term).unpriced,
   )
+}
+
+proof fn other_lines_change_no_cover(
+  sheet: Sheet,
+  filled: Sheet,
+  line: Line,
+  side: Side,
+  need: Need,
+) {
+  require identical(filled.lines, sheet.lines + [line]) and not supplies(line, side, need)
+  claim filled.covered_until(side, need) == sheet.covered_until(side, need)
+
+  latest = max(filled.covered_until(side, need), sheet.covered_until(side, need))
+  prove is_covered_in(filled.lines, side, need, latest)
+    == is_covered_in(sheet.lines, side, need, latest)
 }

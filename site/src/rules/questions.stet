@@ -1,8 +1,9 @@
 // Finds the questions whose answers could change the winner, and puts the likeliest first.
+import ./answers { line_for }
 import ./billing { Billing, Months, max_months }
 import ./cost { Cost, gap_cost }
 import ./quote { Estimate, Line, Need, Pair, Side }
-import ./sheet { Sheet }
+import ./sheet { Sheet, is_covered_in, supplies }
 import ./timeline { Stretch, is_true_of, stretches }
 import ./tipping { Tipping, tipping_points }
 import ./verdict { Verdict, compare, judge }
@@ -164,16 +165,25 @@ pub proof fn an_answer_does_what_was_promised(
   outcome: Verdict,
 ) {
   require judge(sheet, sheet.term) != :incomplete and tips_truly(sheet, cost.totals(sheet), gap)
-  require answer.side == gap.side and answer.need_ids == [gap.need.id] and answer.price >= 0
-  require answer.billing == gap.billing and answer.free_months == 0
+
+  spec started = line_for(gap.side, gap.need, gap.months, gap.billing)
+
+  require answer == Line { ..started, id: answer.id, name: answer.name, price: answer.price }
+  require answer.price >= 0
   require identical(answered.needs, sheet.needs)
   require identical(answered.lines, sheet.lines + [answer])
   require outcome == judge(answered, sheet.term)
+
   claim (outcome == :winner(gap.side)) == gap.tipping.wins_at(answer.price)
   claim (outcome == :winner(gap.side.other())) == gap.tipping.loses_at(answer.price)
 
   (side, rival, term) = (gap.side, gap.side.other(), sheet.term)
   prove outcome != :incomplete
+  prove gap.months.last == term
+  prove answer.cover_end(gap.need) == started.cover_end(gap.need)
+  prove gap.months.first > 1 or not is_covered_in(sheet.lines, side, gap.need, 1)
+  prove gap.months.first > 1 or every line in sheet.lines { not supplies(line, side, gap.need) }
+  prove is_covered_in(answered.lines, side, gap.need, term)
   cost.a_line_replaces_an_estimate(sheet, answered, gap.need, answer, term)
-  prove answer.cost_over(term) == answer.price * gap.billing.payments(term)
+  prove answer.cost_over(term) == answer.price * gap.billing.payments(gap.months.count())
 }

@@ -108,7 +108,42 @@ pub fn Line.payments(self, term: Term) -> Int {
   @billing.payments(max(min(term, @stop else term) - @free_months, 0))
 }
 
+// A price after this many rises.
+spec fn risen(price: Int, rise: Rise, times: Int) -> Int {
+  if times <= 0 { return price }
+  last = risen(price, rise, times - 1)
+  exact = last.abs() * (10_000 + rise.units)
+  rounded = (exact + 5_000) / 10_000
+  if last < 0 { -rounded } else { rounded }
+}
+
+// The bill of a fee that begins in this month, or 0 if none does. It has had a rise at each of
+// months 13, 25 and so on since the first bill.
+spec fn bill_in(fee: Line, month: Int) -> Int {
+  first = fee.free_months + 1
+  if month < first or month > (fee.stop else month) { return 0 }
+  is_due = match fee.billing {
+    :once => false
+    :monthly => true
+    :quarterly => (month - first) % 3 == 0
+    :yearly => (month - first) % 12 == 0
+  }
+
+  if is_due {
+    risen(fee.price, fee.rise, (month - 1) / 12 - (first - 1) / 12)
+  } else {
+    0
+  }
+}
+
+spec fn bills_through(fee: Line, month: Int) -> Int {
+  if month <= 0 { 0 } else { bills_through(fee, month - 1) + bill_in(fee, month) }
+}
+
 pub fn Line.cost_over(self, term: Term) -> Int {
+  // A line costs exactly the sum of its bills, whatever it covers and for how long.
+  claim result == if @billing == :once { @price } else { bills_through(self, term) }
+
   spec paid_months = max(min(term, @stop else term) - @free_months, 0)
   claim @rise != 0 or match @billing {
     :once => result == @price
@@ -117,11 +152,20 @@ pub fn Line.cost_over(self, term: Term) -> Int {
     :yearly => result == @price * ((paid_months + 11) / 12)
   }
 
-  if @rise == 0 { return @price * @payments(term) }
+  if @rise == 0 {
+    proof if @billing != :once { bills_at_one_price(self, 0, term, @price) }
+    return @price * @payments(term)
+  }
 
   // The bills that begin in one year of the contract all have one price.
   var cost = 0, price: Int = @price, counted = 0
+  proof bills_at_one_price(self, 0, min(@free_months / 12 * 12, term), @price)
   for year in @free_months / 12..term.ceil_div(12) {
+    invariant price == risen(@price, @rise, year - @free_months / 12)
+    invariant counted == bills_begun(self, min(12 * year, term))
+    invariant cost == bills_through(self, min(12 * year, term))
+
+    proof bills_at_one_price(self, 12 * year, min(12 * (year + 1), term), price)
     begun = @payments(min(12 * (year + 1), term))
     cost += price * (begun - counted)
     counted = begun
@@ -129,4 +173,43 @@ pub fn Line.cost_over(self, term: Term) -> Int {
   }
 
   cost
+}
+
+spec fn bills_begun(fee: Line, month: Int) -> Int {
+  paid_months = max(min(month, fee.stop else month) - fee.free_months, 0)
+  match fee.billing {
+    :once => 0
+    :monthly => paid_months
+    :quarterly => (paid_months + 2) / 3
+    :yearly => (paid_months + 11) / 12
+  }
+}
+
+proof fn no_rise_changes_nothing(price: Int, times: Int) {
+  claim risen(price, 0, times) == price
+
+  if times > 0 { no_rise_changes_nothing(price, times - 1) }
+}
+
+// While a fee's price holds, its bills come to that price times their number.
+proof fn bills_at_one_price(fee: Line, after: Int, through: Int, price: Int) {
+  require 0 <= after <= through
+  require if fee.rise == 0 {
+    price == fee.price
+  } else {
+    every month in after + 1..=through {
+      price == risen(fee.price, fee.rise, (month - 1) / 12 - fee.free_months / 12)
+    }
+  }
+
+  claim bills_through(fee, through) - bills_through(fee, after)
+    == price * (bills_begun(fee, through) - bills_begun(fee, after))
+
+  if after < through {
+    bills_at_one_price(fee, after, through - 1, price)
+    no_rise_changes_nothing(fee.price, (through - 1) / 12 - fee.free_months / 12)
+    step = bills_begun(fee, through) - bills_begun(fee, through - 1)
+    prove (step == 0 and bill_in(fee, through) == 0)
+      or (step == 1 and bill_in(fee, through) == price)
+  }
 }

@@ -92,7 +92,16 @@ pub fn Sheet.covered_until(self, side: Side, need: Need) -> Int {
   }
 
   var is_supplied = false, latest: Term? = none
-  for line in @lines {
+  for at, line in @lines {
+    invariant is_supplied == any seen in @lines[..at] { supplies(seen, side, need) }
+    invariant every seen in @lines[..at] {
+      if supplies(seen, side, need) and seen.cover_end(need) is some(end) { end <= (latest else 0) }
+    }
+
+    invariant latest is none or any seen in @lines[..at] {
+      supplies(seen, side, need) and seen.cover_end(need) == latest
+    }
+
     if line.side != side or not line.covers(need) or line.is_discount() { continue }
     is_supplied = true
     end = line.cover_end(need) else continue

@@ -17,7 +17,9 @@ spec fn are_in_step(runs: [Stretch]) -> Bool {
 
 pub spec fn is_true_of(sheet: Sheet, run: Stretch) -> Bool {
   run.first <= run.last and every term: Term {
-    if run.first <= term <= run.last { judge(sheet, term) == run.verdict }
+    if run.first <= term <= run.last and judge(sheet, term) returns verdict {
+      verdict == run.verdict
+    }
   }
 }
 
