@@ -183,6 +183,12 @@ pub proof fn no_month_is_free(
         and covered < month <= covered + payments * (estimate.billing.period else term)
     }
   }
+
+  // These are the payments that do it.
+  estimate = need.estimates.on(side) else return
+  made = estimate.billing.payments(term - covered)
+  prove 1 <= made <= term and gap_cost(sheet, side, need, term).gaps_low == estimate.low * made
+  prove covered < month <= covered + made * (estimate.billing.period else term)
 }
 
 // A line that fills one gap takes the place of that gap's estimate, and changes nothing else.
@@ -256,8 +262,4 @@ proof fn other_lines_change_no_cover(
 ) {
   require identical(filled.lines, sheet.lines + [line]) and not supplies(line, side, need)
   claim filled.covered_until(side, need) == sheet.covered_until(side, need)
-
-  latest = max(filled.covered_until(side, need), sheet.covered_until(side, need))
-  prove is_covered_in(filled.lines, side, need, latest)
-    == is_covered_in(sheet.lines, side, need, latest)
 }

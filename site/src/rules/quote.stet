@@ -159,7 +159,6 @@ pub fn Line.cost_over(self, term: Term) -> Int {
 
   // The bills that begin in one year of the contract all have one price.
   var cost = 0, price: Int = @price, counted = 0
-  proof bills_at_one_price(self, 0, min(@free_months / 12 * 12, term), @price)
   for year in @free_months / 12..term.ceil_div(12) {
     invariant price == risen(@price, @rise, year - @free_months / 12)
     invariant counted == bills_begun(self, min(12 * year, term))
@@ -208,8 +207,5 @@ proof fn bills_at_one_price(fee: Line, after: Int, through: Int, price: Int) {
   if after < through {
     bills_at_one_price(fee, after, through - 1, price)
     no_rise_changes_nothing(fee.price, (through - 1) / 12 - fee.free_months / 12)
-    step = bills_begun(fee, through) - bills_begun(fee, through - 1)
-    prove (step == 0 and bill_in(fee, through) == 0)
-      or (step == 1 and bill_in(fee, through) == price)
   }
 }

@@ -84,9 +84,6 @@ pub proof fn the_winner_really_costs_less(
   claim paid(sheet, winner, term, with_winner) < paid(sheet, winner.other(), term, with_loser)
 
   loser = winner.other()
-  (winning, losing) = (cost.total(sheet, winner, term), cost.total(sheet, loser, term))
-  prove ends_before(winning, losing)
   sum_le(sheet.needs, with_winner, need => cost.gap_cost(sheet, winner, need, term).gaps_high)
   sum_le(sheet.needs, need => cost.gap_cost(sheet, loser, need, term).gaps_low, with_loser)
-  prove losing.quoted + losing.gaps_low <= paid(sheet, loser, term, with_loser)
 }
