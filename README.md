@@ -9,8 +9,8 @@ It runs in the browser, with no server. It's written in Stet, whose pages are ex
 A first visit shows a made-up example. Press **Start your own**, and work through the steps. The verdict above them follows each change.
 
 1. **Needs.** List everything that you'll have to pay for.
-2. **Quotes.** Type or paste each vendor's lines, and pick the needs that each one covers.
-3. **Gaps.** Give a low and a high estimate for each need that a quote leaves out.
+2. **Quotes.** Type or paste each vendor's lines, and pick the needs that each one covers. A line's form also takes a fee's rise and stop, and how long each need is covered.
+3. **Gaps.** Give a low and a high estimate for each need that a quote leaves out, or stops covering before the term ends.
 4. **Side by side.** See the smallest groups that can be compared like for like.
 5. **Over time.** See who would win a shorter or a longer contract.
 6. **Questions.** See what's likeliest to change the winner, and at what price it would. Each vendor's questions can be copied without your estimates, though those decide which are asked and in what order.
@@ -23,9 +23,9 @@ The rules are in site/src/rules, which has no vars or views. These are proved fo
 
 | Rule | What's proved | File |
 |-|-|-|
-| Every quoted cent is counted exactly once | A quote's own total is the sum of its lines over the term, however many needs each covers. Each line and each need is in exactly one of the map's groups, and their subtotals add up to the summary's total for that vendor. | quote, cost, groups, arrange |
+| Every quoted cent is counted exactly once | A line costs exactly the sum of its bills, with their rises and up to its stop, whatever it covers and for how long. A quote's own total is the sum of its lines over the term, however many needs each covers. Each line and each need is in exactly one of the map's groups, and their subtotals add up to the summary's total for that vendor. | billing, quote, cost, groups, arrange |
 | A bundle is never divided | On the map, a line's group has every need that the line covers, and a line that covers none is never grouped with a need. No group's needs could be split without dividing a line. | groups, arrange |
-| An excluded need is never free | A need that a quote doesn't cover adds exactly your low and your high for that vendor over the term, both above zero. With no estimate, it leaves the range with no upper end. A need adds nothing only if it's connected to one of that vendor's lines whose price is 0 or more. | sheet, cost |
+| No month of a need is free | On every term, a gap is exactly the months that none of the vendor's lines covers, by the rules under "Cover that runs out". It adds exactly your low and your high for that vendor over those months, both above zero, and their payments reach every one of the months. With no estimate, it leaves the range with no upper end. A need adds nothing exactly when it's covered to the term's end, which takes a connected line whose price is 0 or more. | sheet, cost |
 | There's no winner while the ranges overlap | Once there's a need and a line from each quote, a winner is named exactly when its highest total is below the other's lowest. It then costs less, whatever each gap comes to within its estimate. A group's two subtotals are compared by the same rule. | verdict |
 
 These are proved too, as far as the last column says.
@@ -34,15 +34,15 @@ These are proved too, as far as the last column says.
 |-|-|-|
 | The saving (cost) | It runs from the least to the most that the two ranges could differ by. | That it's given the winner's range and the loser's. |
 | Other terms (timeline) | Each term is in exactly one stretch, which has that term's own verdict. | The chart. |
-| Questions (questions, tipping) | What a question says would happen is true. A line for just that gap, at 0 or more and billed as the question says, wins or loses at the tipping prices to the cent. The verdict without an extra line, or on another term, is right. | Which questions are asked, their order, and what's copied for a vendor. |
-| Editing (sheet) | Adding, changing or removing a line, a need or an estimate does just that, and leaves the rest as it was. Moving a need loses nothing. No two needs or lines share an id. | Where a moved need lands, reading typed amounts, and that each form asks for the right change. |
+| Questions (questions, tipping, answers) | What a question says would happen is true. The line that's started for a gap, billed as the question says and given a price of 0 or more, wins or loses at the tipping prices to the cent. The verdict without an extra line, or on another term, is right. | Which questions are asked, their order, what's copied for a vendor, and that the form saves the line that was started. |
+| Editing (sheet, quote, answers) | Adding, changing or removing a line, a need or an estimate does just that, and leaves the rest as it was. Moving a need loses nothing. No two needs or lines share an id. Connecting one need keeps what was said about the others' cover. A line that's chosen for the months that are left covers them, and keeps its price. | Where a moved need lands, reading typed amounts, rises and months, and that each form asks for the right change. |
 | Currencies (amounts, preview) | A typed sum is never taken if it has a sign or code that doesn't fit. A row marked "Another currency" is never ticked. | Which currencies each sign fits; that a sum which fits is taken; refusing "A$" in a sum that also has "CA$"; which rows are marked; and that each form uses the comparison's currency. |
 | Pasting (pasted, preview, sheet) | A marked row is ticked only if you tick it. The lines to add are exactly those of the ticked rows, for that vendor, and every other row that isn't blank is counted as left out. Each is added once, as it was read, and no other line changes. | How a row is read, which rows are marked, that a tick follows its row as the text changes, and that the tick boxes and the Add button pass on the right things. |
 | A paste's totals (preview) | A way of billing gets a warning exactly when it has an unticked total, and the lines to add match none of them. The warning has their sum and the last of those totals, which always differ. | Which rows look like totals, and that the warning is drawn once, in sight, and doesn't stop Add. |
 
 **These are only tested too:** saving, files, undo and two tabs at once; that the page hands the open comparison and its term to the rules; and all that's drawn, including the lists of each vendor's lines and gaps. Page tests read the figures, bars, wires and bands back, and compare them with sums worked out by hand. For generated comparisons, they add up the map and compare it with the summary and its verdict. The totals are also compared with a plain model that pays month by month.
 
-**These are checked as the page runs:** a saved comparison or a file is refused if its ids clash, an estimate is free or upside down, or a price or the term is out of range. So is a file whose ids have nearly run out. A sum that overflowed would stop the calculation, and not give a wrong figure. It isn't proved that a calculation always returns.
+**These are checked as the page runs:** a saved comparison or a file is refused if its ids clash, an estimate is free or upside down, or a price, a rise, a stop, a last month of cover or the term is out of range, or if a one-time line rises or stops. So is a file whose ids have nearly run out. A sum that overflowed would stop the calculation, and not give a wrong figure. It isn't proved that a calculation always returns.
 
 Nothing can check that you've connected the lines correctly, or that your estimates are good.
 
@@ -62,7 +62,7 @@ Nothing can check that you've connected the lines correctly, or that your estima
 
 ## Fees that rise or stop
 
-A fee is a monthly, quarterly or yearly line, and only a fee can rise or stop. Blank means that it doesn't.
+A fee is a monthly, quarterly or yearly line, and only a fee can rise or stop. Blank means that it doesn't. A fee that you make one-time loses both.
 
 - **A rise** is from 0 to 25% a year, with up to two decimals. The first bill is the price that you typed. After that bill's month, the price rises at each of months 13, 25, 37 and so on. Each rise is on the last price, rounded to the cent, with halves away from zero. A bill has the price of its first month.
 - **A stop** is a last month, from 1 to 120 and later than the free months. No bill begins after it, and a period that has begun is still paid in full.
@@ -76,10 +76,10 @@ For each need that a line covers, you can give a last month, from 1 to 120, or s
 - Among a vendor's lines, the latest end counts. A discount neither gives cover nor ends it.
 - If you disconnect a need from a line, what you said about its cover goes too.
 
-If the cover ends before the term does, the remaining months are a gap, which uses your estimate for that need and vendor. Over time judges and draws each term with that term's own gaps.
+If the cover ends before the term does, the remaining months are a gap, which uses your estimate for that need and vendor. Over time judges and draws each term with that term's own gaps, and its legend says from which month a quote has no upper end.
 
 - A recurring estimate is paid only for those months, with its periods counted from the first of them. A one-time estimate counts in full. Estimates don't rise.
-- The gap and its question name the months, and its tipping prices are for those months alone.
+- The gap and its question name the months, and its tipping prices are for those months alone. A need that was never covered names none. Needs, and the hint of what the other vendor charges, say when a cover ends within the term.
 - "They've given a price" starts a fee with the covered months free, or a one-time line that covers the need until the term's last month. It follows how you say that the line is paid.
 - "It's already in a line…" makes the chosen line cover the need until the term's last month. For a need that had no cover at all, it only connects the line, so a fee that stops leaves the later months as a gap.
 
