@@ -10,7 +10,7 @@ A first visit shows a made-up example. Press **Start your own**, and work throug
 
 1. **Needs.** List everything that you'll have to pay for.
 2. **Quotes.** Type or paste each vendor's lines, and pick the needs that each one covers. A line's form also takes a fee's rise and stop, and how long each need is covered.
-3. **Gaps.** Give a low and a high estimate for each need that a quote leaves out, or stops covering before the term ends.
+3. **Gaps.** Give a low and a high estimate for each need that a quote leaves out, or stops covering before the term ends. A button can fill in the other vendor's price.
 4. **Side by side.** See the smallest groups that can be compared like for like.
 5. **Over time.** See who would win a shorter or a longer contract.
 6. **Questions.** See what's likeliest to change the winner, and at what price it would. Each vendor's questions can be copied without your estimates, though those decide which are asked and in what order.
@@ -84,6 +84,23 @@ If the cover ends before the term does, the remaining months are a gap, which us
 - "It's already in a line…" makes the chosen line cover the need until the term's last month. For a need that had no cover at all, it only connects the line, so a fee that stops leaves the later months as a gap.
 
 A rise, a stop or a last month outside these limits is refused with a reason, and so is a file that has one.
+
+## Using the other vendor's price
+
+A gap's button, such as "Use Birch's price", sets your estimate from the other vendor's lines for that need, discounts included.
+
+- If those lines are all billed alike, and none has free months, a rise or a stop, the low and the high are both the sum of their prices, billed the same way.
+- Otherwise the estimate is monthly. It's their bills that begin in the gap's months, with a one-time line billed in month 1, divided by the number of those months. The low is rounded down to the cent, and the high up.
+
+It replaces your saved estimate and whatever you'd typed in its fields. It changes nothing else, and one Undo takes it back. From then on it's an ordinary estimate, which you can edit, and which doesn't follow later changes to their quote or the term.
+
+There's no button where there's no price to use:
+
+- Both vendors leave the need out.
+- The other vendor's cover ends before the term does. Their bills buy nothing after that, so using them would make the later months free. A fee that stops does count if the need stays covered, by that line or another.
+- One of their lines for the need, even a discount, is also connected to another need. A bundle is never divided, and its whole price isn't this need's.
+- The low would be zero or less, since a gap is never free.
+- The high would be ten billion or more.
 
 ## Currencies
 
