@@ -71,6 +71,11 @@ pub fn Line.covers(self, need: Need) -> Bool { @need_ids.has(need.id) }
 
 pub fn Line.is_discount(self) -> Bool { @price < 0 }
 
+// Whether it has no free months, rise or stop. Only a fee can have them.
+pub fn Line.is_flat(self) -> Bool {
+  @billing == :once or (@free_months == 0 and @rise == 0 and @stop is none)
+}
+
 // What the buyer has said about how long this line covers a need.
 pub fn Line.stated_cover(self, need_id: Int) -> Cover? {
   @stated.first_where(stated => stated.need_id == need_id)?.cover
@@ -172,6 +177,19 @@ pub fn Line.cost_over(self, term: Term) -> Int {
   }
 
   cost
+}
+
+// What the bills that begin in these months come to. A one-time line is billed in month 1.
+pub spec fn bills_during(line: Line, months: Months) -> Int {
+  if line.billing == :once { return if months.first == 1 { line.price } else { 0 } }
+  bills_through(line, months.last) - bills_through(line, months.first - 1)
+}
+
+pub fn Line.cost_during(self, months: Months) -> Int {
+  claim result == bills_during(self, months)
+
+  earlier = if months.first == 1 { 0 } else { @cost_over(months.first - 1) }
+  @cost_over(months.last) - earlier
 }
 
 spec fn bills_begun(fee: Line, month: Int) -> Int {

@@ -1,5 +1,5 @@
 // Sheets and currency marks for the other tests to use.
-import ./billing { Billing, Percent, Rise, Term }
+import ./billing { Billing, Percent, Price, Rise, Term }
 import ./quote { Cover, Estimate, Line, Side, StatedCover }
 import ./sheet { Currency, Sheet }
 
@@ -67,6 +67,22 @@ pub fn warranty(last_month: Term, estimate: Estimate? = none) -> Sheet {
   )
 
   sheet.set_estimate(:a, support, estimate)
+  sheet
+}
+
+// Birch's line for support.
+pub fn care(price: Price, billing: Billing) -> Line {
+  Line { side: :b, name: "Care plan", price, billing, need_ids: [support] }
+}
+
+// Ash charges $20,000 to install and Birch $15,000, and then come these lines. Ash leaves support
+// out, unless it's given a last month.
+pub fn installed(lines: [Line], ash_until: Term? = none) -> Sheet {
+  var lump_sum = Line { side: :a, name: "Lump sum", price: 20_000_00, need_ids: [install] }
+  if ash_until is some(month) { lump_sum.connect(support, :until(month)) }
+  fitting = Line { side: :b, name: "Fitting", price: 15_000_00, need_ids: [install] }
+  var sheet = comparison(["Install", "Support"], [lump_sum, fitting])
+  sheet.add_lines(lines)
   sheet
 }
 

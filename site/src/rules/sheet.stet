@@ -63,6 +63,13 @@ pub fn Sheet.lines_of(self, side: Side) -> List<Line> { @lines.filter(line => li
 
 pub fn Sheet.needs_of(self, line: Line) -> List<Need> { @needs.filter(need => line.covers(need)) }
 
+// A vendor's lines that are connected to a need, discounts included.
+pub fn Sheet.lines_for(self, side: Side, need: Need) -> List<Line> {
+  @lines.filter(line => line.side == side and line.covers(need))
+}
+
+pub fn Sheet.is_bundle(self, line: Line) -> Bool { @needs.count(need => line.covers(need)) > 1 }
+
 // A discount is grouped with the needs that it's for, but doesn't supply them.
 pub spec fn supplies(line: Line, side: Side, need: Need) -> Bool {
   line.side == side and line.need_ids.has(need.id) and line.price >= 0

@@ -95,8 +95,8 @@ fn yardstick(other: Side, need: Need) -> Text {
   covered = state.sheet.covered_until(other, need)
   if covered == 0 { return "{vendor(other)} leaves this out too." }
   ending = if covered < state.term { " Their cover ends after month {covered}." } else { "" }
-  lines = state.sheet.lines_of(other).filter(line => line.covers(need))
-  if lines.first_where(line => state.sheet.needs_of(line).size > 1) is some(bundle) {
+  lines = state.sheet.lines_for(other, need)
+  if lines.first_where(line => state.sheet.is_bundle(line)) is some(bundle) {
     return "{vendor(other)} bundles this in “{bundle.name}”, so it has no price of its own there."
       + ending
   }
