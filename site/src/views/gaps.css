@@ -6,3 +6,6 @@ h2 { color: var(--side) }
 .unpriced { border: 1px dashed var(--gap-ink); background: var(--gap-wash) }
 header { display: flex; flex-wrap: wrap; justify-content: space-between; align-items: baseline; gap: 0 1rem }
 header strong { color: var(--gap-ink) }
+
+/* A vendor's name can be longer than the card is wide. */
+.their-price { justify-self: start; height: auto; white-space: normal }

@@ -5,6 +5,7 @@ import ../rules/answers { including }
 import ../rules/billing { Billing }
 import ../rules/cost { gap_cost }
 import ../rules/quote { Estimate, Line, Need, Side }
+import ../rules/their_price { their_price }
 import ../state
 import ../steps
 import ./controls { BillingField, typed_amount }
@@ -67,12 +68,7 @@ view GapCard(side: Side, need: Need) {
         }
       </strong>
     </header>
-    <EstimateFields
-      side={side}
-      need_id={need.id}
-      saved={@estimate}
-      hint={yardstick(side.other(), need)}
-    />
+    <EstimateFields side={side} need={need} saved={@estimate} hint={yardstick(side.other(), need)}/>
     if @own_lines.first_where(line => line.covers(need) and line.is_discount()) is some(discount) {
       <p class="muted">
         "“{discount.name}” only takes money off. If this is included, give it a price of 0."
@@ -130,7 +126,7 @@ fn read_estimate(typed_low: Str, typed_high: Str, billing: Billing) -> Estimate?
 }
 
 // The estimate is saved whenever a field is left, if all three make sense together.
-view EstimateFields(side: Side, need_id: Int, saved: Estimate?, hint: Str) {
+view EstimateFields(side: Side, need: Need, saved: Estimate?, hint: Str) {
   var low = ""
   var high = ""
   var billing = Billing.once
@@ -164,16 +160,32 @@ view EstimateFields(side: Side, need_id: Int, saved: Estimate?, hint: Str) {
     }
 
     @problem = none
-    state.change(sheet => sheet.set_estimate(side, need_id, estimate))
+    state.change(sheet => sheet.set_estimate(side, need.id, estimate))
+  }
+
+  fn use_their_price() {
+    state.change(sheet => {
+      estimate = their_price(sheet, side, need) else return
+      sheet.set_estimate(side, need.id, estimate)
+    })
+
+    // What was typed has to go even if that price was already saved.
+    show_saved()
   }
 
   <div class="field-row" on.change={save()}>
     <label>
-      "Low" <input id="low-{side.name}-{need_id}" name="low" inputmode="decimal" value={edit @low}/>
+      "Low" <input id="low-{side.name}-{need.id}" name="low" inputmode="decimal" value={edit @low}/>
     </label>
     <label>"High" <input name="high" inputmode="decimal" value={edit @high}/></label>
     <BillingField billing={edit @billing}/>
   </div>
+  // This is above the refusal, which appears as a field is left and would move it mid-press.
+  if their_price(state.sheet, side, need) is not none {
+    <button class="small their-price" on.click={use_their_price()}>
+      "Use {vendor(side.other())}'s price"
+    </button>
+  }
   if not @is_saved { <AskBeforeLeaving/> }
   if @problem is some(reason) {
     // Everyone is halfway through a first estimate at some point, so that isn't shown as a mistake.
