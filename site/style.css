@@ -72,11 +72,19 @@ h3 { font-size: 1.2rem }
 input.seamless { min-width: 0; font: inherit; color: inherit; text-overflow: ellipsis }
 input.seamless:not(:hover, :focus) { border-color: transparent; background: none; box-shadow: none }
 
-.field-row { display: grid; grid-auto-columns: minmax(0, 1fr); grid-auto-flow: column; align-items: end; gap: 0.6rem }
+/* Fields share a row equally, but "Paid" is never narrower than its longest choice. */
+.field-row { display: flex; flex-wrap: wrap; align-items: end; gap: 0.6rem }
+.field-row > * { flex: 1 1 4.75rem; min-width: 0 }
+.field-row > .paid { min-width: max-content }
 dialog h2 { margin-bottom: 1rem }
 
 @media (max-width: 800px) {
   .panel { padding: 0.9rem }
   [role=tablist] { display: grid; grid-template-columns: repeat(3, auto); gap: 0 0.5rem }
   [role=tab] { justify-content: start; font-size: 0.9rem }
+}
+
+/* Three steps and the badge don't fit across a small phone. */
+@media (max-width: 400px) {
+  [role=tablist] { grid-template-columns: repeat(2, auto) }
 }

@@ -1,7 +1,8 @@
-import test_tabs { css, open_tab }
+import json
+import test_tabs { BrowserTab, css, open_blank_tab, open_tab }
 import ./driver { enter, headline, open_with, totals }
 import ./rules/quote { Estimate }
-import ./rules/samples { roof, roof_with_upkeep }
+import ./rules/samples { care, installed, roof, roof_with_upkeep }
 
 with test_tabs
 
@@ -95,6 +96,45 @@ test "every step fits a phone, and Next brings its top into view" {
   }
 
   expect not tab.overflows_horizontally(css("html"))
+}
+
+// Gaps at 360 pixels, with this many more needs that neither vendor has a line for.
+fn open_on_phone(permits: Int, has_touch: Bool) -> BrowserTab {
+  var sheet = installed([care(250_00, :monthly)])
+  for _ in 0..permits { sheet.add_need("Permit") }
+  tab = open_blank_tab()
+  if has_touch { tab.add_touch_screen() }
+  tab.resize(360, 700)
+  tab.visit("/")
+  tab.store(:local, "sheet", json.encode(sheet))
+  tab.click("Gaps {1 + 2 * permits} to price")
+  tab
+}
+
+test "on a phone, the six steps and the badge are whole" {
+  set_time_limit(2m)
+  tab = open_on_phone(each(1, 50), each(false, true))
+  boxes = tab.bounding_boxes(css("[role=tab], [role=tab] .badge"))
+  expect boxes.size == 7 and boxes.all(box => box.x >= 0.0 and box.x + box.width <= 360.0)
+  expect not tab.overflows_horizontally(css("html, [role=tablist], [role=tab], [role=tab] .badge"))
+}
+
+test "on a phone, Paid is whole in Gaps and in a line's form" {
+  set_time_limit(2m)
+
+  // A menu cuts its text short without overflowing, so these are the widths that its longest choice
+  // was seen to need. A touch screen has larger type.
+  (has_touch, needed) = each((false, 97.5), (true, 111.0))
+  tab = open_on_phone(0, has_touch)
+  expect tab.bounding_box(css(".gap-card select")).width >= needed
+  expect not tab.overflows_horizontally(css("html, .field-row"))
+  tab.click("They've given a price")
+  menu = css("dialog .paid select")
+  for paid in ["One time", "Quarterly"] {
+    tab.type(menu, paid)
+    expect tab.bounding_box(menu).width >= needed
+    expect not tab.overflows_horizontally(css("dialog, .field-row"))
+  }
 }
 
 test "no run of clicks and typing breaks the page" {

@@ -16,7 +16,7 @@ pub fn typed_amount(text: Str) -> Typed {
 pub fn typed_month(text: Str) -> Term? { Term.of(try text.trim().to_int()) }
 
 pub view BillingField(edit billing: Billing) {
-  <label>
+  <label class="paid">
     "Paid"
     <select value={edit @billing}>
       for choice in Billing.all { <option value={choice.name}>{choice.label}</option> }
