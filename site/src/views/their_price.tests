@@ -175,3 +175,25 @@ test "on a phone, a refusal doesn't move the button, and a long name fits it" {
   expect tab.count(css(".gap-card [role=alert]")) == 1 and tab.bounding_box(button) == before
   expect not tab.overflows_horizontally(css("html, .gap-card, .their-price"))
 }
+
+test "a press lands even if leaving a field saves an estimate and changes the verdict" {
+  set_time_limit(2m)
+  (width, height) = each((360, 700), (360, 1400), (1280, 800))
+  tab = open_gaps(installed([care(1_200_00, :yearly)]))
+  tab.resize(width, height)
+  tab.type("Low", "1,000,000.01")
+  tab.type("High", "2,000,000.02")
+  tab.hover(use_birch)
+  tab.pointer_down()
+  tab.pointer_up()
+  expect fields(tab) == ["1200", "1200", "yearly"] and tab.is_focused(use_birch)
+  tab.press("ctrl+z")
+  expect fields(tab) == ["1000000.01", "2000000.02", "once"]
+}
+
+test "a term that's still being typed is saved before their price is worked out" {
+  tab = open_gaps(installed([care(600_00, :once), care(400_00, :monthly)]))
+  tab.type("Contract term in months", "12")
+  if each(false, true) { tab.tap(use_birch) } else { tab.click(use_birch) }
+  expect fields(tab) == ["450", "450", "monthly"] and totals(tab) == ["$25,400", "$20,400"]
+}
