@@ -35,6 +35,7 @@ These are proved too, as far as the last column says.
 | The saving (cost) | It runs from the least to the most that the two ranges could differ by. | That it's given the winner's range and the loser's. |
 | Other terms (timeline) | Each term is in exactly one stretch, which has that term's own verdict. | The chart. |
 | Questions (questions, tipping, answers) | What a question says would happen is true. The line that's started for a gap, billed as the question says and given a price of 0 or more, wins or loses at the tipping prices to the cent. The verdict without an extra line, or on another term, is right. | Which questions are asked, their order, what's copied for a vendor, and that the form saves the line that was started. |
+| The other vendor's price (their_price, quote) | It's exactly what the rules under "Using the other vendor's price" give, to the cent, and there's none in just the cases listed there. It never comes from a bundle, or from a quote that leaves a month of the need uncovered. | That the button shows when there's a price, saves it for that gap alone, resets the fields, and takes one Undo. |
 | Editing (sheet, quote, answers) | Adding, changing or removing a line, a need or an estimate does just that, and leaves the rest as it was. Moving a need loses nothing. No two needs or lines share an id. Connecting one need keeps what was said about the others' cover. A line that's chosen for the months that are left covers them, and keeps its price. | Where a moved need lands, reading typed amounts, rises and months, and that each form asks for the right change. |
 | Currencies (amounts, preview) | A typed sum is never taken if it has a sign or code that doesn't fit. A row marked "Another currency" is never ticked. | Which currencies each sign fits; that a sum which fits is taken; refusing "A$" in a sum that also has "CA$"; which rows are marked; and that each form uses the comparison's currency. |
 | Pasting (pasted, preview, sheet) | A marked row is ticked only if you tick it. The lines to add are exactly those of the ticked rows, for that vendor, and every other row that isn't blank is counted as left out. Each is added once, as it was read, and no other line changes. | How a row is read, which rows are marked, that a tick follows its row as the text changes, and that the tick boxes and the Add button pass on the right things. |
@@ -92,7 +93,7 @@ A gap's button, such as "Use Birch's price", sets your estimate from the other v
 - If those lines are all billed alike, and none has free months, a rise or a stop, the low and the high are both the sum of their prices, billed the same way.
 - Otherwise the estimate is monthly. It's their bills that begin in the gap's months, with a one-time line billed in month 1, divided by the number of those months. The low is rounded down to the cent, and the high up.
 
-It replaces your saved estimate and whatever you'd typed in its fields. It changes nothing else, and one Undo takes it back. From then on it's an ordinary estimate, which you can edit, and which doesn't follow later changes to their quote or the term.
+It replaces your saved estimate and whatever you'd typed in its fields. It changes nothing else, and one Undo takes it back. A field that you're still typing in is saved first, as it is whenever you leave it, so Undo goes back to that. From then on it's an ordinary estimate, which you can edit, and which doesn't follow later changes to their quote or the term.
 
 There's no button where there's no price to use:
 

@@ -181,7 +181,10 @@ pub fn Line.cost_over(self, term: Term) -> Int {
 
 // What the bills that begin in these months come to. A one-time line is billed in month 1.
 pub spec fn bills_during(line: Line, months: Months) -> Int {
-  if line.billing == :once { return if months.first == 1 { line.price } else { 0 } }
+  if line.billing == :once {
+    return if months.first == 1 { line.price } else { 0 }
+  }
+
   bills_through(line, months.last) - bills_through(line, months.first - 1)
 }
 
