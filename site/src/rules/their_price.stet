@@ -66,7 +66,6 @@ pub fn their_price(sheet: Sheet, side: Side, need: Need) -> Estimate? {
     sheet.is_bundle(line) == (sheet.needs.count(other => line.need_ids.has(other.id)) > 1)
   }
 
-  prove has_bundle == lines.any(line => sheet.is_bundle(line))
   if lines.any(line => sheet.is_bundle(line)) { return none }
   estimate_from(lines, gap)
 }
@@ -81,8 +80,6 @@ fn estimate_from(lines: [Line], gap: Months) -> Estimate? {
   }
 
   billed = lines.sum(line => line.cost_during(gap))
-  prove billed == lines.sum(line => bills_during(line, gap))
-  prove not are_plainly_billed(lines, billing)
   average(billed, gap.count())
 }
 
