@@ -25,7 +25,7 @@ The rules are in site/src/rules, which has no vars or views. These are proved fo
 |-|-|-|
 | Every quoted cent is counted exactly once | A line costs exactly the sum of its bills, with their rises and up to its stop, whatever it covers and for how long. A quote's own total is the sum of its lines over the term, however many needs each covers. Each line and each need is in exactly one of the map's groups, and their subtotals add up to the summary's total for that vendor. | billing, quote, cost, groups, arrange |
 | A bundle is never divided | On the map, a line's group has every need that the line covers, and a line that covers none is never grouped with a need. No group's needs could be split without dividing a line. | groups, arrange |
-| No month of a need is free | On every term, a gap is exactly the months that none of the vendor's lines covers, by the rules under "Cover that runs out". It adds exactly your low and your high for that vendor over those months, both above zero, and their payments reach every one of the months. With no estimate, it leaves the range with no upper end. A need adds nothing exactly when it's covered to the term's end, which takes a connected line whose price is 0 or more. | sheet, cost |
+| No month of a need is free | On every term, a gap is exactly the months that none of the vendor's lines covers, by the rules under "Cover that runs out". It adds your low and your high for that vendor, which are above zero, just as many times as it takes to pay for all those months. With no estimate, it leaves the range with no upper end. A need adds nothing exactly when it's covered to the term's end, which takes a connected line whose price is 0 or more. | sheet, cost |
 | There's no winner while the ranges overlap | Once there's a need and a line from each quote, a winner is named exactly when its highest total is below the other's lowest. It then costs less, whatever each gap comes to within its estimate. A group's two subtotals are compared by the same rule. | verdict |
 
 These are proved too, as far as the last column says.
@@ -33,17 +33,19 @@ These are proved too, as far as the last column says.
 | Subject | What's proved | What's only tested |
 |-|-|-|
 | The saving (cost) | It runs from the least to the most that the two ranges could differ by. | That it's given the winner's range and the loser's. |
-| Other terms (timeline) | Each term is in exactly one stretch, which has that term's own verdict. | The chart. |
-| Questions (questions, tipping, answers) | What a question says would happen is true. The line that's started for a gap, billed as the question says and given a price of 0 or more, wins or loses at the tipping prices to the cent. The verdict without an extra line, or on another term, is right. | Which questions are asked, their order, what's copied for a vendor, and that the form saves the line that was started. |
+| Other terms (timeline) | Over time lists each length of contract once, with the verdict that it would get as your term. | The chart. |
+| Questions (questions, tipping, answers) | The prices at which a question says that the winner would change are right to the cent, for an answer of 0 or more that's paid as the question says and covers just that gap. So is the verdict that it gives without an extra line, or on another term. | Which questions are asked, their order and wording, what's copied for a vendor, and that "Enter their price" saves such an answer. |
 | The other vendor's price (their_price, quote) | It's exactly what the rules under "Using the other vendor's price" give, to the cent, and there's none in just the cases listed there. It never comes from a bundle, or from a quote that leaves a month of the need uncovered. | That the button shows when there's a price, saves it for that gap alone, resets the fields, and takes one Undo. |
-| Editing (sheet, quote, answers) | Adding, changing or removing a line, a need or an estimate does just that, and leaves the rest as it was. Moving a need loses nothing. No two needs or lines share an id. Connecting one need keeps what was said about the others' cover. A line that's chosen for the months that are left covers them, and keeps its price. | Where a moved need lands, reading typed amounts, rises and months, and that each form asks for the right change. |
-| Currencies (amounts, preview) | A typed sum is never taken if it has a sign or code that doesn't fit. A row marked "Another currency" is never ticked. | Which currencies each sign fits; that a sum which fits is taken; refusing "A$" in a sum that also has "CA$"; which rows are marked; and that each form uses the comparison's currency. |
+| Editing (sheet, quote, answers) | Adding, changing or removing a line, a need or an estimate does just that, and leaves the rest as it was. Moving a need loses nothing. No two needs or lines share an id. Where cover has run out, "It's already in a line…" makes that line cover the months that are left, and keeps its price. | That picking a need for a line keeps its other needs and how long they're covered; where a moved need lands; reading typed amounts, rises and months; and that each form asks for the right change. |
+| Currencies (amounts, preview) | A typed sum is never taken if it has one of the page's signs or codes that doesn't fit the comparison's currency. A row marked "Another currency" is never ticked. | Which currencies each sign fits; that a sum which fits is taken; refusing "A$" in a sum that also has "CA$"; which rows are marked; and that each form uses the comparison's currency. |
 | Pasting (pasted, preview, sheet) | A marked row is ticked only if you tick it. The lines to add are exactly those of the ticked rows, for that vendor, and every other row that isn't blank is counted as left out. Each is added once, as it was read, and no other line changes. | How a row is read, which rows are marked, that a tick follows its row as the text changes, and that the tick boxes and the Add button pass on the right things. |
 | A paste's totals (preview) | A way of billing gets a warning exactly when it has an unticked total, and the lines to add match none of them. The warning has their sum and the last of those totals, which always differ. | Which rows look like totals, and that the warning is drawn once, in sight, and doesn't stop Add. |
 
 **These are only tested too:** saving, files, undo and two tabs at once; that the page hands the open comparison and its term to the rules; and all that's drawn, including the lists of each vendor's lines and gaps. Page tests read the figures, bars, wires and bands back, and compare them with sums worked out by hand. For generated comparisons, they add up the map and compare it with the summary and its verdict. The totals are also compared with a plain model that pays month by month.
 
 **These are checked as the page runs:** a saved comparison or a file is refused if its ids clash, an estimate is free or upside down, or a price, a rise, a stop, a last month of cover or the term is out of range, or if a one-time line rises or stops. So is a file whose ids have nearly run out. A sum that overflowed would stop the calculation, and not give a wrong figure. It isn't proved that a calculation always returns.
+
+"It's already in a line…" should leave that line's other needs and their cover as they were, but no claim says so.
 
 Nothing can check that you've connected the lines correctly, or that your estimates are good.
 
