@@ -50,3 +50,40 @@ Each of these follows README.md or the ticket, but could hurt a buyer.
 - About 190 pastes written by hand, and 24,000 random rows, with no panic.
 - 4,300 lines with 200 needs, and a paste of 3,000 rows. Nothing took over 2 seconds.
 - Gaps and the step tabs at widths from 320 to 900 pixels.
+
+## 2027-01-08, second review, at 7510ef4
+
+One small bug, and none in the sums. The code is the same as in the review above, so its findings aren't repeated. All was seen in the released page in Chromium.
+
+Unless it says otherwise, each case is in USD over 36 months, and the needs are Install and Support. Ash charges $20,000 for Install. Birch charges $15,000 for Install, and $250 a month for Support, which makes $24,000.
+
+### Bug
+
+**"Put it back" puts nothing back if a field is still being typed in, and the offer then goes.**
+
+- Input: Ash's Support has an estimate of $200 to $300 a month, so Birch is cheaper. On Needs, remove Support. Type "Fitting" over the name Install, and without pressing Enter, press "Put it back".
+- Right answer: Support and its estimate come back, and Birch is cheaper again. The button was showing when it was pressed, and it does that if nothing has been typed.
+- What it did: the new name is saved and the message closes, but Support stays removed, and "Ash is cheaper". There's no second press, as there is in bug 3 above. Undo twice gets it back, but takes the new name away too. It's the same on a touch screen, and for a removed line while the title or a vendor's name is being typed.
+
+### For the owner to decide
+
+README.md allows each of these, or is silent. The first three can name the wrong winner with no warning.
+
+- **Should a price for months 13 to 36 also cover the months before them?** Let Ash's line cover Support until month 12. Press "They've given a price", and enter $150 a month. Now correct that 12 to 3, or disconnect Support from the first line. Ash still "leaves out nothing", and "saves you $400", though nobody pays for months 4 to 12, or 1 to 12. At $150 each, Birch would win. README.md says that cover includes free months, but it was the page that filled in those 12, and SPEC.md says that an excluded need is never free.
+- **Should "Save line" drop a need that's typed but not picked?** Estimate Ash's Support at $100 a month. Add a line for Ash at $3,000, type "Support" under "Needs that it covers", and click "Save line" without pressing Enter. The line covers nothing, so both it and the estimate count: Ash is $26,600, and "Birch is cheaper". With Enter, Ash is $23,000 and wins. In the table, "Support" and then Tab leaves the word standing in the Covers cell, unconnected.
+- **Should Over time use an estimate that can't be seen, and that a firm price has disproved?** Let Ash's line cover Support until month 12, and estimate months 13 to 36 at $2,000 to $3,000, one time. Then enter their price, $7,000. Gaps is now empty, but Questions says "On a contract of 61 to 120 months, Ash wins". That takes the old $2,000 to $3,000 as the price of up to seven more years, where two years cost $7,000.
+- **Should these pasted rows come up ticked, with no mark?**
+  - `Monthly support⇥12⇥85.00⇥1,020.00` is $1,020 a month, twelve times too much. With dollar signs, it's held back.
+  - `Freight⇥2⇥€425.00⇥850.00` is $850.
+  - "Deductions $250" and "Service credits $250" are charges, though "Deduction $250" is held back. "Credit card terminal ($450)" is a credit.
+  - "12 equal monthly payments $85" and "12 x monthly payments $85" never stop. They're close to bug 1 above.
+
+### Tried, with nothing found
+
+- Questions and the map's groups, on 300 random comparisons against a separate model. All 1,018 questions agreed in order, wording and tipping prices. So did 208 answers given through "Enter their price", at a tipping price or a cent past it, and 47 copies for a vendor.
+- Double clicks on Remove, Save line and Add; Ctrl+Z inside a dialog; Escape in a picker; Save straight after typing; dragging a need; and editing a sorted table.
+- A tab that was frozen, or left and reached again by Back, while another changed the comparison.
+- Amounts under nine browser languages, 22 odd typed amounts, and names with markup, Hebrew or only digits. Odd names came back whole from Save and Open.
+- Quotes, a line's form and Over time at 360 pixels. The chart's labels lose part of their first letter at "CHF 1,500,000", but no digit.
+
+One thing is unsettled. With a title of 245 bytes or more, Save gave no file and no message. A plain download link with a 300-letter name failed too, so it may be only the headless browser.
