@@ -1,0 +1,106 @@
+// A price that's entered for the months after a cover ends says nothing about the months before.
+import test_tabs { BrowserTab, css, open_tab }
+import ./driver { enter, headline, open_with, totals }
+import ./rules/quote { Estimate }
+import ./rules/samples { care, installed, warranty }
+
+with test_tabs
+
+fn refusal(months: Str, from: Int, need: Str = "Support") -> Text {
+  "Nothing would cover {need} for {months}, since the line “Support” is only a price from month "
+    + "{from}. Change or remove that line first."
+}
+
+// Ash's lump sum covers Support until month 12, and then it's $150 a month.
+fn open_with_later_fee() -> BrowserTab {
+  tab = open_with(warranty(12, estimate: Estimate { low: 200_00, high: 300_00, billing: :monthly }))
+  tab.click("Gaps")
+  tab.click("They've given a price")
+  enter(tab, "Price", "150")
+  tab.reload()
+  tab.click("Quotes")
+  tab
+}
+
+// The same, but the rest is $3,600 once, and the comparison has been through a file.
+fn open_with_later_sum() -> BrowserTab {
+  first = open_with(warranty(12))
+  first.click("Questions")
+  first.click("Enter their price")
+  enter(first, "Price", "3,600")
+  first.click("Save")
+  [saved] = first.downloads() else panic("one file should have been saved")
+  tab = open_tab("/", browser: "colleague")
+  tab.add_file("quotes.json", "application/json", saved.body)
+  tab.type(css("input[type=file]"), "quotes.json")
+  tab.click("Quotes")
+  tab
+}
+
+fn change(tab: BrowserTab, line: Str, field: Str, text: Str) {
+  tab.click("Change {line}")
+  enter(tab, field, text)
+}
+
+test "cover can't be cut short before a later fee, until that fee starts sooner" {
+  tab = open_with_later_fee()
+  expect totals(tab) == ["$23,600", "$24,000"]
+  change(tab, "Lump sum", "Last month for Support", "3")
+  expect tab.texts(css("dialog [role=alert]")) == [refusal("months 4 to 12", 13)]
+  tab.click("Cancel")
+  expect tab.texts(css(".cover")) == ["Covers Support until month 12"]
+  change(tab, "Support", "Free months", "3")
+  change(tab, "Lump sum", "Last month for Support", "3")
+  expect tab.texts(css(".cover")) == ["Covers Support until month 3"]
+  expect totals(tab)[0] == "$24,950" and tab.has_text(css(".verdict"), "Birch saves you $950.")
+}
+
+test "the line before a later one-time price can go only once another covers its months" {
+  set_time_limit(2m)
+  tab = open_with_later_sum()
+  tab.press_in("Needs covered by Lump sum", "backspace")
+  expect tab.count(css(".toast"), showing: refusal("months 1 to 12", 13)) == 1
+  expect tab.count(css(".side-a .chip"), showing: "Support") == 2
+  tab.click("Remove Lump sum")
+  expect tab.count(css(".toast"), showing: refusal("months 1 to 12", 13)) >= 1
+  expect not tab.is_visible("Put it back") and totals(tab)[0] == "$23,600"
+
+  tab.click("Add a line for Ash")
+  tab.type("Description", "Warranty")
+  tab.type("Price", "0")
+  enter(tab, "Pick a need", "Support")
+  tab.click(css("dialog summary"))
+  tab.type("Cover for Support", "Until a month")
+  enter(tab, "Last month for Support", "12")
+  tab.press_in("Needs covered by Lump sum", "backspace")
+  expect tab.texts(css(".side-a .chip")).map(chip => chip.first_bytes(7))
+    == ["Install", "Support", "Support"]
+  expect totals(tab)[0] == "$23,600"
+
+  // Once the need has gone, no line has to cover it.
+  tab.click("Needs")
+  tab.click("Remove Support")
+  tab.click("Quotes")
+  tab.click("Remove Warranty")
+  expect totals(tab)[0] == "$23,600" and not tab.is_visible("Change Warranty")
+}
+
+test "a fee that the buyer adds, or that's for a whole gap, still covers its free months" {
+  tab = open_with(installed([care(250_00, :monthly)]))
+  if each(false, true) {
+    tab.click(css(".box.gap"))
+    tab.click("They've given a price")
+  } else {
+    tab.click("Quotes")
+    tab.click("Add a line for Ash")
+    tab.type("Description", "Help")
+    enter(tab, "Pick a need", "Support")
+  }
+
+  tab.type("Paid", "Monthly")
+  tab.type("Free months", "12")
+  enter(tab, "Price", "150")
+  tab.click("Gaps")
+  expect tab.is_visible("Ash leaves out nothing") and totals(tab)[0] == "$23,600"
+  expect headline(tab) == "Ash is cheaper"
+}
