@@ -9,10 +9,18 @@ pub fn line_for(side: Side, need: Need, months: Months, billing: Billing) -> Lin
   claim result.rise == 0 and result.payments(months.last) == billing.payments(months.count())
   claim (result.cover_end(need) else months.last) >= months.last
   claim months.first == 1 or result.cover_end(need) is not none
+  claim result.months_before() == months.first - 1
 
-  var line = Line { side, name: need.name, price: 0, billing }
+  var line = Line {
+    side,
+    name: need.name,
+    price: 0,
+    billing,
+    free_months: months.first - 1,
+    is_later_price: months.first > 1,
+  }
+
   if billing == :once { return including(line, need, months) }
-  line.free_months = months.first - 1
   line.connect(need.id, none)
   line
 }

@@ -62,6 +62,9 @@ pub data Line {
   stop: Term? = none,
   need_ids: List<Int> = [],
   stated: List<StatedCover> = [],
+  // It was entered for the months after a cover ran out. Its free months are then the months before
+  // it starts, which it says nothing about, and a one-time line has them too.
+  is_later_price: Bool = false,
 } where (billing != :once or (rise == 0 and stop is none)) and free_months < (stop else max_months)
 
 // A plain line takes no more room in a file than it used to, so a full file can be saved again.
@@ -70,6 +73,11 @@ Line is Json { omits_defaults = true }
 pub fn Line.covers(self, need: Need) -> Bool { @need_ids.has(need.id) }
 
 pub fn Line.is_discount(self) -> Bool { @price < 0 }
+
+// How many months at the start of the contract are left for other lines to cover.
+pub fn Line.months_before(self) -> FreeMonths {
+  if @is_later_price { @free_months } else { 0 }
+}
 
 // Whether it has no free months, rise or stop. Only a fee can have them.
 pub fn Line.is_flat(self) -> Bool {

@@ -2,6 +2,7 @@
 import json { Json }
 import unicode
 import ./billing { Months, Term, max_months, months_after }
+import ./later_prices { follows_other_cover }
 import ./quote { Estimate, Line, Need, Pair, Side }
 
 pub table Currency | code: Str {
@@ -45,6 +46,10 @@ pub type Sheet {
   claim every line in @lines {
     every id in line.need_ids { id < @next_id }
   }
+  // A price for later months starts where other cover leaves off, or sooner. That's why a need's
+  // cover has no holes, and only its last month has to be found.
+  // allow(slow-guard): a person enters these, so there are a few hundred at most.
+  claim every line in @lines { follows_other_cover(line, @needs, @lines) }
 
 pub Sheet is Json
 
@@ -116,6 +121,19 @@ pub fn Sheet.covered_until(self, side: Side, need: Need) -> Int {
   }
 
   latest else if is_supplied { max_months } else { 0 }
+}
+
+// The harm to rule out is that a month counts as covered only because of a price for later ones.
+pub proof fn a_later_price_makes_no_earlier_month_free(
+  sheet: Sheet,
+  side: Side,
+  need: Need,
+  month: Term,
+) {
+  require sheet.needs.has(need) and month <= sheet.covered_until(side, need)
+
+  spec begun = sheet.lines.filter(line => not line.is_later_price or line.free_months < month)
+  claim is_covered_in(begun, side, need, month)
 }
 
 // A gap is the months of the term that are left once a quote's cover of a need has run out.

@@ -52,7 +52,7 @@ view LineForm(line: Line, gap: (Need, Months)?) {
   var name = line.name
   var price = if line.id == 0 { "" } else { write_amount(line.price) }
   var billing = line.billing
-  var free_months = "{if gap is some((_, months)) { months.first - 1 } else { line.free_months }}"
+  var free_months = "{line.free_months}"
   var rise = write_rise(line.rise)
   var stop = line.stop.map(month => "{month}") else ""
   var picked = picked_needs(line)
@@ -73,7 +73,8 @@ view LineForm(line: Line, gap: (Need, Months)?) {
   }
 
   fn typed_free_months() -> FreeMonths? {
-    if @billing == :once or @free_months.is_blank() { return 0 }
+    if @billing == :once { return line.months_before() }
+    if @free_months.is_blank() { return 0 }
     FreeMonths.of(try @free_months.trim().to_int())
   }
 
