@@ -26,6 +26,7 @@ The rules are in site/src/rules, which has no vars or views. These are proved fo
 | Every quoted cent is counted exactly once | A line costs exactly the sum of its bills, with their rises and up to its stop, whatever it covers and for how long. A quote's own total is the sum of its lines over the term, however many needs each covers. Each line and each need is in exactly one of the map's groups, and their subtotals add up to the summary's total for that vendor. | billing, quote, cost, groups, arrange |
 | A bundle is never divided | On the map, a line's group has every need that the line covers, and a line that covers none is never grouped with a need. No group's needs could be split without dividing a line. | groups, arrange |
 | No month of a need is free | On every term, a gap is exactly the months that none of the vendor's lines covers, by the rules under "Cover that runs out". It adds your low and your high for that vendor, which are above zero, just as many times as it takes to pay for all those months. With no estimate, it leaves the range with no upper end. A need adds nothing exactly when it's covered to the term's end, which takes a connected line whose price is 0 or more. | sheet, cost |
+| A price for later months never makes an earlier month free | A month that counts as covered still is without every price for later months that starts after it. Saving or removing a line is refused exactly when it would leave such a price with no cover in the month before, and then nothing changes. None of the months that a refusal names would have had cover. That the form marks such a price and keeps its start is only tested. | later_prices, sheet |
 | There's no winner while the ranges overlap | Once there's a need and a line from each quote, a winner is named exactly when its highest total is below the other's lowest. It then costs less, whatever each gap comes to within its estimate. A group's two subtotals are compared by the same rule. | verdict |
 
 These are proved too, as far as the last column says.
@@ -36,14 +37,14 @@ These are proved too, as far as the last column says.
 | Other terms (timeline) | Over time lists each length of contract once, with the verdict that it would get as your term. | The chart. |
 | Questions (questions, tipping, answers) | The prices at which a question says that the winner would change are right to the cent, for an answer of 0 or more that's paid as the question says and covers just that gap. So is the verdict that it gives without an extra line, or on another term. | Which questions are asked, their order and wording, what's copied for a vendor, and that "Enter their price" saves such an answer. |
 | The other vendor's price (their_price, quote) | It's exactly what the rules under "Using the other vendor's price" give, to the cent, and there's none in just the cases listed there. It never comes from a bundle, or from a quote that leaves a month of the need uncovered. | That the button shows when there's a price, saves it for that gap alone, resets the fields, and takes one Undo. |
-| Editing (sheet, quote, answers) | Adding, changing or removing a line, a need or an estimate does just that, and leaves the rest as it was. Moving a need loses nothing. No two needs or lines share an id. Where cover has run out, "It's already in a line…" makes that line cover the months that are left, and keeps its price. | That picking a need for a line keeps its other needs and how long they're covered; where a moved need lands; reading typed amounts, rises and months; and that each form asks for the right change. |
+| Editing (sheet, quote, answers) | Adding, changing or removing a line, a need or an estimate does just that unless it's refused, and leaves the rest as it was. Moving a need loses nothing. No two needs or lines share an id. Where cover has run out, "It's already in a line…" makes that line cover the months that are left, and keeps its price. | That picking a need for a line keeps its other needs and how long they're covered; where a moved need lands; reading typed amounts, rises and months; and that each form asks for the right change. |
 | Currencies (amounts, preview) | A typed sum is never taken if it has one of the page's signs or codes that doesn't fit the comparison's currency. A row marked "Another currency" is never ticked. | Which currencies each sign fits; that a sum which fits is taken; refusing "A$" in a sum that also has "CA$"; which rows are marked; and that each form uses the comparison's currency. |
 | Pasting (pasted, preview, sheet) | A marked row is ticked only if you tick it. The lines to add are exactly those of the ticked rows, for that vendor, and every other row that isn't blank is counted as left out. Each is added once, as it was read, and no other line changes. | How a row is read, which rows are marked, that a tick follows its row as the text changes, and that the tick boxes and the Add button pass on the right things. |
 | A paste's totals (preview) | A way of billing gets a warning exactly when it has an unticked total, and the lines to add match none of them. The warning has their sum and the last of those totals, which always differ. | Which rows look like totals, and that the warning is drawn once, in sight, and doesn't stop Add. |
 
 **These are only tested too:** saving, files, undo and two tabs at once; that the page hands the open comparison and its term to the rules; and all that's drawn, including the lists of each vendor's lines and gaps. Page tests read the figures, bars, wires and bands back, and compare them with sums worked out by hand. For generated comparisons, they add up the map and compare it with the summary and its verdict. The totals are also compared with a plain model that pays month by month.
 
-**These are checked as the page runs:** a saved comparison or a file is refused if its ids clash, an estimate is free or upside down, or a price, a rise, a stop, a last month of cover or the term is out of range, or if a one-time line rises or stops. So is a file whose ids have nearly run out. A sum that overflowed would stop the calculation, and not give a wrong figure. It isn't proved that a calculation always returns.
+**These are checked as the page runs:** a saved comparison or a file is refused if its ids clash, an estimate is free or upside down, or a price, a rise, a stop, a last month of cover or the term is out of range, if a one-time line rises or stops, or if a price for later months has no cover before it. So is a file whose ids have nearly run out. A sum that overflowed would stop the calculation, and not give a wrong figure. It isn't proved that a calculation always returns.
 
 "It's already in a line…" should leave that line's other needs and their cover as they were, but no claim says so.
 
@@ -72,7 +73,7 @@ A fee is a monthly, quarterly or yearly line, and only a fee can rise or stop. B
 
 ## Cover that runs out
 
-For each need that a line covers, you can give a last month, from 1 to 120, or say "for good". That never changes the line's cost. Cover starts at month 1, and includes free months.
+For each need that a line covers, you can give a last month, from 1 to 120, or say "for good". That never changes the line's cost. Cover starts at month 1, and includes free months, except in a price for later months.
 
 - Where you don't say, a fee covers the need until the month that it stops, even if its last period runs on, or for good if it never stops.
 - Where you don't say, a one-time line is passed over, since a setup charge mustn't hide the end of a service. If the vendor has only such lines for the need, it's covered for good.
@@ -87,6 +88,17 @@ If the cover ends before the term does, the remaining months are a gap, which us
 - "It's already in a line…" makes the chosen line cover the need until the term's last month. For a need that had no cover at all, it only connects the line, so a fee that stops leaves the later months as a gap.
 
 A rise, a stop or a last month outside these limits is refused with a reason, and so is a file that has one.
+
+## A price for later months
+
+When a cover runs out, a price that you enter by "They've given a price" or "Enter their price" is only for the later months. The page can't know what the earlier ones cost. So it refuses any change that would leave one of them with no other cover, and names those months and that line. You can change or remove that line first.
+
+- Such a fee starts after its free months. If you lower them, it's a price for those months too, and you can raise them only as far as other lines cover.
+- Such a one-time price keeps its first month. To move that, remove the line and enter the price again. A line keeps its start if you change how it's paid.
+- This goes for every need that you connect to the line, and whatever the term. Removing a need is never refused.
+- Other cover is one of the same vendor's fees, or a one-time line whose cover you've stated, even if it's for 0. A discount doesn't count.
+
+**This has a limit.** A fee that you add yourself still covers its free months, and so does a price for a need that had no cover at all. Comparisons that were saved before this rule don't say which prices were for later months, so they open as they did, and those prices still cover the earlier months. Remove such a line and enter the price again to protect it.
 
 ## Using the other vendor's price
 

@@ -1,5 +1,5 @@
 // A price that's entered for the months after a cover ends says nothing about the months before.
-import test_tabs { BrowserTab, css, open_tab }
+import test_tabs { BrowserTab, css, open_tab, role }
 import ./driver { enter, headline, open_with, totals }
 import ./rules/quote { Estimate }
 import ./rules/samples { care, installed, warranty }
@@ -43,6 +43,7 @@ fn change(tab: BrowserTab, line: Str, field: Str, text: Str) {
 }
 
 test "cover can't be cut short before a later fee, until that fee starts sooner" {
+  set_time_limit(2m)
   tab = open_with_later_fee()
   expect totals(tab) == ["$23,600", "$24,000"]
   change(tab, "Lump sum", "Last month for Support", "3")
@@ -62,8 +63,9 @@ test "the line before a later one-time price can go only once another covers its
   expect tab.count(css(".toast"), showing: refusal("months 1 to 12", 13)) == 1
   expect tab.count(css(".side-a .chip"), showing: "Support") == 2
   tab.click("Remove Lump sum")
-  expect tab.count(css(".toast"), showing: refusal("months 1 to 12", 13)) >= 1
+  expect tab.count(css(".toast"), showing: refusal("months 1 to 12", 13)) == 2
   expect not tab.is_visible("Put it back") and totals(tab)[0] == "$23,600"
+  for _ in 0..2 { tab.click(css(".toast:last-child button")) }
 
   tab.click("Add a line for Ash")
   tab.type("Description", "Warranty")
@@ -103,4 +105,55 @@ test "a fee that the buyer adds, or that's for a whole gap, still covers its fre
   tab.click("Gaps")
   expect tab.is_visible("Ash leaves out nothing") and totals(tab)[0] == "$23,600"
   expect headline(tab) == "Ash is cheaper"
+}
+
+test "a later price stays one, whichever way it's paid" {
+  set_time_limit(2m)
+  (tab, paid) = if each(false, true) {
+    (open_with_later_fee(), "One time")
+  } else {
+    (open_with_later_sum(), "Yearly")
+  }
+
+  tab.click("Change Support")
+  tab.type("Paid", paid)
+  tab.click("Save line")
+  change(tab, "Lump sum", "Last month for Support", "11")
+  expect tab.texts(css("dialog [role=alert]")) == [refusal("month 12", 13)]
+}
+
+test "a later fee can't take more free months than other lines cover" {
+  set_time_limit(2m)
+  tab = open_with_later_fee()
+  change(tab, "Support", "Free months", "0")
+  change(tab, "Support", "Free months", "15")
+  expect tab.texts(css("dialog [role=alert]")) == [refusal("months 13 to 15", 16)]
+  expect totals(tab)[0] == "$25,400"
+}
+
+test "a later price can't cover the earlier months of another need" {
+  set_time_limit(2m)
+  tab = open_with_later_fee()
+  enter(tab, "Needs covered by Support", "Training")
+  expect tab.count(css(".toast"), showing: refusal("months 1 to 12", 13, need: "Training")) == 1
+  expect totals(tab) == ["$23,600", "$24,000"]
+  tab.click("Needs")
+  enter(tab, "New need", "Backup")
+  tab.click("Gaps 2 to price")
+  tab.click(css(".side-a button", text: "It's already in a line…"))
+  tab.click(role(:menuitem, "Support"))
+  expect tab.count(css(".toast"), showing: refusal("months 1 to 12", 13, need: "Backup")) == 1
+  expect totals(tab)[0] == "More than $23,600"
+}
+
+test "a later price is refused if another tab has cut the cover short meanwhile" {
+  tab = open_with(warranty(12))
+  tab.click(css(".box.gap"))
+  tab.click("They've given a price")
+  other = open_tab("/")
+  other.click(css(".name", text: "Lump sum"))
+  enter(other, "Last month for Support", "3")
+  enter(tab, "Price", "3,600")
+  expect tab.texts(css("dialog [role=alert]")) == [refusal("months 4 to 12", 13)]
+  expect totals(tab)[0] == "More than $20,000"
 }

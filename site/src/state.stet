@@ -23,8 +23,8 @@ pub live is_unreadable = @saved.is_unreadable
 pub live can_undo = @history.can_undo()
 pub live can_redo = @history.can_redo()
 
-// Changes the sheet, as one step for Undo.
-pub fn change(make_change: fn(edit Sheet)) {
+// Changes the sheet, as one step for Undo. A change that fails leaves it as it was.
+pub fn change<E>(make_change: fn(edit Sheet) fails E) fails E {
   var next = newest()
   before = copy next
   make_change(edit next)

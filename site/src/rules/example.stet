@@ -77,7 +77,7 @@ pub fn office() -> Sheet {
   sheet.title = "IT for the new office"
   sheet.vendors = Pair { a: "Harbor", b: "Kestrel" }
   for topic in Topic.all { sheet.add_need(topic.label) }
-  for line in lines() { sheet.save_line(line) }
+  sheet.add_lines(lines())
   sheet.set_estimate(:a, Topic.rooms.id(), Estimate { low: 6_500_00, high: 9_000_00 })
   sheet.set_estimate(:a, Topic.backup.id(), Estimate {
     low: 100_00,

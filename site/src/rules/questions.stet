@@ -185,5 +185,18 @@ pub proof fn an_answer_does_what_was_promised(
   prove gap.months.first > 1 or every line in sheet.lines { not supplies(line, side, gap.need) }
   prove is_covered_in(answered.lines, side, gap.need, term)
   cost.a_line_replaces_an_estimate(sheet, answered, gap.need, answer, term)
-  prove answer.cost_over(term) == answer.price * gap.billing.payments(gap.months.count())
+  payments = gap.billing.payments(gap.months.count())
+  prove answer.cost_over(term) == answer.price * payments
+
+  // The new total is the old one, with the price in the place of the gap.
+  rest = cost.total(sheet, side, term).without(gap_cost(sheet, side, gap.need, term))
+  (own, other) = (cost.total(answered, side, term), cost.total(answered, rival, term))
+  prove gap.tipping == tipping_points(rest, other, payments)
+  prove own.quoted == rest.quoted + answer.price * payments
+  prove (own.gaps_low, own.gaps_high, own.unpriced)
+    == (rest.gaps_low, rest.gaps_high, rest.unpriced)
+  prove (outcome == :winner(side))
+    == (own.unpriced <= 0 and own.quoted + own.gaps_high < other.quoted + other.gaps_low)
+  prove (outcome == :winner(rival))
+    == (other.unpriced <= 0 and own.quoted + own.gaps_low > other.quoted + other.gaps_high)
 }

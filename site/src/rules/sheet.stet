@@ -2,7 +2,7 @@
 import json { Json }
 import unicode
 import ./billing { Months, Term, max_months, months_after }
-import ./later_prices { follows_other_cover }
+import ./later_prices { find_hole, follows_other_cover, provides }
 import ./quote { Estimate, Line, Need, Pair, Side }
 
 pub table Currency | code: Str {
@@ -134,6 +134,35 @@ pub proof fn a_later_price_makes_no_earlier_month_free(
 
   spec begun = sheet.lines.filter(line => not line.is_later_price or line.free_months < month)
   claim is_covered_in(begun, side, need, month)
+
+  prove is_covered_in(sheet.lines, side, need, month)
+  covering = sheet.lines.first_where(line => {
+    supplies(line, side, need) and month <= (line.cover_end(need) else 0)
+  })
+
+  // If no line has an end, they're all setup charges, and none of those can be a later price.
+  if covering is some(line) {
+    prove if month > line.months_before() { provides(line, side, need, month) }
+    if month <= line.months_before() {
+      cover_reaches_back(sheet, side, need, line.free_months, month)
+    }
+
+    prove any other in sheet.lines { provides(other, side, need, month) }
+  } else {
+    prove every line in sheet.lines {
+      not supplies(line, side, need) or line.cover_end(need) is none
+    }
+
+    prove every line in sheet.lines { not supplies(line, side, need) or line.months_before() == 0 }
+  }
+}
+
+proof fn cover_reaches_back(sheet: Sheet, side: Side, need: Need, from: Term, to: Term) {
+  require sheet.needs.has(need) and to <= from
+  require any line in sheet.lines { provides(line, side, need, from) }
+  claim any line in sheet.lines { provides(line, side, need, to) }
+
+  if to < from { cover_reaches_back(sheet, side, need, from - 1, to) }
 }
 
 // A gap is the months of the term that are left once a quote's cover of a need has run out.
@@ -236,45 +265,75 @@ spec fn is_saved_as(entered: Line, saved: Line, needs: [Need]) -> Bool {
     and every need in needs { saved.need_ids.has(need.id) == entered.need_ids.has(need.id) }
 }
 
-// Replaces the line that has this one's id, or else adds it under a new id.
-pub fn Sheet.save_line(edit self, take line: Line) {
+// What the lines would be with this one in the place of the one that has its id, or else added.
+fn Sheet.lines_with(self, take line: Line) -> List<Line> {
   spec entered = old line
-  spec is_new = every was in old @lines { was.id != entered.id }
-  claim only_lines_differ(self, old self)
-  claim @lines.size == old @lines.size + if is_new { 1 } else { 0 }
-  claim if is_new { is_saved_as(entered, @lines[@lines.size - 1], @needs) }
-  claim every at, was in old @lines {
-    @lines[at].id == was.id
+  spec is_new = every was in @lines { was.id != entered.id }
+  claim result.size == @lines.size + if is_new { 1 } else { 0 }
+  claim if is_new { is_saved_as(entered, result[result.size - 1], @needs) }
+  claim every at, was in @lines {
+    result[at].id == was.id
       and if was.id == entered.id {
-        is_saved_as(entered, @lines[at], @needs)
+        is_saved_as(entered, result[at], @needs)
       } else {
-        @lines[at] == was
+        result[at] == was
       }
   }
 
-  line.need_ids.retain(id => id < @next_id)
-  if @lines.find_where(other => other.id == line.id) is some(at) {
-    @lines[at] = line
+  var lines = copy @lines
+  if lines.find_where(other => other.id == line.id) is some(at) {
+    lines[at] = @as_saved(line, line.id)
   } else {
-    @lines.push(Line { ..line, id: @next_id })
-    @next_id += 1
+    lines.push(@as_saved(line, @next_id))
   }
+
+  lines
+}
+
+fn Sheet.as_saved(self, line: Line, id: Int) -> Line {
+  Line { ..line, id, need_ids: line.need_ids.filter(need_id => need_id < @next_id) }
+}
+
+// Replaces the line that has this one's id, or else adds it under a new id. It fails with a Hole if
+// that would leave one.
+pub fn Sheet.save_line(edit self, line: Line) {
+  spec wanted = (old self).lines_with(line)
+  claim succeeds == every kept in wanted { follows_other_cover(kept, @needs, wanted) }
+  claim if succeeds { identical(@lines, wanted) } else { identical(self, old self) }
+  claim only_lines_differ(self, old self)
+
+  lines = @lines_with(line)
+  if find_hole(@needs, lines) is some(hole) { fail hole }
+  if lines.size > @lines.size { @next_id += 1 }
+  @lines = lines
 }
 
 // Adds each of these as a new line, whatever its id.
 pub fn Sheet.add_lines(edit self, added: [Line]) {
+  require added.all(line => not line.is_later_price)
+
   spec kept = old @lines
   claim only_lines_differ(self, old self) and @lines.size == kept.size + added.size
   claim every at, was in kept { @lines[at] == was }
   claim every at, line in added { is_saved_as(line, @lines[kept.size + at], @needs) }
 
-  for line in added { @save_line(Line { ..line, id: 0 }) }
+  for line in added {
+    @lines.push(@as_saved(line, @next_id))
+    @next_id += 1
+  }
 }
 
+// It fails with a Hole if that would leave one.
 pub fn Sheet.remove_line(edit self, id: Int) {
-  claim @lines == (old @lines).filter(line => line.id != id)
+  spec wanted = (old @lines).filter(line => line.id != id)
+  claim succeeds == every kept in wanted { follows_other_cover(kept, @needs, wanted) }
+  claim if succeeds { @lines == wanted } else { identical(self, old self) }
   claim only_lines_differ(self, old self)
 
   at = @lines.find_where(line => line.id == id) else return
-  _ = @lines.remove(at)
+  var lines = copy @lines
+  _ = lines.remove(at)
+  prove identical(lines, wanted)
+  if find_hole(@needs, lines) is some(hole) { fail hole }
+  @lines = lines
 }

@@ -3,17 +3,25 @@ import locale
 import text_search
 import unicode
 import widgets/combobox { Option }
+import widgets/toasts
 import ../rules/amounts { Typed, read_field }
 import ../rules/billing { Billing, Term }
+import ../rules/later_prices { Hole }
 import ../rules/quote { Cover, Line }
 import ../rules/sheet { Sheet }
 import ../state
+import ./words { hole_refusal }
 
 pub fn typed_amount(text: Str) -> Typed {
   read_field(text, locale.decimal_mark(), state.sheet.currency)
 }
 
 pub fn typed_month(text: Str) -> Term? { Term.of(try text.trim().to_int()) }
+
+// For a change that has no form to show its refusal in.
+pub fn show_refusal(hole: Hole) {
+  toasts.show(hole_refusal(hole), kind: :warning, duration: 10s)
+}
 
 pub view BillingField(edit billing: Billing) {
   <label class="paid">

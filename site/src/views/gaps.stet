@@ -9,7 +9,7 @@ import ../rules/quote { Estimate, Line, Need, Side }
 import ../rules/their_price { their_price }
 import ../state
 import ../steps
-import ./controls { BillingField, typed_amount }
+import ./controls { BillingField, show_refusal, typed_amount }
 import ./line_dialog { add_line_for }
 import ./unsaved { AskBeforeLeaving }
 import ./words { cost_range, currency_refusal, estimated_price, gap_name, money, months, vendor }
@@ -50,7 +50,9 @@ view GapCard(side: Side, need: Need) {
     state.change(sheet => {
       gap = sheet.gap_months(side, need, sheet.term) else return
       sheet.save_line(including(line, need, gap))
-    })
+    }) catch hole {
+      show_refusal(hole)
+    }
   }
 
   <article

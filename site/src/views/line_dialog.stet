@@ -13,7 +13,7 @@ import ./controls {
 }
 import ./cover_field { CoverField, TypedCover, read_cover, write_cover }
 import ./unsaved { AskBeforeLeaving }
-import ./words { currency_refusal, vendor }
+import ./words { currency_refusal, hole_refusal, vendor }
 
 // What the form starts with, and any gap that it's for. A line that hasn't been saved has the id 0.
 data Start { line: Line, gap: (Need, Months)? = none }
@@ -82,10 +82,15 @@ view LineForm(line: Line, gap: (Need, Months)?) {
     if @billing == :once { 0 } else { read_rise(@rise, locale.decimal_mark()) }
   }
 
-  fn cover_hint() -> Str {
+  fn cover_hint() -> Text {
     if @picked.is_empty() { return "Pick a need, and you can say how long it's covered." }
     if typed_amount(@price) is :amount(cents) and cents < 0 {
       return "A discount neither gives cover nor ends it."
+    }
+
+    if line.is_later_price {
+      if @billing != :once { return "Other lines have to cover this price's free months." }
+      return "This price starts at month {line.free_months + 1}, and covers nothing before that."
     }
 
     if @billing != :once {
@@ -147,7 +152,7 @@ view LineForm(line: Line, gap: (Need, Months)?) {
       stop: last_month,
     }
 
-    save_with_needs(entered, @picked, covers)
+    save_with_needs(entered, @picked, covers) catch hole { return refuse(hole_refusal(hole)) }
     @opened = none
   }
 

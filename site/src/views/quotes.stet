@@ -2,9 +2,10 @@
 import fields { Fields }
 import icons { Icon }
 import extra/data_table { column }
+import widgets/combobox { Option }
 import ../rules/quote { Line, Side }
 import ../state
-import ./controls { NeedPicker, picked_needs, save_with_needs, stated_for }
+import ./controls { NeedPicker, picked_needs, save_with_needs, show_refusal, stated_for }
 import ./line_dialog { add_line, edit_line }
 import ./paste_dialog { PasteDialog }
 import ./unsaved { InPlaceField }
@@ -75,8 +76,13 @@ view Quote(side: Side) {
 }
 
 view LineCell(line: Line, field: Str) {
+  fn connect(picked: [Option]) {
+    covers = picked.map(option => stated_for(line, option))
+    save_with_needs(line, picked, covers) catch hole { show_refusal(hole) }
+  }
+
   fn remove() {
-    state.change(sheet => sheet.remove_line(line.id))
+    state.change(sheet => sheet.remove_line(line.id)) catch hole { return show_refusal(hole) }
     state.offer_undo("Removed “{line.name}”.")
   }
 
@@ -86,7 +92,7 @@ view LineCell(line: Line, field: Str) {
       <NeedPicker
         label="Needs covered by {line.name}"
         picked={picked_needs(line)}
-        on.change={save_with_needs(line, value, value.map(option => stated_for(line, option)))}
+        on.change={connect(value)}
       />
       for at, words in stated_covers(line) key at { <small class="cover muted">{words}</small> }
     }
