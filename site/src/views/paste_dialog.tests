@@ -1,6 +1,6 @@
 import test_tabs { BrowserTab, css }
 import ../driver { open_with, totals }
-import ../rules/samples { roof }
+import ../rules/samples { comparison, roof }
 import ../rules/sheet { Currency }
 
 with test_tabs
@@ -263,4 +263,27 @@ test "the warnings and Add stay in sight, however long the paste is" {
 
     expect not tab.overflows_horizontally(css(".paste"))
   }
+}
+
+// Ash has no lines until these are added.
+fn paste_for_ash(rows: [Str]) -> BrowserTab {
+  tab = open_with(comparison(["Install"], []))
+  tab.click("Quotes")
+  tab.click("Paste lines for Ash")
+  tab.paste(css("textarea"), rows.join("\n"))
+  tab
+}
+
+test "a price with a minus in a cell of its own is held back" {
+  tab = paste_for_ash([
+    "Install - $2,000",
+    "Loyalty\t-\t$250",
+    "Loyalty\t−\t$260",
+    "Loyalty\t$-\t270.00",
+    "Loyalty\t-\t$\t280.00",
+  ])
+  expect tab.texts(css(".paste .badge")) == List.filled(4, Text("Charge or credit?"))
+  expect tab.count(css(".paste :checked")) == 1 and tab.is_checked("Install")
+  tab.click("Add 1 line")
+  expect tab.texts(css(".range .muted"))[0] == "quotes $2,000"
 }
