@@ -506,3 +506,32 @@ test "a row in another currency is neither a total nor part of one" {
     is [:priced(_), :priced(_), :another_currency(_)]
   expect added("Desk $500\nChair €300\nTable $800") == [(500_00, :once), (800_00, :once)]
 }
+
+test "a minus in the cells before a price is never ignored, however they're laid out" (
+  cents: Cents,
+  style: Style,
+) {
+  sign = "{style.before}{style.after}".trim()
+  sums = [style.write(cents), "{cents / 100}.{(cents % 100).zero_pad(2)}"]
+  for minus in ["-", "−"] {
+    for cell in [minus, " {minus} ", "{sign}{minus}", "{minus}{sign}", "{sign} {minus}"] {
+      for between in ["\t", "\t\t", "\t{sign}\t", "\t {sign} \t\t"] {
+        for sum in sums {
+          row = "Loyalty\t{cell}{between}{sum}"
+          read = read_rows("{row}\n{row}\tmonthly", :a, ".", style.currency)
+          expect (row, read.all(each_row => each_row is :doubtful(_, :unclear_sign))) == (row, true)
+        }
+      }
+    }
+
+    // A minus that's anywhere else, or that the price has too, leaves no doubt.
+    for (start, price) in [
+      ("Fitting {minus} ", cents),
+      ("Wi{minus}Fi\t", cents),
+      ("Fitting\t{minus}\tPhase A\t", cents),
+      ("Loyalty\t{minus}\t{minus}", -cents),
+    ] {
+      expect (start, added("{start}{sums[0]}", style.currency)) == (start, [(price, :once)])
+    }
+  }
+}
