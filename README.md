@@ -141,7 +141,7 @@ A row in doubt starts unticked, and shows how it was read and why it's held back
 - It names two different periods, or one that it wasn't read at, as "Support [monthly] $85" does. One-time ("once", "one-off") counts as a period, but the year in "3 year warranty" doesn't.
 - It names a rate that the page can't bill: hourly, daily, weekly or fortnightly; per hour (hr), day, week (wk) or fortnight; or a period with bi, semi or twice before it, with or without a hyphen or space.
 - Its description has a period with half or a count before it, as in "six-monthly" or "12 monthly payments"; a word between "every" or "per" and the period, as in "every 3 months"; or p.a., p/m, pcm or per mth.
-- It could be a charge or a credit. Either it was read as a charge, but has a minus in the cell before, or says credit, refund, less, deduct, deduction, reduction, trade-in or buy-back. Or its price is in brackets, and it says none of those, nor discount or rebate.
+- It could be a charge or a credit. Either it was read as a charge, but has a minus in the cell before, or says credit, refund, less, deduct, deduction, reduction, trade-in or buy-back. Or its price is in brackets, and it says none of those, nor discount or rebate. That minus is - or −, alone in its cell or beside a currency sign, and a cell that's blank or has only a currency sign may come between it and the price.
 - The paste has a currency sign or code somewhere, and this row's price has no sign, no code and no decimals.
 
 "Each" and "every" before a period mean "per", and so does a slash, or the "a" in "once a week" and "twice a year". "Per annum" means yearly. Upper and lower case are alike. The signs are $, €, £ and ₹, and the codes are those of the page's seven currencies, as whole words.

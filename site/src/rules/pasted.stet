@@ -114,13 +114,20 @@ fn doubt_about(
   if periods.billings_named(row).any(named => named != line.billing) { return :unclear_period }
   if periods.names_odd_period(line.name) { return :unclear_period }
   if periods.names_unit(line.name) { return :unit_price }
-  has_lost_minus = line.price > 0 and price.hundredths != line.price
+  has_lost_minus = line.price > 0 and (price.hundredths != line.price or follows_minus_cell(row))
   if has_lost_minus or has_unclear_sign(row, line) { return :unclear_sign }
   if paste_has_currency and not price.has_currency and not price.has_decimals {
     return :bare_number
   }
 
   none
+}
+
+// Whether a cell before the price has just a minus, with nothing between them but currency signs.
+fn follows_minus_cell(row: Str) -> Bool {
+  (before, _) = cut_after_price(row).0.cut_last('\t')
+  cells = before.split('\t').list().map(cell => without_any_currency(cell))
+  cells.last_where(cell => not cell.is_empty()) == "-"
 }
 
 // Brackets are an accountant's minus, but anyone else's aside, as in "Training ($2,000)".

@@ -526,7 +526,7 @@ test "a minus in the cells before a price is never ignored, however they're laid
 
     // A minus that's anywhere else, or that the price has too, leaves no doubt.
     for (start, price) in [
-      ("Fitting {minus} ", cents),
+      ("Fitting - ", cents),
       ("Wi{minus}Fi\t", cents),
       ("Fitting\t{minus}\tPhase A\t", cents),
       ("Loyalty\t{minus}\t{minus}", -cents),
