@@ -287,3 +287,18 @@ test "a price with a minus in a cell of its own is held back" {
   tab.click("Add 1 line")
   expect tab.texts(css(".range .muted"))[0] == "quotes $2,000"
 }
+
+test "a count before a period holds its row back, but a name or a one doesn't" {
+  tab = paste_for_ash([
+    "Five-yearly inspection $850",
+    "Eighteen-monthly service $95",
+    "Sixty monthly payments $70",
+    "120 monthly payments $45",
+    "Office 365 monthly $85",
+    "One monthly fee $10",
+  ])
+  expect tab.texts(css(".paste .badge")) == List.filled(4, Text("Unclear period"))
+  expect tab.count(css(".paste :checked")) == 2
+  tab.click("Add 2 lines")
+  expect tab.texts(css(".range .muted"))[0] == "quotes $3,420"
+}
