@@ -373,7 +373,7 @@ test "a rate in other words isn't added as if it were the whole price" {
   expect added(row) == []
 }
 
-type Several = Int where 2 <= it <= 60
+type Several = Int where 2 <= it <= 120
 
 test "no multiple of a period is added as the period itself" (count: Several) {
   for many in ["{count}", "two", "three", "four", "six", "twelve", "half"] {
@@ -388,6 +388,54 @@ test "no multiple of a period is added as the period itself" (count: Several) {
       expect added("Support ${count} monthly") == [(count * 100, :monthly)]
       expect added("{many} {period} warranty $600") == [(600_00, :once)]
       expect added("Support for {many} {period}s $600") == [(600_00, :once)]
+    }
+  }
+}
+
+// The ways that a number from 1 to 999 is written in English.
+fn spellings(number: Int) -> List<Text> {
+  small = "one two three four five six seven eight nine ten eleven twelve thirteen fourteen fifteen"
+    + " sixteen seventeen eighteen nineteen"
+  if number < 20 { return [small.words().list()[number - 1]] }
+  if number < 100 {
+    tens = "twenty thirty forty fifty sixty seventy eighty ninety".words().list()[number / 10 - 2]
+    if number % 10 == 0 { return [tens] }
+    return ["-", " "].map(joint => "{tens}{joint}{spellings(number % 10)[0]}")
+  }
+
+  var heads: List<Text> = ["{spellings(number / 100)[0]} hundred"]
+  if number < 200 { heads += ["a hundred", "hundred", "one-hundred"] }
+  if number % 100 == 0 { return heads }
+  heads.flat_map(head => spellings(number % 100)
+    .flat_map(rest => ["{head} {rest}", "{head} and {rest}"]))
+}
+
+test "a number before a period holds its row back exactly when it's from 2 to 120" {
+  set_time_limit(2m)
+  for number in 1..=365 {
+    for written in spellings(number) + ["{number}"] {
+      for name in [
+        "{written}-yearly inspection",
+        "Service, {written.upper_ascii()} monthly payments",
+        "Phase 2 {written} quarterly",
+      ] {
+        [row] = read_rows("{name} $850", :a, ".", :usd) else panic("there's one row")
+        is_right = if 2 <= number <= 120 {
+          row is :doubtful(_, :unclear_period)
+        } else {
+          row is :priced(_)
+        }
+
+        expect (name, is_right) == (name, true)
+      }
+
+      if not 2 <= number <= 120 { continue }
+      for name in ["Service every {written} months", "Service/{written} years"] {
+        is_held = read_rows("{name} $850", :a, ".", :usd) is [:doubtful(_, :unclear_period)]
+        expect (name, is_held) == (name, true)
+      }
+
+      expect added("{written} month warranty $850") == [(850_00, :once)]
     }
   }
 }
