@@ -140,7 +140,7 @@ A row in doubt starts unticked, and shows how it was read and why it's held back
 - Its price comes straight after an "x", "×" or "@" that stands alone or follows a number. Or its description has "per" before anything but a period, except in "as per", or a slash before user, seat, device or unit.
 - It names two different periods, or one that it wasn't read at, as "Support [monthly] $85" does. One-time ("once", "one-off") counts as a period, but the year in "3 year warranty" doesn't.
 - It names a rate that the page can't bill: hourly, daily, weekly or fortnightly; per hour (hr), day, week (wk) or fortnight; or a period with bi, semi or twice before it, with or without a hyphen or space.
-- Its description has a period with half or a count before it, as in "six-monthly" or "12 monthly payments"; a word between "every" or "per" and the period, as in "every 3 months"; or p.a., p/m, pcm or per mth.
+- Its description has a period with half or a count before it, as in "six-monthly" or "12 monthly payments"; a word between "every" or "per" and the period, as in "every 3 months"; or p.a., p/m, pcm or per mth. A count is any whole number from 2 to 120, in digits or in English words, and it's one word here even if it's "twenty-four". So "Office 365 monthly" and "One monthly fee" aren't in doubt.
 - It could be a charge or a credit. Either it was read as a charge, but has a minus in the cell before, or says credit, refund, less, deduct, deduction, reduction, trade-in or buy-back. Or its price is in brackets, and it says none of those, nor discount or rebate. That minus is - or −, alone in its cell or beside a currency sign, and a cell that's blank or has only a currency sign may come between it and the price.
 - The paste has a currency sign or code somewhere, and this row's price has no sign, no code and no decimals.
 
@@ -155,6 +155,7 @@ A row in doubt starts unticked, and shows how it was read and why it's held back
 - A quote number or a year in a paste with no currency signs, and a number such as "Version 2.1" in any paste.
 - A quantity that isn't followed by an x and then the price, as in "8 access points $390" or "2 x switch $390".
 - A second sum with no sign or code, as in "Setup 500 plus $50/month", or one that comes before three numbers that multiply out. A lone sign or code midway between two numbers is taken as the second's, which suits "Office 365 USD 300" but not "Setup 500 USD 50".
+- A count that's over 120, as in "180 monthly payments $45", or that isn't straight before its period, as in "12 equal monthly payments $85".
 - A period in other words, in another language, or only in a heading such as "Monthly charges".
 - A word that isn't meant as a period, as in "Annual report design $3,000", which is read as yearly.
 - An option or an exclusion that has a price.

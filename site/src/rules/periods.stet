@@ -1,6 +1,7 @@
 // What the words of a pasted row say about how often it's paid.
 import unicode
 import ./billing { Billing }
+import ./spelled
 
 table billing_called(period: Str) -> Billing? {
   "once" or "one time"              => :once
@@ -40,7 +41,7 @@ pub fn names_unbillable_rate(row: Str) -> Bool {
 
 // Whether a description has a period such as "six-monthly", "every other month" or "p.a.".
 pub fn names_odd_period(name: Str) -> Bool {
-  words = bare_words_in(name)
+  words = spelled.in_digits(bare_words_in(name))
   for at in 0..words.size {
     is_odd = match words[at..] {
       ["pcm", ..] | ["per", "mth", ..] | ["p", "a" | "m", ..] | ["p", "per", "a" | "m", ..] => true
@@ -57,7 +58,7 @@ pub fn names_odd_period(name: Str) -> Bool {
 
 // A larger number is likelier to be part of a name, as in "Office 365 monthly".
 fn is_several(word: Str) -> Bool {
-  word is "half" | "two" | "three" | "four" | "six" | "twelve" or word.to_int() is some(2..=60)
+  word == "half" or word.to_int() is some(2..=120)
 }
 
 // Whether a description is priced per something that isn't a period. A slash often just means
