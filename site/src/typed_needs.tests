@@ -1,8 +1,10 @@
 // A need's name that's typed for a line, but not picked from the list.
-import test_tabs { BrowserTab, css }
-import ./driver { enter, headline, open_with, totals }
-import ./rules/quote { Estimate }
-import ./rules/samples { care, installed, support }
+import json
+import test_tabs { BrowserTab, css, role }
+import ./driver { headline, open_with, totals }
+import ./rules/quote { Estimate, Line }
+import ./rules/samples { care, install, installed, support }
+import ./rules/sheet { Sheet }
 
 with test_tabs
 
@@ -57,4 +59,109 @@ test "other text is refused by the form and cleared by the cell, where a whole n
   tab.press("tab")
   expect tab.value(cell) == "" and tab.is_focused("Change Extra care")
   expect totals(tab)[0] == "$23,000" and headline(tab) == "Ash is cheaper" and need_count(tab) == 2
+}
+
+// Ash has a line that covers Install, but not yet Support, whose name is part of another need's.
+fn unconnected() -> Sheet {
+  var sheet =
+    installed([Line { side: :a, name: "Extra care", price: 3_000_00, need_ids: [install] }])
+  sheet.add_need("Support, café")
+  sheet
+}
+
+fn open_unconnected() -> BrowserTab {
+  tab = open_with(unconnected())
+  tab.click("Quotes")
+  tab
+}
+
+fn saved(tab: BrowserTab) -> Sheet { json.decode<Sheet>(tab.stored(:local, "sheet") else "") }
+
+table Ending     | is_in_form: Bool {
+  save_button    | true
+  enter_in_price | true
+  tab_key        | false
+  back_tab       | false
+  another_field  | false
+  blank_space    | false
+  another_step   | false
+  line_button    | false
+}
+
+fn end_by(tab: BrowserTab, ending: Ending) {
+  match ending {
+    :save_button => tab.tap("Save line")
+    :enter_in_price => tab.press_in("Price", "enter")
+    :tab_key => tab.press("tab")
+    :back_tab => tab.press("shift+tab")
+    :another_field => tab.click("Title")
+    :blank_space => tab.tap(css(".lead"))
+    :another_step => {
+      tab.click("Needs")
+      tab.click("Quotes")
+    }
+    :line_button => {
+      tab.click("Change Extra care")
+      tab.click("Save line")
+    }
+  }
+}
+
+test "however the typing ends, a whole name is connected, and other text changes nothing" {
+  set_time_limit(4m)
+  ending = Ending.all[each(0..8)]
+  tab = open_unconnected()
+  texts: List<(Text, List<Text>?)> = [
+    (" sUPPORT ", ["Install", "Support"]),
+    ("SUPPORT, CAFÉ", ["Install", "Support, café"]),
+    ("install", ["Install"]),
+    ("Support,", none),
+    ("Training", none),
+  ]
+  for (typed, covered) in texts {
+    tab.store(:local, "sheet", json.encode(unconnected()))
+    if ending.is_in_form { tab.click("Change Extra care") }
+    tab.type(if ending.is_in_form { "Pick a need" } else { cell }, typed)
+    end_by(tab, ending)
+    is_refused = tab.count(css("dialog [role=alert]")) == 1
+    expect (typed, is_refused) == (typed, ending.is_in_form and covered is none)
+    if is_refused { tab.click("Cancel") }
+    sheet = saved(tab)
+    expect sheet.needs_of(sheet.lines[2]).map(need => need.name) == (covered else ["Install"])
+    expect sheet.needs == unconnected().needs and tab.value(cell) == ""
+  }
+}
+
+test "Escape picks nothing, then or later" {
+  set_time_limit(2m)
+  tab = open_unconnected()
+  tab.type(cell, "Support")
+  tab.press("escape")
+  expect tab.value(cell) == "" and tab.is_focused(cell)
+  tab.press("tab")
+  tab.click("Change Extra care")
+  tab.type("Pick a need", "Support")
+  tab.press("escape")
+  expect tab.value("Pick a need") == "" and tab.is_focused("Pick a need")
+  tab.click("Save line")
+  expect saved(tab) == unconnected() and not tab.is_visible("Save line")
+}
+
+test "text that only found a need isn't picked as well" {
+  set_time_limit(2m)
+  tab = open_unconnected()
+  is_in_form = each(false, true)
+  if is_in_form { tab.click("Change Extra care") }
+  tab.type(if is_in_form { "Pick a need" } else { cell }, "Support")
+  tab.click(role(:option, "Support, café"))
+  tab.click(if is_in_form { "Save line" } else { "Title" })
+  sheet = saved(tab)
+  expect sheet.needs_of(sheet.lines[2]).map(need => need.name) == ["Install", "Support, café"]
+}
+
+test "the browser asks before a reload drops a name that's being typed in a cell" {
+  tab = open_unconnected()
+  tab.type(cell, "Support")
+  tab.reload()
+  expect tab.browser_messages() == ["Leave site?"]
 }
