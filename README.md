@@ -60,7 +60,8 @@ Nothing can check that you've connected the lines correctly, or that your estima
 - A line that covers no need, such as delivery or a discount, still counts, and is shown apart.
 - A quarter or a year that has begun is paid in full. A fee can start after some free months.
 - A typed amount that could be two sums, such as "$100 $200", is refused.
-- Escape is Cancel, so it throws away a paste or a line's form without asking. Half an estimate isn't kept when you go to another step.
+- A need's whole name, in any case, counts as picked when you save a line's form or leave a Covers cell. The form refuses any other text there, and the cell clears it, so neither adds a need. Escape clears what you've typed, and picks nothing.
+- Otherwise Escape is Cancel, so it throws away a paste or a line's form without asking. Half an estimate isn't kept when you go to another step.
 - Terms run from 1 to 120 months, and a price is under ten billion. There's no tax or discounting, and no inflation but a fee's own rise, and changing the currency converts nothing.
 - Questions are ranked by a rule, and not by probabilities. First come unpriced gaps; then gaps where a price within your estimate would settle it; then dropping an unconnected line, or a term within a year of yours; then the widest other estimates; and last the long shots.
 

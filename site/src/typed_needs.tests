@@ -165,3 +165,15 @@ test "the browser asks before a reload drops a name that's being typed in a cell
   tab.reload()
   expect tab.browser_messages() == ["Leave site?"]
 }
+
+test "removing another need from the line doesn't drop the name that's being typed" {
+  set_time_limit(2m)
+  tab = open_unconnected()
+  is_in_form = each(false, true)
+  if is_in_form { tab.click("Change Extra care") }
+  tab.type(if is_in_form { "Pick a need" } else { cell }, "Support")
+  tab.click(css(".multi-select:focus-within .chip-remove"))
+  tab.click(if is_in_form { "Save line" } else { "Title" })
+  sheet = saved(tab)
+  expect sheet.needs_of(sheet.lines[2]).map(need => need.name) == ["Support"]
+}

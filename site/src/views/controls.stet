@@ -1,4 +1,5 @@
 // Fields that several forms use.
+import browser
 import locale
 import text_search
 import unicode
@@ -7,9 +8,10 @@ import widgets/toasts
 import ../rules/amounts { Typed, read_field }
 import ../rules/billing { Billing, Term }
 import ../rules/later_prices { Hole }
-import ../rules/quote { Cover, Line }
+import ../rules/quote { Cover, Line, Need }
 import ../rules/sheet { Sheet }
 import ../state
+import ./unsaved { AskBeforeLeaving }
 import ./words { hole_refusal }
 
 pub fn typed_amount(text: Str) -> Typed {
@@ -35,9 +37,9 @@ pub view BillingField(edit billing: Billing) {
 // An option's value is a need's id, or this and then the name of a need that's yet to be added.
 const new_prefix = "new "
 
-pub fn picked_needs(line: Line) -> List<Option> {
-  state.sheet.needs_of(line).map(need => Option { value: "{need.id}", label: need.name })
-}
+fn option_for(need: Need) -> Option { Option { value: "{need.id}", label: need.name } }
+
+pub fn picked_needs(line: Line) -> List<Option> { state.sheet.needs_of(line).map(option_for) }
 
 // Whether the line and the picked needs are still what their ids stand for. Another tab can change
 // them while a form is open, or open a comparison that gives those ids to other things.
@@ -81,7 +83,7 @@ fn needs_matching(search: Str) -> List<Option> {
 
   // Enter picks the first.
   found.sort_by(need => need.id != named)
-  var options = found.map(need => Option { value: "{need.id}", label: need.name })
+  var options = found.map(option_for)
   if not search.is_empty() and named is none {
     options.push(Option { value: "{new_prefix}{search}", label: search })
   }
@@ -89,23 +91,77 @@ fn needs_matching(search: Str) -> List<Option> {
   options
 }
 
-pub view NeedPicker(label: Str, picked: [Option], on.change: List<Option>) {
-  var search = ""
+// The picked needs, with any whose whole name has been typed. It's none if other text has been.
+pub fn with_typed(picked: [Option], typed: Str) -> List<Option>? {
+  wanted = unicode.name_key(typed)
+  if typed.is_empty() or picked.any(option => unicode.name_key(option.label) == wanted) {
+    return copy picked
+  }
 
-  <combobox.MultiSelect
-    aria-label={label}
-    placeholder={if picked.is_empty() { "Pick needs…" } else { "" }}
-    chosen={picked}
-    options={needs_matching(unicode.trim(@search))}
-    on.search={@search = value}
-    on.change={on.change(value)}
+  need = try state.sheet.needs.first_where(need => unicode.name_key(need.name) == wanted)
+  picked + [option_for(need)]
+}
+
+// Text that's left in the field is for a form to settle when it's saved, so `on.type` reports it.
+// With no form, leaving picks the need that it names, and clears it.
+pub view NeedPicker(
+  label: Str,
+  picked: [Option],
+  has_form: Bool = false,
+  on.change: List<Option>,
+  on.type: Text,
+) {
+  var typed = ""
+
+  // MultiSelect keeps its own text, so it's cleared by drawing a new one.
+  var times_cleared = 0
+  var takes_focus = false
+
+  fn set_typed(text: Str) {
+    @typed = unicode.trim(text)
+    on.type(@typed)
+  }
+
+  fn clear(keeps_focus: Bool) {
+    set_typed("")
+    @times_cleared += 1
+    @takes_focus = keeps_focus
+  }
+
+  fn leave() {
+    if with_typed(picked, @typed) is some(all) and all != picked { on.change(all) }
+    clear(false)
+  }
+
+  <div
+    on.focusout={if not has_form and not @typed.is_empty() and is_leaving(event.handle) { leave() }}
   >
-    view row(option) {
-      if option.value.starts_with(new_prefix) {
-        "Add “{option.label}” as a new need"
-      } else {
-        {option.label}
+    <combobox.MultiSelect
+      key={@times_cleared}
+      aria-label={label}
+      placeholder={if picked.is_empty() { "Pick needs…" } else { "" }}
+      autofocus={@takes_focus}
+      chosen={picked}
+      options={needs_matching(@typed)}
+      on.search={set_typed(value)}
+      on.change={on.change(value)}
+      on.keydown.escape={if not @typed.is_empty() { clear(true) }}
+    >
+      view row(option) {
+        if option.value.starts_with(new_prefix) {
+          "Add “{option.label}” as a new need"
+        } else {
+          {option.label}
+        }
       }
-    }
-  </combobox.MultiSelect>
+    </combobox.MultiSelect>
+    if not @typed.is_empty() { <AskBeforeLeaving/> }
+  </div>
+}
+
+// Whether the focus is going out of a handler's element, and not just to another window.
+fn is_leaving(handle: EventHandle) -> Bool {
+  moved = browser.event_of(handle)?.as<FocusEvent>() else return false
+  box = moved.current_target?.as<Node>() else return false
+  not box.contains(moved.related_target?.as<Node>()) and not box.contains(document.active_element)
 }

@@ -9,7 +9,7 @@ import ../rules/quote { Cover, Line, Need, Side }
 import ../state
 import ./controls {
   BillingField, NeedPicker, is_up_to_date, picked_needs, save_with_needs, stated_for, typed_amount,
-  typed_month,
+  typed_month, with_typed,
 }
 import ./cover_field { CoverField, TypedCover, read_cover, write_cover }
 import ./unsaved { AskBeforeLeaving }
@@ -56,6 +56,7 @@ view LineForm(line: Line, gap: (Need, Months)?) {
   var rise = write_rise(line.rise)
   var stop = line.stop.map(month => "{month}") else ""
   var picked = picked_needs(line)
+  var typed_need = ""
   var problem: Text? = none
 
   // Only the covers that the buyer has touched, by their options' values.
@@ -133,8 +134,11 @@ view LineForm(line: Line, gap: (Need, Months)?) {
       last_month = month
     }
 
+    needs = with_typed(@picked, @typed_need)
+      else return refuse("“{@typed_need}” isn't one of your needs. Pick from the list, or clear it.")
+
     var covers = List<Cover?>()
-    for option in @picked {
+    for option in needs {
       cover = read_cover(typed_cover(option)) catch _ {
         return refuse("The last month for “{option.label}” has to be from 1 to {max_months}.")
       }
@@ -152,7 +156,7 @@ view LineForm(line: Line, gap: (Need, Months)?) {
       stop: last_month,
     }
 
-    save_with_needs(entered, @picked, covers) catch hole { return refuse(hole_refusal(hole)) }
+    save_with_needs(entered, needs, covers) catch hole { return refuse(hole_refusal(hole)) }
     @opened = none
   }
 
@@ -168,7 +172,7 @@ view LineForm(line: Line, gap: (Need, Months)?) {
     <small class="muted">"Enter the whole line's price. Put a minus before a discount."</small>
     <fieldset>
       <legend>"Needs that it covers"</legend>
-      <NeedPicker label="Pick a need" picked={@picked} on.change={@picked = value}/>
+      <NeedPicker label="Pick a need" picked={@picked} has_form={true} on.change={@picked = value} on.type={@typed_need = value}/>
     </fieldset>
     // Most lines have none of these, so they're folded away.
     <details open={line.rise != 0 or line.stop is not none or not @suggested.stated.is_empty()}>
