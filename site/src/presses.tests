@@ -1,8 +1,9 @@
 // A press that comes while a field is still being typed in.
 import json
-import test_tabs { BrowserTab, css, open_blank_tab, role }
-import ./driver { totals }
-import ./rules/samples { care, installed }
+import test_tabs { BrowserTab, css, in_row, open_blank_tab, role }
+import ./driver { enter, totals }
+import ./rules/quote { Estimate }
+import ./rules/samples { care, install, installed }
 import ./rules/sheet { Sheet }
 
 with test_tabs
@@ -72,4 +73,128 @@ test "a need is put back at the first press, and the name that was being typed i
   press(tab, device, "Put it back")
   tab.reload()
   expect tab.texts(css(".need")) == ["Fitting", "Support"] and tab.browser_messages().is_empty()
+}
+
+// A step, what's typed there, and what's then pressed.
+data Typing { step: Int, fields: List<(Text, Text)>, control: Text }
+
+fn typings() -> List<Typing> {
+  long_name = "Birch, Larch and Sycamore Facilities Management Limited"
+  estimate: List<(Text, Text)> = [("Low", "1,000,000.01"), ("High", "2,000,000.02")]
+  half: List<(Text, Text)> = [("Low", "€5")]
+  term: List<(Text, Text)> = [("Contract term in months", "120")]
+  need: List<(Text, Text)> = [("Needs covered by Lump sum", "Support")]
+  [
+    Typing { step: 1, fields: [("Name of Support", long_name)], control: "Remove Install" },
+    Typing { step: 1, fields: [("Title", "Barn")], control: "New comparison" },
+    Typing { step: 2, fields: [("Name of vendor B", long_name)], control: "Add a line for Ash" },
+    Typing { step: 2, fields: need, control: "Change Lump sum" },
+    Typing { step: 2, fields: need, control: "Remove Fitting" },
+    Typing { step: 2, fields: need, control: step(5) },
+    Typing { step: 3, fields: estimate, control: step(4) },
+    Typing { step: 3, fields: estimate, control: "Use Birch's price" },
+    Typing { step: 3, fields: half, control: "They've given a price" },
+    Typing { step: 3, fields: half, control: css(".next") },
+    Typing { step: 4, fields: term, control: css(".box.gap") },
+    Typing { step: 4, fields: term, control: css(".name", text: "Care plan") },
+    Typing { step: 5, fields: term, control: css(".next") },
+    Typing { step: 6, fields: [("Contract term in months", "60")], control: "Enter their price" },
+  ]
+}
+
+// What the page shows and has saved once the control has been pressed.
+fn outcome(tab: BrowserTab, device: Device, typing: Typing, leaves_first: Bool) -> (Text, Text?) {
+  tab.store(:local, "sheet", json.encode(installed([care(250_00, :monthly)])))
+  tab.reload()
+  tab.click(step(typing.step))
+  for (field, text) in typing.fields { tab.type(field, text) }
+  if leaves_first { tab.click(css(".product")) }
+  press(tab, device, typing.control)
+  (tab.screen(), tab.stored(:local, "sheet"))
+}
+
+test "a press does just what it would have if the field had been left first" {
+  set_time_limit(4m)
+  device = Device.all[each(0..3)]
+  tab = open_on(device, quotes())
+  for typing in typings().chunks(7).list()[each(0, 1)] {
+    expect (typing, outcome(tab, device, typing, false))
+      == (typing, outcome(tab, device, typing, true))
+  }
+}
+
+test "a press lands on a button that saving the field takes away" {
+  set_time_limit(2m)
+  device = each(Device.desktop, Device.phone)
+  tab = open_on(device, installed([care(250_00, :monthly)]))
+  tab.click(step(3))
+  tab.type("Low", "100")
+  tab.type("High", "200")
+  press(tab, device, css(".next-question"))
+  expect open_step(tab) == "Questions" and totals(tab)[0] == "$20,100 – $20,200"
+  expect tab.count(css(".next-question")) == 0
+}
+
+test "a line is put back, and the estimate is kept, even though its gap then closes" {
+  set_time_limit(2m)
+  device = each(Device.desktop, Device.phone)
+  tab = open_on(device, quotes())
+  tab.click("Quotes")
+  tab.click("Remove Lump sum")
+  tab.click(step(3))
+  tab.type(in_row("Install", "Low"), "100")
+  tab.type(in_row("Install", "High"), "200")
+  press(tab, device, "Put it back")
+  var expected = quotes()
+  expected.set_estimate(:a, install, Estimate { low: 100_00, high: 200_00 })
+  expect tab.stored(:local, "sheet") == json.encode(expected)
+}
+
+test "Save, Undo and a toast's Dismiss all come after what was being typed" {
+  set_time_limit(2m)
+  device = each(Device.desktop, Device.phone)
+  tab = open_on(device, quotes())
+  tab.type("Title", "Barn")
+  press(tab, device, "Save")
+  expect tab.downloads().map(file => json.decode<Sheet>(file.body).title) == ["Barn"]
+  tab.type("Title", "Shed")
+  press(tab, device, "Undo")
+  expect tab.value("Title") == "Barn"
+  press(tab, device, "Redo")
+  expect tab.value("Title") == "Shed"
+  enter(tab, "Contract term in months", "0")
+  tab.type("Contract term in months", "12")
+  press(tab, device, "Dismiss")
+  expect tab.count(css(".toast")) == 0 and totals(tab)[1] == "$16,200"
+}
+
+test "a press that slides off its button does nothing, but the field is still saved" {
+  tab = open_on(:desktop, quotes())
+  tab.type("Contract term in months", "12")
+  tab.hover("Questions")
+  tab.pointer_down()
+  tab.point_at(css(".product"), 5.0, 5.0)
+  tab.pointer_up()
+  expect open_step(tab) == "Side by side" and totals(tab)[1] == "$16,200"
+}
+
+test "a press on a field, its label or its box moves the focus there" {
+  set_time_limit(2m)
+  device = each(Device.small_window, Device.phone)
+  tab = open_on(device, quotes())
+  for (number, target, field) in [
+    (3, css(".gap-card input[name=high]"), "High"),
+    (3, css(".heading .input > span"), "Contract term in months"),
+    (2, css(".side-a .multi-select"), "Needs covered by Lump sum"),
+  ] {
+    tab.click(step(2))
+    tab.type("Name of vendor B", "Birch, Larch and Sycamore ".repeat(number))
+    if number == 3 {
+      tab.click(step(3))
+      tab.type("Low", "€{field.size}")
+    }
+
+    press(tab, device, target)
+    expect (field, tab.is_focused(field)) == (field, true)
+  }
 }
