@@ -57,9 +57,7 @@ pub fn names_odd_period(name: Str) -> Bool {
 }
 
 // A larger number is likelier to be part of a name, as in "Office 365 monthly".
-fn is_several(word: Str) -> Bool {
-  word == "half" or word.to_int() is some(2..=120)
-}
+fn is_several(word: Str) -> Bool { word == "half" or word.to_int() is some(2..=120) }
 
 // Whether a description is priced per something that isn't a period. A slash often just means
 // "and", so it only counts before a common unit.

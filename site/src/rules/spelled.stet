@@ -5,7 +5,9 @@ const ones: List<Text> = [
   "thirteen", "fourteen", "fifteen", "sixteen", "seventeen", "eighteen", "nineteen",
 ]
 
-const tens: List<Text> = ["twenty", "thirty", "forty", "fifty", "sixty", "seventy", "eighty", "ninety"]
+const tens: List<Text> = [
+  "twenty", "thirty", "forty", "fifty", "sixty", "seventy", "eighty", "ninety",
+]
 
 // Makes one word of digits from each number in some lower-case words, such as "twenty", "four".
 pub fn in_digits(words: [Text]) -> List<Text> {

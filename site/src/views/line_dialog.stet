@@ -134,8 +134,9 @@ view LineForm(line: Line, gap: (Need, Months)?) {
       last_month = month
     }
 
-    needs = with_typed(@picked, @typed_need)
-      else return refuse("“{@typed_need}” isn't one of your needs. Pick from the list, or clear it.")
+    needs = with_typed(@picked, @typed_need) else return refuse(
+      "“{@typed_need}” isn't one of your needs. Pick from the list, or clear it."
+    )
 
     var covers = List<Cover?>()
     for option in needs {
@@ -172,7 +173,13 @@ view LineForm(line: Line, gap: (Need, Months)?) {
     <small class="muted">"Enter the whole line's price. Put a minus before a discount."</small>
     <fieldset>
       <legend>"Needs that it covers"</legend>
-      <NeedPicker label="Pick a need" picked={@picked} has_form={true} on.change={@picked = value} on.type={@typed_need = value}/>
+      <NeedPicker
+        label="Pick a need"
+        picked={@picked}
+        has_form={true}
+        on.change={@picked = value}
+        on.type={@typed_need = value}
+      />
     </fieldset>
     // Most lines have none of these, so they're folded away.
     <details open={line.rise != 0 or line.stop is not none or not @suggested.stated.is_empty()}>
