@@ -42,7 +42,7 @@ These are proved too, as far as the last column says.
 | Pasting (pasted, preview, sheet) | A marked row is ticked only if you tick it. The lines to add are exactly those of the ticked rows, for that vendor, and every other row that isn't blank is counted as left out. Each is added once, as it was read, and no other line changes. | How a row is read, which rows are marked, that a tick follows its row as the text changes, and that the tick boxes and the Add button pass on the right things. |
 | A paste's totals (preview) | A way of billing gets a warning exactly when it has an unticked total, and the lines to add match none of them. The warning has their sum and the last of those totals, which always differ. | Which rows look like totals, and that the warning is drawn once, in sight, and doesn't stop Add. |
 
-**These are only tested too:** saving, files, undo and two tabs at once; that the page hands the open comparison and its term to the rules; and all that's drawn, including the lists of each vendor's lines and gaps. Page tests read the figures, bars, wires and bands back, and compare them with sums worked out by hand. For generated comparisons, they add up the map and compare it with the summary and its verdict. The totals are also compared with a plain model that pays month by month.
+**These are only tested too:** saving, files, undo and two tabs at once; a need that's typed but not picked; a press that comes while you're typing; that the page hands the open comparison and its term to the rules; and all that's drawn, including the lists of each vendor's lines and gaps. Page tests read the figures, bars, wires and bands back, and compare them with sums worked out by hand. For generated comparisons, they add up the map and compare it with the summary and its verdict. The totals are also compared with a plain model that pays month by month.
 
 **These are checked as the page runs:** a saved comparison or a file is refused if its ids clash, an estimate is free or upside down, or a price, a rise, a stop, a last month of cover or the term is out of range, if a one-time line rises or stops, or if a price for later months has no cover before it. So is a file whose ids have nearly run out. A sum that overflowed would stop the calculation, and not give a wrong figure. It isn't proved that a calculation always returns.
 
@@ -60,8 +60,9 @@ Nothing can check that you've connected the lines correctly, or that your estima
 - A line that covers no need, such as delivery or a discount, still counts, and is shown apart.
 - A quarter or a year that has begun is paid in full. A fee can start after some free months.
 - A typed amount that could be two sums, such as "$100 $200", is refused.
-- A need's whole name, in any case, counts as picked when you save a line's form or leave a Covers cell. The form refuses any other text there, and the cell clears it, so neither adds a need. Escape clears what you've typed, and picks nothing.
-- Otherwise Escape is Cancel, so it throws away a paste or a line's form without asking. Half an estimate isn't kept when you go to another step.
+- A need's whole name, in any case, counts as picked when you save a line's form or leave a Covers cell. The form refuses any other text there, and the cell clears it, so neither adds a need. Escape there only clears what you've typed, and picks nothing.
+- A click or a tap does its job even if you're still typing in a field. The field is saved first, as one change, so Undo takes that back, and Redo is left with nothing to redo. "Put it back" restores what you removed, and then saves the field.
+- Escape is Cancel, so it throws away a paste or a line's form without asking. Half an estimate isn't kept when you go to another step.
 - Terms run from 1 to 120 months, and a price is under ten billion. There's no tax or discounting, and no inflation but a fee's own rise, and changing the currency converts nothing.
 - Questions are ranked by a rule, and not by probabilities. First come unpriced gaps; then gaps where a price within your estimate would settle it; then dropping an unconnected line, or a term within a year of yours; then the widest other estimates; and last the long shots.
 
@@ -169,7 +170,7 @@ A row in doubt starts unticked, and shows how it was read and why it's held back
     stet test --thorough --scripts   # some tests need Chromium
     stet release                     # writes the site to site/dist
 
-In site/src, rules/ has the sums, state.stet has the saved comparison and its history, and views/ has each part of the page with its styles and tests.
+In site/src, rules/ has the sums, state.stet has the saved comparison and its history, presses.stet keeps a press from missing while a field is typed in, and views/ has each part of the page with its styles and tests.
 
 The page uses Stet's look, data_table, sortable, undo, uploads, icons, dialog, toasts, tabs, menus, tooltips, shortcuts and MultiSelect. It leaves out these:
 

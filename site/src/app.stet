@@ -4,6 +4,7 @@ import widgets/shortcuts
 import widgets/tabs
 import widgets/toasts
 import widgets/tooltips
+import ./presses
 import ./state
 import ./steps { Step }
 import ./views/gaps { Gaps }
@@ -34,7 +35,7 @@ view Page() {
     }
   }
 
-  <div class="app" on.keydown={press(event)}>
+  <div class="app" on.mount={presses.watch()} on.keydown={press(event)}>
     <Toolbar/>
     <main>
       if state.is_unreadable {

@@ -1,9 +1,10 @@
 // A press that comes while a field is still being typed in.
 import json
-import test_tabs { BrowserTab, css, in_row, open_blank_tab, role }
+import test_tabs { BrowserTab, css, in_row, open_blank_tab, role, wait }
 import ./driver { enter, totals }
-import ./rules/quote { Estimate }
-import ./rules/samples { care, install, installed }
+import ./rules/example
+import ./rules/quote { Estimate, Line }
+import ./rules/samples { care, install, installed, support }
 import ./rules/sheet { Sheet }
 
 with test_tabs
@@ -197,4 +198,63 @@ test "a press on a field, its label or its box moves the focus there" {
     press(tab, device, target)
     expect (field, tab.is_focused(field)) == (field, true)
   }
+}
+
+test "a need comes back with its name and its lines, whatever was being typed" {
+  set_time_limit(2m)
+  (number, field, text, covered) = each(
+    (1, "Name of Install", "support", [support]),
+    (2, "Needs covered by Care plan", "Install", [support, install]),
+  )
+  tab = open_on(:desktop, quotes())
+  tab.click("Needs")
+  tab.click("Remove Support")
+  tab.click(step(number))
+  tab.type(field, text)
+  press(tab, :desktop, "Put it back")
+  var expected = quotes()
+  expected.save_line(Line { ..expected.lines[2], need_ids: covered })
+  expect tab.stored(:local, "sheet") == json.encode(expected)
+}
+
+test "nothing is put back by a press that slides off, and nothing twice by one that lands" {
+  set_time_limit(2m)
+  tab = open_on(:desktop, quotes())
+  enter(tab, "Title", "Barn")
+  tab.click("Needs")
+  tab.click("Remove Support")
+  tab.click("New need")
+  press(tab, :desktop, "Put it back")
+  enter(tab, "Name of Install", "Fitting")
+  expect tab.value("Title") == "Barn" and tab.count(css(".need-row")) == 2
+  tab.click("Remove Support")
+  tab.type("Title", "Shed")
+  tab.hover("Put it back")
+  tab.pointer_down()
+  tab.point_at(css(".product"), 5.0, 5.0)
+  tab.pointer_up()
+  tab.reload()
+  expect tab.value("Title") == "Shed" and tab.texts(css(".need")) == ["Fitting"]
+}
+
+test "a press answers the question that it was on, though the typed term reorders them" {
+  set_time_limit(2m)
+  device = each(Device.desktop, Device.phone)
+  tab = open_on(device, example.office())
+  tab.click("Questions")
+  tab.type("Contract term in months", "12")
+  press(tab, device, css(".question:first-child button", text: "Enter their price"))
+  expect tab.value("Description") == "Off-site backup"
+  expect tab.has_text(css(".question:first-child"), "Meeting room video")
+}
+
+test "dragging a need saves the name that was being typed" {
+  tab = open_on(:desktop, quotes())
+  tab.click("Needs")
+  tab.type("Name of Install", "Fitting")
+  handle = "[aria-label='Your needs'] li"
+  tab.drag(css("{handle}:last-child > button"), css("{handle}:first-child > button"))
+  wait(1s)
+  tab.reload()
+  expect tab.texts(css(".need")) == ["Support", "Fitting"]
 }

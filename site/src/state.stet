@@ -10,6 +10,9 @@ import ./rules/verdict { judge }
 
 var history = History<Sheet>.new(max_steps: 200)
 
+// Whether "Put it back" has been pressed, and has yet to put anything back.
+var is_offer_taken = false
+
 // Undoing past another tab's change would erase it, so that ends the history.
 live saved = storage.slot("sheet", example.office(), on.outside_change: forget_history())
 
@@ -25,6 +28,7 @@ pub live can_redo = @history.can_redo()
 
 // Changes the sheet, as one step for Undo. A change that fails leaves it as it was.
 pub fn change<E>(make_change: fn(edit Sheet) fails E) fails E {
+  if @is_offer_taken { undo() }
   var next = newest()
   before = copy next
   make_change(edit next)
@@ -50,6 +54,15 @@ pub action offer_undo(message: Text) {
   if await toasts.show_with_button(message, "Put it back") { undo() }
 }
 
+// A press on the offer first saves any field that's being typed in, and that change would end the
+// offer. So the change is told to put things back before it's made.
+pub fn take_offer() { @is_offer_taken = offer_undo.running }
+
+fn end_offer() {
+  @is_offer_taken = false
+  offer_undo.stop()
+}
+
 fn newest() -> Sheet {
   @saved.read_again()
   @saved.value
@@ -57,10 +70,10 @@ fn newest() -> Sheet {
 
 fn keep(next: Sheet) {
   @saved.set(next)
-  offer_undo.stop()
+  end_offer()
 }
 
 fn forget_history() {
   @history.clear()
-  offer_undo.stop()
+  end_offer()
 }

@@ -103,13 +103,14 @@ pub fn with_typed(picked: [Option], typed: Str) -> List<Option>? {
 }
 
 // Text that's left in the field is for a form to settle when it's saved, so `on.type` reports it.
-// With no form, leaving picks the need that it names, and clears it.
+// With no form, leaving hands it to `on.leave`, and clears it.
 pub view NeedPicker(
   label: Str,
   picked: [Option],
   has_form: Bool = false,
   on.change: List<Option>,
   on.type: Text,
+  on.leave: Text,
 ) {
   var typed = ""
 
@@ -129,7 +130,7 @@ pub view NeedPicker(
   }
 
   fn leave() {
-    if with_typed(picked, @typed) is some(all) and all != picked { on.change(all) }
+    on.leave(@typed)
     clear(false)
   }
 

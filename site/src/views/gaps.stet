@@ -1,5 +1,4 @@
 // Asks for a low and a high estimate for each need that a quote leaves out.
-import browser
 import widgets/menus
 import ../rules/amounts { write_amount }
 import ../rules/answers { including }
@@ -166,11 +165,7 @@ view EstimateFields(side: Side, need: Need, saved: Estimate?, hint: Str) {
     state.change(sheet => sheet.set_estimate(side, need.id, estimate))
   }
 
-  // Leaving a field saves it, which can move the button from under the pointer. So the button takes
-  // the focus only once the press is over, and waits for that field to be saved.
   fn use_their_price() {
-    document.element("button#their-price-{side.name}-{need.id}").focus()
-    await next_draw()
     state.change(sheet => {
       estimate = their_price(sheet, side, need) else return
       sheet.set_estimate(side, need.id, estimate)
@@ -188,12 +183,7 @@ view EstimateFields(side: Side, need: Need, saved: Estimate?, hint: Str) {
     <BillingField billing={edit @billing}/>
   </div>
   if their_price(state.sheet, side, need) is not none {
-    <button
-      id="their-price-{side.name}-{need.id}"
-      class="small their-price"
-      on.mousedown={event.prevent_default()}
-      on.click={await use_their_price()}
-    >
+    <button class="small their-price" on.click={use_their_price()}>
       "Use {vendor(side.other())}'s price"
     </button>
   }

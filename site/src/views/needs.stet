@@ -68,8 +68,8 @@ fn coverage(side: Side, need: Need) -> Text {
 
 view NeedRow(need: Need) {
   fn rename(typed: Str) {
-    name = usable_name(typed, need.id) else return
-    state.change(sheet => sheet.rename_need(need.id, name))
+    // The name is checked inside the change, which may begin by putting a need back.
+    state.change(sheet => sheet.rename_need(need.id, usable_name(typed, need.id) else return))
   }
 
   fn remove() {

@@ -26,7 +26,9 @@ pub view Questions() {
       }
     </div>
     <ol>
-      for at, question in state.to_ask key at { <QuestionCard question={question}/> }
+      for question in state.to_ask key topic(question.subject) {
+        <QuestionCard question={question}/>
+      }
     </ol>
   }
 }
@@ -40,6 +42,15 @@ action copy_for(side: Side) {
     toasts.show("Copied, without your estimates or the other quote's prices.", kind: :success)
   } else {
     toasts.show("This browser wouldn't copy them.", kind: :error)
+  }
+}
+
+// A card keeps its topic, since a press on it can save a term that puts them in another order.
+fn topic(subject: Subject) -> Text {
+  match subject {
+    :gap(gap) => "{gap.side.name} {gap.need.id}"
+    :extra(line, _) => "{line.id}"
+    :term(_) => "term"
   }
 }
 

@@ -81,6 +81,19 @@ view LineCell(line: Line, field: Str) {
     save_with_needs(line, picked, covers) catch hole { show_refusal(hole) }
   }
 
+  // The line is looked up inside the change, which may begin by putting one of its needs back.
+  fn connect_named(name: Str) {
+    state.change(sheet => {
+      var current = copy (sheet.lines.first_where(saved => saved.id == line.id) else return)
+      id = sheet.need_named(name) else return
+      if current.need_ids.has(id) { return }
+      current.connect(id, none)
+      sheet.save_line(current)
+    }) catch hole {
+      show_refusal(hole)
+    }
+  }
+
   fn remove() {
     state.change(sheet => sheet.remove_line(line.id)) catch hole { return show_refusal(hole) }
     state.offer_undo("Removed “{line.name}”.")
@@ -93,6 +106,7 @@ view LineCell(line: Line, field: Str) {
         label="Needs covered by {line.name}"
         picked={picked_needs(line)}
         on.change={connect(value)}
+        on.leave={connect_named(value)}
       />
       for at, words in stated_covers(line) key at { <small class="cover muted">{words}</small> }
     }
