@@ -135,7 +135,6 @@ pub proof fn a_later_price_makes_no_earlier_month_free(
   spec begun = sheet.lines.filter(line => not line.is_later_price or line.free_months < month)
   claim is_covered_in(begun, side, need, month)
 
-  prove is_covered_in(sheet.lines, side, need, month)
   covering = sheet.lines.first_where(line => {
     supplies(line, side, need) and month <= (line.cover_end(need) else 0)
   })
