@@ -26,7 +26,7 @@ The rules are in site/src/rules, which has no vars or views. These are proved fo
 | Every quoted cent is counted exactly once | A line costs exactly the sum of its bills, with their rises and up to its stop, whatever it covers and for how long. A quote's own total is the sum of its lines over the term, however many needs each covers. Each line and each need is in exactly one of the map's groups, and their subtotals add up to the summary's total for that vendor. | billing, quote, cost, groups, arrange |
 | A bundle is never divided | On the map, a line's group has every need that the line covers, and a line that covers none is never grouped with a need. No group's needs could be split without dividing a line. | groups, arrange |
 | No month of a need is free | On every term, a gap is exactly the months that none of the vendor's lines covers, by the rules under "Cover that runs out". It adds your low and your high for that vendor, which are above zero, just as many times as it takes to pay for all those months. With no estimate, it leaves the range with no upper end. A need adds nothing exactly when it's covered to the term's end, which takes a connected line whose price is 0 or more. | sheet, cost |
-| A price for later months never makes an earlier month free | A month that counts as covered still is without every price for later months that starts after it. Saving or removing a line is refused exactly when it would leave such a price with no cover in the month before, and then nothing changes. None of the months that a refusal names would have had cover. That the form marks such a price and keeps its start, and how a refusal is shown, are only tested. | later_prices, sheet |
+| A price for later months never makes an earlier month free | A month that counts as covered would still be covered if every such price that starts after it were taken away. Saving or removing a line is refused exactly when it would leave such a price with no cover in the month before, and then nothing changes. None of the months that a refusal names would have had cover. That the form marks such a price and keeps its start, and how a refusal is shown, are only tested. | later_prices, sheet |
 | There's no winner while the ranges overlap | Once there's a need and a line from each quote, a winner is named exactly when its highest total is below the other's lowest. It then costs less, whatever each gap comes to within its estimate. A group's two subtotals are compared by the same rule. | verdict |
 
 These are proved too, as far as the last column says.
