@@ -62,7 +62,7 @@ Nothing can check that you've connected the lines correctly, or that your estima
 - A typed amount that could be two sums, such as "$100 $200", is refused.
 - A need's whole name, in any case, counts as picked when you save a line's form or leave a Covers cell. The form refuses any other text there, and the cell clears it, so neither adds a need. Escape there only clears what you've typed, and picks nothing.
 - A click or a tap does its job even if you're still typing in a field. The field is saved first, as one change, so Undo takes that back, and Redo is left with nothing to redo. "Put it back" restores what you removed, and then saves the field.
-- Escape is Cancel, so it throws away a paste or a line's form without asking. Half an estimate isn't kept when you go to another step.
+- Escape is Cancel, so it throws away a paste or a line's form without asking. An estimate that's refused, or only half typed, is dropped when you go to another step.
 - Terms run from 1 to 120 months, and a price is under ten billion. There's no tax or discounting, and no inflation but a fee's own rise, and changing the currency converts nothing.
 - Questions are ranked by a rule, and not by probabilities. First come unpriced gaps; then gaps where a price within your estimate would settle it; then dropping an unconnected line, or a term within a year of yours; then the widest other estimates; and last the long shots.
 
@@ -102,6 +102,8 @@ When a cover runs out, a price that you enter by "They've given a price" or "Ent
 
 **This has a limit.** A fee that you add yourself still covers its free months, and so does a price for a need that had no cover at all. Comparisons that were saved before this rule don't say which prices were for later months, so they open as they did, and those prices still cover the earlier months. Remove such a line and enter the price again to protect it.
 
+After a firm one-time price for later months, Over time and Questions still use the gap's old estimate for longer terms.
+
 ## Using the other vendor's price
 
 A gap's button, such as "Use Birch's price", sets your estimate from the other vendor's lines for that need, discounts included.
@@ -110,6 +112,8 @@ A gap's button, such as "Use Birch's price", sets your estimate from the other v
 - Otherwise the estimate is monthly. It's their bills that begin in the gap's months, with a one-time line billed in month 1, divided by the number of those months. The low is rounded down to the cent, and the high up.
 
 It replaces your saved estimate and whatever you'd typed in its fields. It changes nothing else, and one Undo takes it back. A field that you're still typing in is saved first, as it is whenever you leave it, so Undo goes back to that. From then on it's an ordinary estimate, which you can edit, and which doesn't follow later changes to their quote or the term.
+
+Where the other vendor has a fee and a prepaid one-time line, the button leaves that line out of a gap that starts after month 1.
 
 There's no button where there's no price to use:
 
@@ -162,6 +166,9 @@ A row in doubt starts unticked, and shows how it was read and why it's held back
 - A word that isn't meant as a period, as in "Annual report design $3,000", which is read as yearly.
 - An option or an exclusion that has a price.
 - A price whose currency is only named elsewhere, as in a heading or in "Freight (EUR) 850.00", or isn't written with one of the page's signs or codes, as in "Freight JPY 850".
+- `Support⇥12⇥$85/mo`, with ⇥ for a tab, which loses its quantity.
+- `Freight⇥2⇥€425.00⇥850.00` and "Freight AU$ 850", as US dollars.
+- "Deductions $250" and "Loyalty − $ 250", as charges, and "Credit card terminal ($450)", as a credit.
 
 ## Working on it
 
