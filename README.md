@@ -37,7 +37,7 @@ These are proved too, as far as the last column says.
 | Other terms (timeline) | Over time lists each length of contract once, with the verdict that it would get as your term. | The chart. |
 | Questions (questions, tipping, answers) | The prices at which a question says that the winner would change are right to the cent, for an answer of 0 or more that's paid as the question says and covers just that gap. So is the verdict that it gives without an extra line, or on another term. | Which questions are asked, their order and wording, what's copied for a vendor, and that "Enter their price" saves such an answer. |
 | The other vendor's price (their_price, quote) | It's exactly what the rules under "Using the other vendor's price" give, to the cent, and there's none in just the cases listed there. It never comes from a bundle, or from a quote that leaves a month of the need uncovered. | That the button shows when there's a price, saves it for that gap alone, resets the fields, and takes one Undo. |
-| Editing (sheet, quote, answers) | Adding, changing or removing a line, a need or an estimate does just that unless it's refused, and leaves the rest as it was. Moving a need loses nothing. No two needs or lines share an id. Where cover has run out, "It's already in a line…" makes that line cover the months that are left, and keeps its price. | That picking a need for a line keeps its other needs and how long they're covered; where a moved need lands; reading typed amounts, rises and months; and that each form asks for the right change. |
+| Editing (sheet, quote, answers) | Adding, changing or removing a line, a need or an estimate does just that unless it's refused, and leaves the rest as it was. Moving a need loses nothing. No two needs or lines share an id. Where cover has run out, "It's already in a line…" makes that line cover the months that are left, and keeps its price, its other needs and their cover. | That picking a need for a line keeps its other needs and how long they're covered; where a moved need lands; reading typed amounts, rises and months; and that each form asks for the right change. |
 | Currencies (amounts, preview) | A typed sum is never taken if it has one of the page's signs or codes that doesn't fit the comparison's currency. A row marked "Another currency" is never ticked. | Which currencies each sign fits; that a sum which fits is taken; refusing "A$" in a sum that also has "CA$"; which rows are marked; and that each form uses the comparison's currency. |
 | Pasting (pasted, preview, sheet) | A marked row is ticked only if you tick it. The lines to add are exactly those of the ticked rows, for that vendor, and every other row that isn't blank is counted as left out. Each is added once, as it was read, and no other line changes. | How a row is read, which rows are marked, that a tick follows its row as the text changes, and that the tick boxes and the Add button pass on the right things. |
 | A paste's totals (preview) | A way of billing gets a warning exactly when it has an unticked total, and the lines to add match none of them. The warning has their sum and the last of those totals, which always differ. | Which rows look like totals, and that the warning is drawn once, in sight, and doesn't stop Add. |
@@ -45,8 +45,6 @@ These are proved too, as far as the last column says.
 **These are only tested too:** saving, files, undo and two tabs at once; a need that's typed but not picked; a press that comes while you're typing; that the page hands the open comparison and its term to the rules; and all that's drawn, including the lists of each vendor's lines and gaps. Page tests read the figures, bars, wires and bands back, and compare them with sums worked out by hand. For generated comparisons, they add up the map and compare it with the summary and its verdict. The totals are also compared with a plain model that pays month by month.
 
 **These are checked as the page runs:** a saved comparison or a file is refused if its ids clash, an estimate is free or upside down, or a price, a rise, a stop, a last month of cover or the term is out of range, if a one-time line rises or stops, or if a price for later months has no cover before it. So is a file whose ids have nearly run out. A sum that overflowed would stop the calculation, and not give a wrong figure. It isn't proved that a calculation always returns.
-
-"It's already in a line…" should leave that line's other needs and their cover as they were, but no claim says so.
 
 Nothing can check that you've connected the lines correctly, or that your estimates are good.
 

@@ -1,7 +1,7 @@
 // A price that's entered for the months after a cover ends says nothing about the months before.
 import test_tabs { BrowserTab, css, open_tab, role }
-import ./driver { enter, headline, open_with, totals }
-import ./rules/quote { Estimate }
+import ./driver { enter, headline, open_with, runs, totals }
+import ./rules/quote { Estimate, Line }
 import ./rules/samples { care, installed, warranty }
 
 with test_tabs
@@ -156,4 +156,31 @@ test "a later price is refused if another tab has cut the cover short meanwhile"
   enter(tab, "Price", "3,600")
   expect tab.texts(css("dialog [role=alert]")) == [refusal("months 4 to 12", 13)]
   expect totals(tab)[0] == "More than $20,000"
+}
+
+test "a fee before a later price can stop later, but not sooner" {
+  set_time_limit(2m)
+  starter = Line { ..care(100_00, :monthly), side: :a, name: "Starter", stop: 12 }
+  tab = open_with(installed([care(250_00, :monthly), starter]))
+  tab.click(css(".box.gap"))
+  tab.click("They've given a price")
+  tab.type("Paid", "Monthly")
+  enter(tab, "Price", "150")
+  expect totals(tab)[0] == "$24,800"
+  tab.click("Quotes")
+  change(tab, "Starter", "Stops after month", "6")
+  expect tab.texts(css("dialog [role=alert]")) == [refusal("months 7 to 12", 13)]
+  expect totals(tab)[0] == "$24,800"
+  enter(tab, "Stops after month", "18")
+  expect totals(tab)[0] == "$25,400"
+}
+
+test "a longer term still uses the old estimate, after a firm one-time price" {
+  tab = open_with(warranty(12, estimate: Estimate { low: 2_000_00, high: 3_000_00 }))
+  tab.click("Gaps")
+  tab.click("They've given a price")
+  enter(tab, "Price", "7,000")
+  expect totals(tab)[0] == "$27,000" and tab.is_visible("Ash leaves out nothing")
+  expect runs(tab)
+    == ["1 to 55 months: Birch", "56 to 60 months: No winner", "61 to 120 months: Ash"]
 }

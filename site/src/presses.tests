@@ -169,6 +169,16 @@ test "Save, Undo and a toast's Dismiss all come after what was being typed" {
   expect tab.count(css(".toast")) == 0 and totals(tab)[1] == "$16,200"
 }
 
+test "Redo has nothing to redo once it has saved what was being typed" {
+  tab = open_on(:desktop, quotes())
+  enter(tab, "Contract term in months", "24")
+  tab.click("Undo")
+  tab.type("Title", "Barn")
+  press(tab, :desktop, "Redo")
+  expect tab.value("Title") == "Barn" and tab.value("Contract term in months") == "36"
+  expect tab.is_disabled("Redo")
+}
+
 test "a press that slides off its button does nothing, but the field is still saved" {
   tab = open_on(:desktop, quotes())
   tab.type("Contract term in months", "12")

@@ -1,7 +1,7 @@
 // A need's name that's typed for a line, but not picked from the list.
 import json
 import test_tabs { BrowserTab, css, role }
-import ./driver { headline, open_with, totals }
+import ./driver { enter, headline, open_with, totals }
 import ./rules/quote { Estimate, Line }
 import ./rules/samples { care, install, installed, support }
 import ./rules/sheet { Sheet }
@@ -176,4 +176,23 @@ test "removing another need from the line doesn't drop the name that's being typ
   tab.click(if is_in_form { "Save line" } else { "Title" })
   sheet = saved(tab)
   expect sheet.needs_of(sheet.lines[2]).map(need => need.name) == ["Support"]
+}
+
+test "a new need can have any name, and typing it again doesn't add it twice" {
+  set_time_limit(2m)
+  sheet = installed([care(250_00, :monthly)])
+  tab = open_with(sheet)
+  tab.click("Quotes")
+  tab.click("Add a line for Ash")
+  tab.type("Description", "Extra care")
+  tab.type("Price", "500")
+  for name in ["2", "new roof"] { enter(tab, "Pick a need", name) }
+  tab.type("Pick a need", "NEW ROOF")
+  tab.click("Save line")
+  after = saved(tab)
+  expect after.needs.map(need => need.name) == ["Install", "Support", "2", "new roof"]
+  expect after.needs_of(after.lines[3]) == after.needs[2..]
+  expect totals(tab) == ["More than $20,500", "More than $24,000"]
+  tab.click("Undo")
+  expect saved(tab) == sheet
 }

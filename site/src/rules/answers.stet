@@ -30,6 +30,13 @@ pub fn including(take line: Line, need: Need, months: Months) -> Line {
   claim result.covers(need) and (months.first == 1 or result.cover_end(need) == months.last)
   claim identical(result, Line { ..old line, need_ids: result.need_ids, stated: result.stated })
 
+  // The line keeps its other needs, and what was said about their cover.
+  claim every id: Int {
+    id == need.id
+      or (result.need_ids.has(id), result.stated_cover(id))
+        == ((old line).need_ids.has(id), (old line).stated_cover(id))
+  }
+
   line.connect(need.id, if months.first == 1 { none } else { :until(months.last) })
   line
 }

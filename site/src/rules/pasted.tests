@@ -583,3 +583,15 @@ test "a minus in the cells before a price is never ignored, however they're laid
     }
   }
 }
+
+test "the misread rows that README.md warns of are added as it says" {
+  (row, price, billing) = each(
+    ("Support\t12\t$85/mo", 85_00, Billing.monthly),
+    ("Freight\t2\t€425.00\t850.00", 850_00, Billing.once),
+    ("Freight AU$ 850", 850_00, Billing.once),
+    ("Deductions $250", 250_00, Billing.once),
+    ("Loyalty − $ 250", 250_00, Billing.once),
+    ("Credit card terminal ($450)", -450_00, Billing.once),
+  )
+  expect added(row) == [(price, billing)]
+}

@@ -1,7 +1,7 @@
 import json
-import test_tabs { BrowserTab, css, open_tab, role }
+import test_tabs { BrowserTab, css, in_row, open_tab, role }
 import ../driver { enter, headline, open_with, runs, totals }
-import ../rules/samples { roof, roof_with_upkeep, warranty }
+import ../rules/samples { install, roof, roof_with_upkeep, warranty }
 
 with test_tabs
 
@@ -232,6 +232,26 @@ test "a line that already has the months that are left covers them until the ter
   expect tab.has_text(css(".verdict"), "Ash saves you $4,000.")
   enter(tab, "Contract term in months", "48")
   expect tab.texts(css(".gap-card h3")) == ["Support, months 37 to 48"]
+}
+
+test "a line that takes on one need's months keeps its other needs and their cover" {
+  var sheet = warranty(12)
+  training = sheet.add_need("Training")
+  var lump_sum = copy sheet.lines[0]
+  lump_sum.connect(training, :until(6))
+  sheet.save_line(lump_sum)
+  sheet.save_line(Line { ..sheet.lines[1], need_ids: [install, training] })
+  sheet.set_estimate(:a, training, Estimate { low: 50_00, high: 50_00, billing: :monthly })
+  tab = open_with(sheet)
+  tab.click("Gaps 1 to price")
+  tab.click(in_row("Support, months 13 to 36", "It's already in a line…"))
+  tab.click(role(:menuitem, "Lump sum"))
+  expect tab.texts(css(".gap-card h3")) == ["Training, months 7 to 36"]
+  expect totals(tab)[0] == "$21,500" and tab.has_text(css(".verdict"), "Ash saves you $2,500")
+  tab.click("Quotes")
+  expect tab.count(css(".side-a .chip")) == 3
+  expect tab.texts(css(".cover"))
+    == ["Covers Support until month 36", "Covers Training until month 6"]
 }
 
 test "a need that had no cover is only connected, so its line decides for how long" {

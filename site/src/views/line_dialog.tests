@@ -1,6 +1,6 @@
 import test_tabs { BrowserTab, css, open_tab }
 import ../driver { enter, headline, open_with, runs, totals }
-import ../rules/samples { hosting, lease, roof, warranty }
+import ../rules/samples { care, hosting, installed, lease, roof, warranty }
 import ../rules/sheet { Sheet }
 
 with test_tabs
@@ -205,4 +205,33 @@ test "the new terms and a refusal can be read on a phone" {
   box = tab.bounding_box(css("dialog [role=alert]"))
   expect box.y >= 0.0 and box.y + box.height <= 600.0
   expect not tab.overflows_horizontally(css("dialog"))
+}
+
+test "a form with many mistakes refuses them one at a time" {
+  set_time_limit(2m)
+  tab = open_with(installed([care(250_00, :monthly)]))
+  tab.click("Quotes")
+  tab.click("Add a line for Ash")
+  tab.type("Paid", "Monthly")
+  unfold(tab)
+  mistakes = [
+    ("Description", "", "Say what the line is for.", "Help"),
+    ("Price", "€100", "This comparison is in USD.", "100"),
+    ("Free months", "120", "From 0 to 119 months can be free.", "0"),
+    ("Rise, % a year", "26", "A rise is from 0 to 25% a year", "10"),
+    ("Stops after month", "0", "A fee can stop at a month from 1 to 120.", "24"),
+    ("Pick a need", "Supp", "“Supp” isn't one of your needs.", "Support"),
+  ]
+  for (field, wrong, _, _) in mistakes { tab.type(field, wrong) }
+  for (field, _, reason, right) in mistakes {
+    tab.click("Save line")
+    expect (field, tab.has_text(css("dialog [role=alert]"), reason)) == (field, true)
+    tab.type(field, right)
+  }
+
+  tab.click("Save line")
+  expect tab.texts(css(".side-a td strong")) == ["$20,000", "$2,520"]
+  expect totals(tab)[0] == "More than $22,520"
+  tab.click("Next: Gaps")
+  expect tab.texts(css(".gap-card h3")) == ["Support, months 25 to 36"]
 }

@@ -302,3 +302,17 @@ test "a count before a period holds its row back, but a name or a one doesn't" {
   tab.click("Add 2 lines")
   expect tab.texts(css(".range .muted"))[0] == "quotes $3,420"
 }
+
+test "a row that's in doubt for two reasons gets one mark" {
+  marks = [
+    ("Weekly cleaning $100 to $150", "Has another sum"),
+    ("Weekly cleaning 4 x $150", "May be a unit price"),
+    ("Weekly cleaning per user $15", "Can't bill at this rate"),
+    ("Six-monthly service per site $600", "Unclear period"),
+    ("Credit per seat $20", "May be a unit price"),
+    ("Refund 250", "Charge or credit?"),
+  ]
+  tab = paste_for_ash(marks.map(mark => mark.0))
+  expect tab.texts(css(".paste .badge")) == marks.map(mark => Text(mark.1))
+  expect tab.count(css(".paste :checked")) == 0
+}
