@@ -184,10 +184,12 @@ pub fn Sheet.gaps(self, side: Side) -> List<Need> {
   @needs.filter(need => @is_gap(side, need, @term))
 }
 
-// Returns the id of the need that has this name, in upper or lower case.
-pub fn Sheet.need_named(self, name: Str) -> Int? {
+pub fn Sheet.need_named(self, name: Str) -> Need? { first_named(@needs, name, need => need.name) }
+
+// This is how any typed name is matched. Upper and lower case are alike.
+pub fn first_named<T: Copy>(items: [T], name: Str, name_of: fn(T) -> Text) -> T? {
   wanted = unicode.name_key(name)
-  @needs.first_where(need => unicode.name_key(need.name) == wanted)?.id
+  items.first_where(item => unicode.name_key(name_of(item)) == wanted)
 }
 
 spec fn has_same_heading(one: Sheet, other: Sheet) -> Bool {

@@ -8,10 +8,11 @@ import ../rules/quote { Estimate, Line, Need, Side }
 import ../rules/their_price { their_price }
 import ../state
 import ../steps
-import ./controls { BillingField, show_refusal, typed_amount }
+import ./controls { BillingField, typed_amount }
 import ./line_dialog { add_line_for }
+import ./refusals { currency_refusal, show_refusal }
 import ./unsaved { AskBeforeLeaving }
-import ./words { cost_range, currency_refusal, estimated_price, gap_name, money, months, vendor }
+import ./words { cost_range, estimated_price, gap_name, money, months, vendor }
 
 pub fn show_gap(side: Side, need: Need) {
   steps.go_to(:gaps)

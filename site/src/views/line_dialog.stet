@@ -1,19 +1,18 @@
 // The form that adds a line to a quote, or changes one.
 import locale
-import widgets/combobox { Option }
 import widgets/dialog
 import ../rules/amounts { read_rise, write_amount, write_rise }
 import ../rules/answers { line_for }
 import ../rules/billing { FreeMonths, Months, Rise, Term, max_months }
-import ../rules/quote { Cover, Line, Need, Side }
+import ../rules/picks { Connection, Pick, Target, picks_of, save_connected, with_typed }
+import ../rules/quote { Line, Need, Side }
 import ../state
-import ./controls {
-  BillingField, NeedPicker, is_up_to_date, picked_needs, save_with_needs, stated_for, typed_amount,
-  typed_month, with_typed,
-}
+import ./controls { BillingField, typed_amount, typed_month }
 import ./cover_field { CoverField, TypedCover, read_cover, write_cover }
+import ./need_picker { NeedPicker }
+import ./refusals { currency_refusal, hole_refusal }
 import ./unsaved { AskBeforeLeaving }
-import ./words { currency_refusal, hole_refusal, vendor }
+import ./words { vendor }
 
 // What the form starts with, and any gap that it's for. A line that hasn't been saved has the id 0.
 data Start { line: Line, gap: (Need, Months)? = none }
@@ -55,12 +54,12 @@ view LineForm(line: Line, gap: (Need, Months)?) {
   var free_months = "{line.free_months}"
   var rise = write_rise(line.rise)
   var stop = line.stop.map(month => "{month}") else ""
-  var picked = picked_needs(line)
+  var picked = picks_of(state.sheet, line)
   var typed_need = ""
   var problem: Text? = none
 
-  // Only the covers that the buyer has touched, by their options' values.
-  var changed_covers = Map<Text, TypedCover>()
+  // Only the covers that the buyer has touched.
+  var changed_covers = Map<Target, TypedCover>()
 
   // A price for a gap has to close it, whichever way it turns out to be paid.
   live suggested = if gap is some((need, months)) {
@@ -69,8 +68,8 @@ view LineForm(line: Line, gap: (Need, Months)?) {
     line
   }
 
-  fn typed_cover(option: Option) -> TypedCover {
-    @changed_covers.get(option.value) else write_cover(stated_for(@suggested, option))
+  fn typed_cover(pick: Pick) -> TypedCover {
+    @changed_covers.get(pick.target) else write_cover(pick.cover_in(@suggested))
   }
 
   fn typed_free_months() -> FreeMonths? {
@@ -108,7 +107,8 @@ view LineForm(line: Line, gap: (Need, Months)?) {
   }
 
   fn save() {
-    if not is_up_to_date(line, @picked) {
+    has_changed = line.id != 0 and not state.sheet.lines.has(line)
+    if has_changed or not @picked.all(pick => pick.is_up_to_date(state.sheet)) {
       return refuse("Another tab has changed this line or its needs. Cancel, and open it again.")
     }
 
@@ -134,17 +134,17 @@ view LineForm(line: Line, gap: (Need, Months)?) {
       last_month = month
     }
 
-    needs = with_typed(@picked, @typed_need) else return refuse(
+    picks = with_typed(state.sheet, @picked, @typed_need) else return refuse(
       "“{@typed_need}” isn't one of your needs. Pick from the list, or clear it."
     )
 
-    var covers = List<Cover?>()
-    for option in needs {
-      cover = read_cover(typed_cover(option)) catch _ {
-        return refuse("The last month for “{option.label}” has to be from 1 to {max_months}.")
+    var connections = List<Connection>()
+    for pick in picks {
+      cover = read_cover(typed_cover(pick)) catch _ {
+        return refuse("The last month for “{pick.name}” has to be from 1 to {max_months}.")
       }
 
-      covers.push(cover)
+      connections.push(Connection { pick, cover })
     }
 
     entered = Line {
@@ -157,7 +157,10 @@ view LineForm(line: Line, gap: (Need, Months)?) {
       stop: last_month,
     }
 
-    save_with_needs(entered, needs, covers) catch hole { return refuse(hole_refusal(hole)) }
+    state.change(sheet => save_connected(edit sheet, entered, connections)) catch hole {
+      return refuse(hole_refusal(hole))
+    }
+
     @opened = none
   }
 
@@ -176,9 +179,8 @@ view LineForm(line: Line, gap: (Need, Months)?) {
       <NeedPicker
         label="Pick a need"
         picked={@picked}
-        has_form={true}
+        typed={edit @typed_need}
         on.change={@picked = value}
-        on.type={@typed_need = value}
       />
     </fieldset>
     // Most lines have none of these, so they're folded away.
@@ -198,12 +200,12 @@ view LineForm(line: Line, gap: (Need, Months)?) {
             </label>
           </div>
         }
-        for option in @picked key option.value {
+        for pick in @picked {
           <CoverField
-            need={option.label}
+            need={pick.name}
             is_fee={@billing != :once}
-            typed={typed_cover(option)}
-            on.change={@changed_covers[option.value] = value}
+            typed={typed_cover(pick)}
+            on.change={@changed_covers[pick.target] = value}
           />
         }
         <small class="muted">{cover_hint()}</small>

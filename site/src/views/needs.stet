@@ -53,7 +53,7 @@ pub view Needs() {
 fn usable_name(typed: Str, own_id: Int?) -> Text? {
   name = unicode.trim(typed)
   if name.is_empty() { return none }
-  if state.sheet.need_named(name) is some(id) and id != own_id {
+  if state.sheet.need_named(name) is some(other) and other.id != own_id {
     toasts.show("“{name}” is already on the list.", kind: :warning)
     return none
   }

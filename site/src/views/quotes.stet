@@ -2,12 +2,12 @@
 import fields { Fields }
 import icons { Icon }
 import extra/data_table { column }
-import widgets/combobox { Option }
 import ../rules/quote { Line, Side }
 import ../state
-import ./controls { NeedPicker, picked_needs, save_with_needs, show_refusal, stated_for }
+import ./covers_cell { CoversCell }
 import ./line_dialog { add_line, edit_line }
 import ./paste_dialog { PasteDialog }
+import ./refusals { show_refusal }
 import ./unsaved { InPlaceField }
 import ./words { as_quoted, money, months, quoted_price, stated_covers, vendor }
 
@@ -76,24 +76,6 @@ view Quote(side: Side) {
 }
 
 view LineCell(line: Line, field: Str) {
-  fn connect(picked: [Option]) {
-    covers = picked.map(option => stated_for(line, option))
-    save_with_needs(line, picked, covers) catch hole { show_refusal(hole) }
-  }
-
-  // The line is looked up inside the change, which may begin by putting one of its needs back.
-  fn connect_named(name: Str) {
-    state.change(sheet => {
-      var current = copy (sheet.lines.first_where(saved => saved.id == line.id) else return)
-      id = sheet.need_named(name) else return
-      if current.need_ids.has(id) { return }
-      current.connect(id, none)
-      sheet.save_line(current)
-    }) catch hole {
-      show_refusal(hole)
-    }
-  }
-
   fn remove() {
     state.change(sheet => sheet.remove_line(line.id)) catch hole { return show_refusal(hole) }
     state.offer_undo("Removed “{line.name}”.")
@@ -102,12 +84,7 @@ view LineCell(line: Line, field: Str) {
   match field {
     "name" => "{line.name}"
     "needs" => {
-      <NeedPicker
-        label="Needs covered by {line.name}"
-        picked={picked_needs(line)}
-        on.change={connect(value)}
-        on.leave={connect_named(value)}
-      />
+      <CoversCell line={line}/>
       for at, words in stated_covers(line) key at { <small class="cover muted">{words}</small> }
     }
     "price" => "{quoted_price(line)}"

@@ -2,7 +2,6 @@
 import locale
 import ../rules/billing { Billing, Months }
 import ../rules/cost { Cost }
-import ../rules/later_prices { Hole }
 import ../rules/quote { Estimate, Line, Need, Side }
 import ../rules/timeline { Stretch }
 import ../state
@@ -14,12 +13,6 @@ pub fn money(cents: Int) -> Text {
   code = state.sheet.currency.code
   if cents % 100 == 0 { return locale.money(cents / 100, code, decimals: 0) }
   locale.money_minor(cents, code)
-}
-
-// Why a sum in another currency is refused.
-pub fn currency_refusal() -> Text {
-  "This comparison is in {state.sheet.currency.code}. "
-    + "Convert the sum, or change the currency if both quotes are in the other one."
 }
 
 pub fn money_range(low: Int, high: Int) -> Text {
@@ -37,20 +30,13 @@ pub fn terms(run: Stretch) -> Text {
   if run.first == run.last { months(run.first) } else { "{run.first} to {months(run.last)}" }
 }
 
-fn month_range(run: Months) -> Text {
+pub fn month_range(run: Months) -> Text {
   if run.first == run.last { "month {run.first}" } else { "months {run.first} to {run.last}" }
 }
 
 // As in "months 13 to 36". A need that was never covered is a gap throughout, so it names none.
 pub fn months_left(gap: Months) -> Text? {
   if gap.first == 1 { none } else { month_range(gap) }
-}
-
-// Why a change that would leave a hole is refused.
-pub fn hole_refusal(hole: Hole) -> Text {
-  "Nothing would cover {hole.need.name} for {month_range(hole.months)}, since the line "
-    + "“{hole.line.name}” is only a price from month {hole.months.last + 1}. "
-    + "Change or remove that line first."
 }
 
 // As in "Support, months 13 to 36".
