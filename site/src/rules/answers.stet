@@ -9,7 +9,7 @@ pub fn line_for(side: Side, need: Need, months: Months, billing: Billing) -> Lin
   claim result.rise == 0 and result.payments(months.last) == billing.payments(months.count())
   claim (result.cover_end(need) else months.last) >= months.last
   claim months.first == 1 or result.cover_end(need) is not none
-  claim result.months_before() == months.first - 1
+  claim result.months_before_start() == months.first - 1
 
   var line = Line {
     side,
@@ -27,7 +27,8 @@ pub fn line_for(side: Side, need: Need, months: Months, billing: Billing) -> Lin
 
 // Where cover has run out, just connecting a line might not carry it on, so it's given an end.
 pub fn including(take line: Line, need: Need, months: Months) -> Line {
-  claim result.covers(need) and (months.first == 1 or result.cover_end(need) == months.last)
+  claim result.is_connected_to(need)
+    and (months.first == 1 or result.cover_end(need) == months.last)
   claim identical(result, Line { ..old line, need_ids: result.need_ids, stated: result.stated })
 
   // The line keeps its other needs, and what was said about their cover.

@@ -25,7 +25,7 @@ pub fn arrange(sheet: Sheet) -> List<Group> {
     invariant is_permutation(lines_in(arranged) + loose, lines_in(gathered[..at]))
     invariant every done in arranged { is_whole(done, sheet.needs) and has_no_strays(done) }
     invariant every line in loose {
-      every need in sheet.needs { not line.covers(need) }
+      every need in sheet.needs { not line.is_connected_to(need) }
     }
 
     invariant every part: Set<Int> {
@@ -57,8 +57,9 @@ fn position(sheet: Sheet, need: Need) -> Int {
 // Twice the position halfway between a line's first need and its last. Lines in this order have
 // few wires that cross.
 fn midpoint(line: Line, needs: [Need]) -> Int {
-  first = needs.find_where(need => line.covers(need)) else panic("a group's lines cover its needs")
-  first + (needs.find_last_where(need => line.covers(need)) else first)
+  first = needs.find_where(need => line.is_connected_to(need))
+    else panic("a group's lines cover its needs")
+  first + (needs.find_last_where(need => line.is_connected_to(need)) else first)
 }
 
 // The subtotals on the map add up to the total in the summary, to the cent.

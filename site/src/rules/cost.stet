@@ -1,7 +1,8 @@
 // What a quote, or a part of one, really costs once its gaps are priced in.
 import ./billing { Term, months_after }
+import ./cover { charges_for, quote_covers }
 import ./quote { Estimate, Line, Need, Pair, Side }
-import ./sheet { Sheet, is_covered_in, supplies }
+import ./sheet { Sheet }
 
 // `gaps_low` and `gaps_high` add up the estimates, and `unpriced` counts the gaps that have none.
 pub data Cost { quoted: Int, gaps_low: Int, gaps_high: Int, unpriced: Int }
@@ -96,7 +97,7 @@ pub fn gap_cost(sheet: Sheet, side: Side, need: Need, term: Term) -> Cost {
   // A need adds nothing only if the vendor has put a price on it, even if that's 0.
   claim result.gaps_low > 0
     or result.unpriced > 0
-    or any line in sheet.lines { supplies(line, side, need) }
+    or any line in sheet.lines { charges_for(line, side, need) }
 
   // It adds the buyer's estimate for this vendor, and not a cent more or less.
   claim (result.gaps_low, result.gaps_high) == estimated(sheet, side, need, term)
@@ -172,7 +173,7 @@ pub proof fn no_month_is_free(
   whole: Cost,
 ) {
   require sheet.needs.has(need) and month <= term and whole == total(sheet, side, term)
-  require not is_covered_in(sheet.lines, side, need, month)
+  require not quote_covers(sheet.lines, side, need, month)
 
   // The months that the estimate's payments buy, after those that are covered, reach this one.
   spec covered = sheet.covered_until(side, need)
@@ -260,6 +261,6 @@ proof fn other_lines_change_no_cover(
   side: Side,
   need: Need,
 ) {
-  require identical(filled.lines, sheet.lines + [line]) and not supplies(line, side, need)
+  require identical(filled.lines, sheet.lines + [line]) and not charges_for(line, side, need)
   claim filled.covered_until(side, need) == sheet.covered_until(side, need)
 }

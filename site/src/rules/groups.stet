@@ -16,7 +16,7 @@ pub fn Group.cost(self, sheet: Sheet, side: Side, term: Term) -> Cost {
 pub spec fn is_whole(group: Group, needs: [Need]) -> Bool {
   every line in group.lines {
     every need in needs {
-      if line.covers(need) { group.needs.has(need) }
+      if line.is_connected_to(need) { group.needs.has(need) }
     }
   }
 }
@@ -24,7 +24,7 @@ pub spec fn is_whole(group: Group, needs: [Need]) -> Bool {
 // A line that covers nothing would tilt the comparison of any needs that it was shown with.
 pub spec fn has_no_strays(group: Group) -> Bool {
   group.needs.is_empty() or every line in group.lines {
-    any need in group.needs { line.covers(need) }
+    any need in group.needs { line.is_connected_to(need) }
   }
 }
 
@@ -32,7 +32,9 @@ pub spec fn has_no_strays(group: Group) -> Bool {
 pub spec fn spares_line(part: Set<Int>, line: Line, needs: [Need]) -> Bool {
   every one in needs {
     every other in needs {
-      if line.covers(one) and line.covers(other) { part.has(one.id) == part.has(other.id) }
+      if line.is_connected_to(one) and line.is_connected_to(other) {
+        part.has(one.id) == part.has(other.id)
+      }
     }
   }
 }
@@ -105,13 +107,13 @@ fn join_by(line: Line, groups: [Group], needs: [Need]) -> List<Group> {
     invariant is_permutation(lines_in(others) + joined.lines, lines_in(groups[..at]))
     invariant every other in others { groups.has(other) }
     invariant is_whole(joined, needs)
-    invariant joined.needs.is_empty() or any need in joined.needs { line.covers(need) }
+    invariant joined.needs.is_empty() or any need in joined.needs { line.is_connected_to(need) }
     invariant every held in joined.lines {
-      any need in joined.needs { held.covers(need) }
+      any need in joined.needs { held.is_connected_to(need) }
     }
 
     invariant every need in needs_in(groups[..at]) {
-      if line.covers(need) { joined.needs.has(need) }
+      if line.is_connected_to(need) { joined.needs.has(need) }
     }
 
     // All that has been joined is on the same side of any clean cut as the line's own needs are.
@@ -119,13 +121,13 @@ fn join_by(line: Line, groups: [Group], needs: [Need]) -> List<Group> {
       if spares_line(part, line, needs) and every spared in groups { spares_group(part, spared) } {
         spares_group(part, joined) and every one in joined.needs {
           every other in needs {
-            if line.covers(other) { part.has(one.id) == part.has(other.id) }
+            if line.is_connected_to(other) { part.has(one.id) == part.has(other.id) }
           }
         }
       }
     }
 
-    if group.needs.any(need => line.covers(need)) {
+    if group.needs.any(need => line.is_connected_to(need)) {
       joined.needs.extend(group.needs)
       joined.lines.extend(group.lines)
     } else {

@@ -52,7 +52,7 @@ pub fn with_typed(sheet: Sheet, picks: [Pick], typed: Str) -> List<Pick>? {
 pub fn connect_typed(edit sheet: Sheet, line_id: Int, typed: Str) {
   var line = copy (sheet.lines.first_where(saved => saved.id == line_id) else return)
   need = sheet.need_named(typed) else return
-  if line.covers(need) { return }
+  if line.is_connected_to(need) { return }
   line.connect(need.id, none)
   sheet.save_line(line)
 }

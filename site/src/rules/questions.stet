@@ -2,8 +2,9 @@
 import ./answers { line_for }
 import ./billing { Billing, Months, max_months }
 import ./cost { Cost, gap_cost }
+import ./cover { charges_for, quote_covers }
 import ./quote { Estimate, Line, Need, Pair, Side }
-import ./sheet { Sheet, is_covered_in, supplies }
+import ./sheet { Sheet }
 import ./timeline { Stretch, is_true_of, stretches }
 import ./tipping { Tipping, tipping_points }
 import ./verdict { Verdict, compare, judge }
@@ -56,7 +57,7 @@ spec fn drops_truly(sheet: Sheet, totals: Pair<Cost>, line: Line, without: Verdi
 
   // Without a quote's only line, there would be no verdict at all.
   leaves_a_quote = sheet.lines.has(line) and sheet.lines.count(other => other.side == line.side) > 1
-  is_right and leaves_a_quote and every need in sheet.needs { not line.covers(need) }
+  is_right and leaves_a_quote and every need in sheet.needs { not line.is_connected_to(need) }
 }
 
 spec fn is_truthful(sheet: Sheet, totals: Pair<Cost>, question: Question) -> Bool {
@@ -181,9 +182,9 @@ pub proof fn an_answer_does_what_was_promised(
   prove outcome != :incomplete
   prove gap.months.last == term
   prove answer.cover_end(gap.need) == started.cover_end(gap.need)
-  prove gap.months.first > 1 or not is_covered_in(sheet.lines, side, gap.need, 1)
-  prove gap.months.first > 1 or every line in sheet.lines { not supplies(line, side, gap.need) }
-  prove is_covered_in(answered.lines, side, gap.need, term)
+  prove gap.months.first > 1 or not quote_covers(sheet.lines, side, gap.need, 1)
+  prove gap.months.first > 1 or every line in sheet.lines { not charges_for(line, side, gap.need) }
+  prove quote_covers(answered.lines, side, gap.need, term)
   cost.a_line_replaces_an_estimate(sheet, answered, gap.need, answer, term)
   payments = gap.billing.payments(gap.months.count())
   prove answer.cost_over(term) == answer.price * payments

@@ -49,37 +49,40 @@ Cover is Json
 pub data StatedCover { need_id: Int, cover: Cover }
 StatedCover is Json
 
-// One priced line of a quote. A line that covers several needs is a bundle.
+// One priced line of a quote. A line that's connected to several needs is a bundle.
 pub data Line {
   key id: Int = 0,
   side: Side,
   name: Text,
   price: Price,
   billing: Billing = :once,
+  // No bill of a fee begins in these. For cover, ask `months_before_start` instead.
   free_months: FreeMonths = 0,
   rise: Rise = 0,
   // No bill begins after this month.
   stop: Term? = none,
   need_ids: List<Int> = [],
   stated: List<StatedCover> = [],
-  // It was entered for the months after a cover ran out. Its free months are then the months before
-  // it starts, which it says nothing about, and a one-time line has them too.
+  // It was entered for the months after a cover ran out, and says nothing about those before. Saved
+  // files keep their number in `free_months`, even for a one-time line.
   is_later_price: Bool = false,
 } where (billing != :once or (rise == 0 and stop is none)) and free_months < (stop else max_months)
 
 // A plain line takes no more room in a file than it used to, so a full file can be saved again.
 Line is Json { omits_defaults = true }
 
-pub fn Line.covers(self, need: Need) -> Bool { @need_ids.has(need.id) }
+// This is true of a discount too. cover.stet says when a line really covers a need.
+pub fn Line.is_connected_to(self, need: Need) -> Bool { @need_ids.has(need.id) }
 
 pub fn Line.is_discount(self) -> Bool { @price < 0 }
 
-// How many months at the start of the contract are left for other lines to cover.
-pub fn Line.months_before(self) -> FreeMonths {
+// How many months at the start of the contract are left for other lines to cover. It's 0 for any
+// line but a later price, since an ordinary fee covers its own free months.
+pub fn Line.months_before_start(self) -> FreeMonths {
   if @is_later_price { @free_months } else { 0 }
 }
 
-// Whether it has no free months, rise or stop. Only a fee can have them.
+// Whether it's a one-time line, or a fee that has no free months, rise or stop.
 pub fn Line.is_flat(self) -> Bool {
   @billing == :once or (@free_months == 0 and @rise == 0 and @stop is none)
 }

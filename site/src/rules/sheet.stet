@@ -2,7 +2,8 @@
 import json { Json }
 import unicode
 import ./billing { Months, Term, max_months, months_after }
-import ./later_prices { find_hole, follows_other_cover, provides }
+import ./cover { charges_for, line_covers, quote_covers }
+import ./later_prices { find_hole, follows_other_cover }
 import ./quote { Estimate, Line, Need, Pair, Side }
 
 pub table Currency | code: Str {
@@ -66,61 +67,45 @@ pub fn Sheet.vendor(self, side: Side) -> Text {
 
 pub fn Sheet.lines_of(self, side: Side) -> List<Line> { @lines.filter(line => line.side == side) }
 
-pub fn Sheet.needs_of(self, line: Line) -> List<Need> { @needs.filter(need => line.covers(need)) }
+pub fn Sheet.needs_of(self, line: Line) -> List<Need> {
+  @needs.filter(need => line.is_connected_to(need))
+}
 
 // A vendor's lines that are connected to a need, discounts included.
 pub fn Sheet.lines_for(self, side: Side, need: Need) -> List<Line> {
-  @lines.filter(line => line.side == side and line.covers(need))
+  @lines.filter(line => line.side == side and line.is_connected_to(need))
 }
 
-pub fn Sheet.is_bundle(self, line: Line) -> Bool { @needs.count(need => line.covers(need)) > 1 }
-
-// A discount is grouped with the needs that it's for, but doesn't supply them.
-pub spec fn supplies(line: Line, side: Side, need: Need) -> Bool {
-  line.side == side and line.need_ids.has(need.id) and line.price >= 0
-}
-
-// Whether one of the vendor's lines covers the need in this month.
-pub spec fn is_covered_in(lines: [Line], side: Side, need: Need, month: Int) -> Bool {
-  has_only_setup = every line in lines {
-    not supplies(line, side, need) or (line.billing == :once and line.stated_cover(need.id) is none)
-  }
-
-  any line in lines {
-    supplies(line, side, need) and match line.stated_cover(need.id) {
-      some(:until(last)) => month <= last
-      some(:for_good) => true
-      none => if line.billing == :once { has_only_setup } else { month <= (line.stop else month) }
-    }
-  }
+pub fn Sheet.is_bundle(self, line: Line) -> Bool {
+  @needs.count(need => line.is_connected_to(need)) > 1
 }
 
 // The last month that a quote covers a need. It's 0 if the need is excluded or never mentioned, and
 // the longest term if it's covered for good.
 pub fn Sheet.covered_until(self, side: Side, need: Need) -> Int {
   claim 0 <= result <= max_months
-  claim every month: Term {
-    (month <= result) == is_covered_in(@lines, side, need, month)
-  }
+  claim every month: Term { (month <= result) == quote_covers(@lines, side, need, month) }
 
-  var is_supplied = false, latest: Term? = none
+  var is_charged_for = false, latest: Term? = none
   for at, line in @lines {
-    invariant is_supplied == any seen in @lines[..at] { supplies(seen, side, need) }
+    invariant is_charged_for == any seen in @lines[..at] { charges_for(seen, side, need) }
     invariant every seen in @lines[..at] {
-      if supplies(seen, side, need) and seen.cover_end(need) is some(end) { end <= (latest else 0) }
+      if charges_for(seen, side, need) and seen.cover_end(need) is some(end) {
+        end <= (latest else 0)
+      }
     }
 
     invariant latest is none or any seen in @lines[..at] {
-      supplies(seen, side, need) and seen.cover_end(need) == latest
+      charges_for(seen, side, need) and seen.cover_end(need) == latest
     }
 
-    if line.side != side or not line.covers(need) or line.is_discount() { continue }
-    is_supplied = true
+    if line.side != side or not line.is_connected_to(need) or line.is_discount() { continue }
+    is_charged_for = true
     end = line.cover_end(need) else continue
     latest = max(end, latest else end)
   }
 
-  latest else if is_supplied { max_months } else { 0 }
+  latest else if is_charged_for { max_months } else { 0 }
 }
 
 // The harm to rule out is that a month counts as covered only because of a price for later ones.
@@ -133,33 +118,35 @@ pub proof fn a_later_price_makes_no_earlier_month_free(
   require sheet.needs.has(need) and month <= sheet.covered_until(side, need)
 
   spec begun = sheet.lines.filter(line => not line.is_later_price or line.free_months < month)
-  claim is_covered_in(begun, side, need, month)
+  claim quote_covers(begun, side, need, month)
 
   covering = sheet.lines.first_where(line => {
-    supplies(line, side, need) and month <= (line.cover_end(need) else 0)
+    charges_for(line, side, need) and month <= (line.cover_end(need) else 0)
   })
 
   // If no line has an end, they're all setup charges, and none of those can be a later price.
   if covering is some(line) {
-    prove if month > line.months_before() { provides(line, side, need, month) }
-    if month <= line.months_before() {
-      cover_reaches_back(sheet, side, need, line.free_months, month)
+    prove if month > line.months_before_start() { line_covers(line, side, need, month) }
+    if month <= line.months_before_start() {
+      cover_reaches_back(sheet, side, need, line.months_before_start(), month)
     }
 
-    prove any other in sheet.lines { provides(other, side, need, month) }
+    prove any other in sheet.lines { line_covers(other, side, need, month) }
   } else {
     prove every line in sheet.lines {
-      not supplies(line, side, need) or line.cover_end(need) is none
+      not charges_for(line, side, need) or line.cover_end(need) is none
     }
 
-    prove every line in sheet.lines { not supplies(line, side, need) or line.months_before() == 0 }
+    prove every line in sheet.lines {
+      not charges_for(line, side, need) or line.months_before_start() == 0
+    }
   }
 }
 
 proof fn cover_reaches_back(sheet: Sheet, side: Side, need: Need, from: Term, to: Term) {
   require sheet.needs.has(need) and to <= from
-  require any line in sheet.lines { provides(line, side, need, from) }
-  claim any line in sheet.lines { provides(line, side, need, to) }
+  require any line in sheet.lines { line_covers(line, side, need, from) }
+  claim any line in sheet.lines { line_covers(line, side, need, to) }
 
   if to < from { cover_reaches_back(sheet, side, need, from - 1, to) }
 }
@@ -168,14 +155,14 @@ proof fn cover_reaches_back(sheet: Sheet, side: Side, need: Need, from: Term, to
 pub fn Sheet.gap_months(self, side: Side, need: Need, term: Term) -> Months? {
   claim every month: Term {
     (result is some(gap) and gap.first <= month <= gap.last)
-      == (month <= term and not is_covered_in(@lines, side, need, month))
+      == (month <= term and not quote_covers(@lines, side, need, month))
   }
 
   months_after(@covered_until(side, need), term)
 }
 
 pub fn Sheet.is_gap(self, side: Side, need: Need, term: Term) -> Bool {
-  claim result == not is_covered_in(@lines, side, need, term)
+  claim result == not quote_covers(@lines, side, need, term)
 
   @gap_months(side, need, term) is not none
 }

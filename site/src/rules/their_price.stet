@@ -1,7 +1,8 @@
 // An estimate for a gap that's taken from what the other vendor charges for the need.
 import ./billing { Billing, Months, Price, Term, max_cents }
+import ./cover { quote_covers }
 import ./quote { Estimate, Line, Need, Side, bills_during }
-import ./sheet { Sheet, is_covered_in }
+import ./sheet { Sheet }
 
 // Whether the lines are all billed this way, with no free months, rise or stop.
 spec fn are_plainly_billed(lines: [Line], billing: Billing) -> Bool {
@@ -42,14 +43,14 @@ pub fn their_price(sheet: Sheet, side: Side, need: Need) -> Estimate? {
   }
 
   claim match sheet.gap_months(side, need, sheet.term) {
-    some(months) if is_covered_in(sheet.lines, side.other(), need, sheet.term) and not has_bundle =>
+    some(months) if quote_covers(sheet.lines, side.other(), need, sheet.term) and not has_bundle =>
       is_priced_from(theirs, months, result)
     else => result is none
   }
 
   // No month is priced from a quote that doesn't cover it.
   claim result is none
-    or every month in 1..=sheet.term { is_covered_in(sheet.lines, side.other(), need, month) }
+    or every month in 1..=sheet.term { quote_covers(sheet.lines, side.other(), need, month) }
 
   // Money that's also for another need is never taken for this one's price.
   claim result is none or not sheet.needs.has(need) or every line in theirs {

@@ -1,8 +1,9 @@
 // Whether either quote can be called the cheaper one.
 import ./billing { Term }
 import ./cost { Cost }
+import ./cover { quote_covers }
 import ./quote { Need, Side }
-import ./sheet { Sheet, is_covered_in }
+import ./sheet { Sheet }
 
 pub type Verdict = incomplete | overlap | winner(Side)
 
@@ -55,7 +56,7 @@ pub fn verdicts_up_to(sheet: Sheet, longest: Term) -> List<Verdict> {
 
 // Whether a buyer who took this quote could end up paying `extra` for this need.
 spec fn could_pay(sheet: Sheet, side: Side, term: Term, need: Need, extra: Int) -> Bool {
-  if is_covered_in(sheet.lines, side, need, term) { return extra == 0 }
+  if quote_covers(sheet.lines, side, need, term) { return extra == 0 }
   estimate = (if side == :a { need.estimates.a } else { need.estimates.b }) else return extra > 0
   payments = estimate.billing.payments(term - sheet.covered_until(side, need))
   estimate.low * payments <= extra <= estimate.high * payments

@@ -72,7 +72,8 @@ view GapCard(side: Side, need: Need) {
       </strong>
     </header>
     <EstimateFields side={side} need={need} saved={@estimate} hint={yardstick(side.other(), need)}/>
-    if @own_lines.first_where(line => line.covers(need) and line.is_discount()) is some(discount) {
+    if @own_lines.first_where(line => line.is_connected_to(need) and line.is_discount())
+        is some(discount) {
       <p class="muted">
         "“{discount.name}” only takes money off. If this is included, give it a price of 0."
       </p>

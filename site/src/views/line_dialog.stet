@@ -73,7 +73,7 @@ view LineForm(line: Line, gap: (Need, Months)?) {
   }
 
   fn typed_free_months() -> FreeMonths? {
-    if @billing == :once { return line.months_before() }
+    if @billing == :once { return line.months_before_start() }
     if @free_months.is_blank() { return 0 }
     FreeMonths.of(try @free_months.trim().to_int())
   }
@@ -90,7 +90,8 @@ view LineForm(line: Line, gap: (Need, Months)?) {
 
     if line.is_later_price {
       if @billing != :once { return "Other lines have to cover this price's free months." }
-      return "This price starts at month {line.free_months + 1}, and covers nothing before that."
+      first = line.months_before_start() + 1
+      return "This price starts at month {first}, and covers nothing before that."
     }
 
     if @billing != :once {

@@ -26,7 +26,7 @@ fn Row.id(self) -> Int {
 
 fn Row.reaches(self, need: Need) -> Bool {
   match self {
-    :line(line) => line.covers(need)
+    :line(line) => line.is_connected_to(need)
     :gap(missing) => missing.id == need.id
   }
 }
