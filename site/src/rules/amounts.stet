@@ -1,6 +1,6 @@
 // Reads sums of money as people type them, or copy them from a quote.
 import ./billing { Percent, Price, Rise, max_cents }
-import ./sheet { Currency }
+import ./currency { Currency }
 
 pub const currency_signs: List<Text> = ["US$", "CA$", "A$", "$", "€", "£", "₹"]
 

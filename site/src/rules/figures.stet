@@ -1,7 +1,7 @@
 // Finds every number in a pasted row, and how each one is written.
 import unicode
 import ./amounts { currency_signs, read_amount }
-import ./sheet { Currency }
+import ./currency { Currency }
 
 pub data Figure {
   // This is none if it can't be read as an amount, as a date such as 31.3.2027 can't.

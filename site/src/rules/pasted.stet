@@ -2,10 +2,10 @@
 import unicode
 import ./amounts { currency_signs, fits_currency, read_amount, with_plain_spaces, without_currency }
 import ./billing { Billing }
+import ./currency { Currency }
 import ./figures { Figure, figures_in, names_currency }
 import ./periods { billing_after_price, billing_in_name }
 import ./quote { Line, Side }
-import ./sheet { Currency }
 
 const total_words: List<Text> = [
   "total", "totals", "subtotal", "subtotals", "balance", "due", "payable",

@@ -1,8 +1,8 @@
-import ./preview { Choices, preview_of }
 import ./amounts { write_amount }
 import ./billing { Billing }
+import ./currency { Currency }
+import ./preview { Choices, preview_of }
 import ./samples { Mark }
-import ./sheet { Currency }
 
 // What a paste adds if the buyer touches no tick.
 fn added(text: Str, currency: Currency = :usd) -> List<(Int, Billing)> {

@@ -1,7 +1,8 @@
 // Sheets and currency marks for the other tests to use.
 import ./billing { Billing, Percent, Price, Rise, Term }
+import ./currency { Currency }
 import ./quote { Cover, Estimate, Line, Side, StatedCover }
-import ./sheet { Currency, Sheet }
+import ./sheet { Sheet }
 
 pub const tiles = 1
 pub const gutters = 2

@@ -1,7 +1,7 @@
 // What's being bought, for how long, and in which currency.
 import widgets/toasts
 import ../rules/billing { Term, max_months }
-import ../rules/sheet { Currency }
+import ../rules/currency { Currency }
 import ../state
 import ./unsaved { InPlaceField }
 

@@ -1,7 +1,7 @@
 import test_tabs { BrowserTab, css }
 import ../driver { open_with, totals }
+import ../rules/currency { Currency }
 import ../rules/samples { comparison, roof }
-import ../rules/sheet { Currency }
 
 with test_tabs
 
