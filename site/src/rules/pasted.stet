@@ -4,19 +4,9 @@ import ./amounts { currency_signs, fits_currency, read_amount, with_plain_spaces
 import ./billing { Billing }
 import ./currency { Currency }
 import ./figures { Figure, figures_in, names_currency }
+import ./keywords { says_discount, says_money_off, says_total }
 import ./periods { billing_after_price, billing_in_name }
 import ./quote { Line, Side }
-
-const total_words: List<Text> = [
-  "total", "totals", "subtotal", "subtotals", "balance", "due", "payable",
-]
-
-const discount_words: List<Text> = ["discount", "discounts", "rebate", "rebates"]
-
-// These usually take money off, but not in "Credit card fee".
-const credit_words: List<Text> = [
-  "credit", "refund", "less", "deduct", "deduction", "reduction", "trade in", "buy back", "buyback",
-]
 
 // Why a row may not mean what it was read as.
 pub table Doubt   | reason: Str {
@@ -70,7 +60,7 @@ pub fn read_rows(text: Str, side: Side, decimal_mark: Str, currency: Currency) -
 
     found = doubt_about(row, line, price, others, paste_has_currency)
     is_sum = Billing.all.any(billing => is_sum_of(results, billing, line.price))
-    if is_sum or has_word(line.name, total_words) {
+    if is_sum or says_total(line.name) {
       results.push(:total(line, found))
     } else {
       results.push(if found is some(doubt) { :doubtful(line, doubt) } else { :priced(line) })
@@ -132,7 +122,7 @@ fn follows_minus_cell(row: Str) -> Bool {
 
 // Brackets are an accountant's minus, but anyone else's aside, as in "Training ($2,000)".
 fn has_unclear_sign(row: Str, line: Line) -> Bool {
-  if has_word(line.name, discount_words + credit_words) { return line.price > 0 }
+  if says_money_off(line.name) { return line.price > 0 }
   cut_after_price(row).0.ends_with(")")
 }
 
@@ -157,7 +147,7 @@ fn read_line(row: Str, side: Side, decimal_mark: Str) -> Line? {
   price = try read_amount(without_any_currency(amount), decimal_mark)
 
   // Quotes often print a discount with no minus, and it mustn't be added as a charge.
-  if price > 0 and has_word(name, discount_words) { return none }
+  if price > 0 and says_discount(name) { return none }
   Line { side, name, price, billing }
 }
 
@@ -232,9 +222,3 @@ fn last_sign_in(description: Str) -> Text {
 
 // A pasted currency code may be in lower case, though a typed one may not.
 fn without_any_currency(text: Str) -> Text { without_currency(text.upper_ascii()) }
-
-// Anything but a letter ends a word, as in "**Total**".
-fn has_word(name: Str, wanted: [Text]) -> Bool {
-  spaced = " {unicode.split_where(name, c => not unicode.is_letter(c)).join(" ").lower_ascii()} "
-  wanted.any(word => spaced.contains(" {word} "))
-}

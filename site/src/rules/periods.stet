@@ -1,4 +1,7 @@
 // What the words of a pasted row say about how often it's paid.
+//
+// Words are split in two ways here. A row is billed only by its `strict_words`, so that a period is
+// never guessed. It's held back by its `loose_words`, which find more, so that none is missed.
 import unicode
 import ./billing { Billing }
 import ./spelled
@@ -12,17 +15,17 @@ table billing_called(period: Str) -> Billing? {
 }
 
 pub fn billing_after_price(ending: Str) -> Billing? {
-  words = words_in(ending).filter(word => word is not "a" | "per")
+  words = strict_words(ending).filter(word => word is not "a" | "per")
   billing_called(words.join(" "))
 }
 
 pub fn billing_in_name(name: Str) -> Billing {
-  rates_in(words_in(name)).filter_map(rate => billing_called(rate)).first() else :once
+  rates_in(strict_words(name)).filter_map(rate => billing_called(rate)).first() else :once
 }
 
 // Every period that the row names and the page can bill.
 pub fn billings_named(row: Str) -> List<Billing> {
-  words = bare_words_in(row)
+  words = loose_words(row)
   var named = rates_in(words).filter_map(rate => billing_called(rate))
   if words.has("once") or words_after("one", words).any(word => word is "time" | "off") {
     named.push(:once)
@@ -32,7 +35,7 @@ pub fn billings_named(row: Str) -> List<Billing> {
 }
 
 pub fn names_unbillable_rate(row: Str) -> Bool {
-  words = bare_words_in(row)
+  words = loose_words(row)
   multiplied = words_after("bi", words)
     + words_after("semi", words)
     + words_after("twice", words.filter(word => word != "per"))
@@ -41,7 +44,7 @@ pub fn names_unbillable_rate(row: Str) -> Bool {
 
 // Whether a description has a period such as "six-monthly", "every other month" or "p.a.".
 pub fn names_odd_period(name: Str) -> Bool {
-  words = spelled.in_digits(bare_words_in(name))
+  words = spelled.in_digits(loose_words(name))
   for at in 0..words.size {
     is_odd = match words[at..] {
       ["pcm", ..] | ["per", "mth", ..] | ["p", "a" | "m", ..] | ["p", "per", "a" | "m", ..] => true
@@ -62,13 +65,13 @@ fn is_several(word: Str) -> Bool { word == "half" or word.to_int() is some(2..=1
 // Whether a description is priced per something that isn't a period. A slash often just means
 // "and", so it only counts before a common unit.
 pub fn names_unit(name: Str) -> Bool {
-  spelled_out = bare_words_in(name.replace("/", " "))
+  spelled_out = loose_words(name.replace("/", " "))
   for at in 1..spelled_out.size {
     is_rate = spelled_out[at - 1] == "per" and spelled_out.get(at - 2) != "as"
     if is_rate and not is_period(spelled_out[at]) { return true }
   }
 
-  words_after("per", bare_words_in(name)).any(word => word is "user" | "seat" | "device" | "unit")
+  words_after("per", loose_words(name)).any(word => word is "user" | "seat" | "device" | "unit")
 }
 
 fn is_short_period(word: Str) -> Bool {
@@ -105,19 +108,9 @@ fn words_after(prefix: Str, words: [Text]) -> List<Text> {
   found
 }
 
-// To hold a row back, a period counts whatever marks surround it, and so does "twice a year".
-fn bare_words_in(text: Str) -> List<Text> {
-  pieces = unicode.split_where(text, c => c != '/' and not unicode.is_word_char(c))
-  var words = words_in(pieces.join(" "))
-  for at in 1..words.size {
-    if words[at] is "a" | "an" and words[at - 1] is "once" | "twice" { words[at] = "per" }
-  }
-
-  words
-}
-
-// The words in lower case, with "per" for a slash, and for "each" or "every" before a period.
-pub fn words_in(text: Str) -> List<Text> {
+// The words in lower case, with "per" for a slash, and for "each" or "every" before a period. Only
+// ordinary punctuation parts them, so "(monthly)" is a period, and "[monthly]" isn't.
+fn strict_words(text: Str) -> List<Text> {
   var plain = text.lower_ascii().replace("/", " per ")
   for mark in ["(", ")", ":", ",", ".", "-"] { plain = plain.replace(mark, " ") }
   var words = plain.words().list().map(word => Text(word))
@@ -125,6 +118,17 @@ pub fn words_in(text: Str) -> List<Text> {
     if words[at - 1] is "each" | "every" and is_period(words[at]) and needs_per(words[at]) {
       words[at - 1] = "per"
     }
+  }
+
+  words
+}
+
+// The same, but any mark parts them, and the "a" in "twice a year" is "per" too.
+fn loose_words(text: Str) -> List<Text> {
+  pieces = unicode.split_where(text, c => c != '/' and not unicode.is_word_char(c))
+  var words = strict_words(pieces.join(" "))
+  for at in 1..words.size {
+    if words[at] is "a" | "an" and words[at - 1] is "once" | "twice" { words[at] = "per" }
   }
 
   words
