@@ -51,6 +51,7 @@ StatedCover is Json
 
 // One priced line of a quote. A line that's connected to several needs is a bundle.
 pub data Line {
+  // The sheet gives a line its id when it's first saved.
   key id: Int = 0,
   side: Side,
   name: Text,

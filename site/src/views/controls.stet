@@ -1,14 +1,12 @@
 // Fields that several forms use.
 import locale
 import ../rules/amounts { Typed, read_field }
-import ../rules/billing { Billing, Term }
+import ../rules/billing { Billing }
 import ../state
 
 pub fn typed_amount(text: Str) -> Typed {
   read_field(text, locale.decimal_mark(), state.sheet.currency)
 }
-
-pub fn typed_month(text: Str) -> Term? { Term.of(try text.trim().to_int()) }
 
 pub view BillingField(edit billing: Billing) {
   <label class="paid">

@@ -1,29 +1,5 @@
 // The part of a line's form that says how long it covers one need.
-import ../rules/quote { Cover }
-import ./controls { typed_month }
-
-pub type Length = unstated | until | for_good
-
-// `month` is kept while another length is chosen, but isn't read.
-pub data TypedCover { length: Length, month: Text = "" }
-
-pub data NotAMonth {}
-
-pub fn write_cover(cover: Cover?) -> TypedCover {
-  match cover {
-    none => TypedCover { length: :unstated }
-    some(:until(month)) => TypedCover { length: :until, month: "{month}" }
-    some(:for_good) => TypedCover { length: :for_good }
-  }
-}
-
-pub fn read_cover(typed: TypedCover) -> Cover? {
-  match typed.length {
-    :unstated => none
-    :until => :until(typed_month(typed.month) else fail NotAMonth {})
-    :for_good => :for_good
-  }
-}
+import ../rules/typed_line { TypedCover }
 
 pub view CoverField(need: Str, is_fee: Bool, typed: TypedCover, on.change: TypedCover) {
   <div class="field-row">
