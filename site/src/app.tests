@@ -1,8 +1,8 @@
-import json
-import test_tabs { BrowserTab, css, open_blank_tab, open_tab }
-import ./driver { enter, headline, open_with, totals }
+import test_tabs { css, open_tab }
+import ./driver { Device, enter, headline, open_at, open_on, open_with, totals }
 import ./rules/quote { Estimate }
 import ./rules/samples { care, installed, roof, roof_with_upkeep }
+import ./rules/sheet { Sheet }
 
 with test_tabs
 
@@ -98,22 +98,18 @@ test "every step fits a phone, and Next brings its top into view" {
   expect not tab.overflows_horizontally(css("html"))
 }
 
-// Gaps at 360 pixels, with this many more needs that neither vendor has a line for.
-fn open_on_phone(permits: Int, has_touch: Bool) -> BrowserTab {
+// Ash leaves Support out, and neither vendor has a line for any of these permits.
+fn with_permits(permits: Int) -> Sheet {
   var sheet = installed([care(250_00, :monthly)])
   for _ in 0..permits { sheet.add_need("Permit") }
-  tab = open_blank_tab()
-  if has_touch { tab.add_touch_screen() }
-  tab.resize(360, 700)
-  tab.visit("/")
-  tab.store(:local, "sheet", json.encode(sheet))
-  tab.click("Gaps {1 + 2 * permits} to price")
-  tab
+  sheet
 }
 
 test "on a phone, the six steps and the badge are whole" {
   set_time_limit(2m)
-  tab = open_on_phone(each(1, 50), each(false, true))
+  permits = each(1, 50)
+  tab = open_on(each(Device.small_window, Device.phone), with_permits(permits))
+  tab.click("Gaps {1 + 2 * permits} to price")
   boxes = tab.bounding_boxes(css("[role=tab], [role=tab] .badge"))
   expect boxes.size == 7 and boxes.all(box => box.x >= 0.0 and box.x + box.width <= 360.0)
   expect not tab.overflows_horizontally(css("html, [role=tablist], [role=tab], [role=tab] .badge"))
@@ -124,8 +120,9 @@ test "on a phone, Paid is whole in Gaps and in a line's form" {
 
   // A menu cuts its text short without overflowing, so these are the widths that its longest choice
   // was seen to need. A touch screen has larger type.
-  (has_touch, needed) = each((false, 97.5), (true, 111.0))
-  tab = open_on_phone(0, has_touch)
+  (device, needed) = each((Device.small_window, 97.5), (Device.phone, 111.0))
+  tab = open_on(device, with_permits(0))
+  tab.click("Gaps 1 to price")
   expect tab.bounding_box(css(".gap-card select")).width >= needed
   expect not tab.overflows_horizontally(css("html, .field-row"))
   tab.click("They've given a price")
@@ -139,7 +136,6 @@ test "on a phone, Paid is whole in Gaps and in a line's form" {
 
 test "no run of clicks and typing breaks the page" {
   set_time_limit(4m)
-  tab = open_with(roof())
-  tab.click(css("[role=tab]:nth-child({each(1..=6)})"))
+  tab = open_at(Step.all[each(0..6)], roof())
   tab.run_random_steps(20)
 }

@@ -1,5 +1,7 @@
 import test_tabs { BrowserTab, css, open_tab }
-import ./driver { enter, headline, open_with, runs, totals }
+import ./driver {
+  choose_file, enter, headline, open_elsewhere, open_with, runs, saved_file, totals,
+}
 import ./rules/quote { Estimate }
 import ./rules/samples { hosting, lease, roof, roof_with_upkeep, warranty }
 
@@ -46,23 +48,18 @@ test "a buyer's own work is replaced only if they agree, and Undo brings it back
 
 test "a saved file opens again, and any other file changes nothing" {
   tab = open_with(roof())
-  tab.click("Save")
-  [saved] = tab.downloads() else panic("one file should have been saved")
-  other = open_tab("/", browser: "colleague")
-  other.add_file("notes.json", "application/json", `{"title":"Notes"}`.bytes)
-  other.add_file("roof.json", "application/json", saved.body)
-  other.type(css("input[type=file]"), "notes.json")
+  saved = saved_file(tab)
+  other = open_elsewhere(`{"title":"Notes"}`)
   expect other.is_visible("That file isn't a comparison that this page can open.")
   expect other.value("Title") == "IT for the new office"
-  other.type(css("input[type=file]"), "roof.json")
+  choose_file(other, saved)
   expect totals(other) == ["More than $10,000", "$12,600"]
 }
 
 test "a file replaces a buyer's own work if they agree" {
   tab = open_with(roof())
-  tab.add_file("office.json", "application/json", json.encode(example.office()).bytes)
   for (answer, title) in [("Cancel", ""), ("Replace", "IT for the new office")] {
-    tab.type(css("input[type=file]"), "office.json")
+    choose_file(tab, json.encode(example.office()))
     tab.click(answer)
     expect tab.value("Title") == title
   }
@@ -70,8 +67,6 @@ test "a file replaces a buyer's own work if they agree" {
 
 test "a file that breaks a rule, or is over 500 KB, isn't opened" {
   sound = json.encode(roof_with_upkeep(Estimate { low: 100, high: 200 }))
-  tab = open_tab("/")
-  tab.add_file("sound.json", "application/json", sound.pad_end(500_000).bytes)
   refused = [
     sound.replace(`"low":100`, `"low":0`),
     sound.replace(`"id":4`, `"id":3`),
@@ -79,11 +74,10 @@ test "a file that breaks a rule, or is over 500 KB, isn't opened" {
     sound.replace(`"next_id":8`, "\"next_id\":{Int.max_value()}"),
     sound.pad_end(500_001),
   ]
-  tab.add_file("refused.json", "application/json", refused[each(0..5)].bytes)
-  tab.type(css("input[type=file]"), "refused.json")
+  tab = open_elsewhere(refused[each(0..5)])
   expect tab.is_visible("That file isn't a comparison that this page can open.")
   expect tab.is_visible("Made-up example")
-  tab.type(css("input[type=file]"), "sound.json")
+  choose_file(tab, sound.pad_end(500_000))
   expect totals(tab) == ["$10,001 – $10,002", "$12,600"]
 }
 
@@ -121,33 +115,20 @@ test "every file is saved whole, and opens again unless Save said otherwise" {
   set_time_limit(2m)
   sheet = sheet_of_size(each(500_000, 500_001), each("s", "€"))
   tab = open_with(sheet)
-  tab.click("Save")
-  [saved] = tab.downloads() else panic("one file should have been saved")
-  expect saved.body == json.encode(sheet).bytes
+  saved = saved_file(tab)
+  expect saved == json.encode(sheet).bytes
   was_warned = tab.is_visible(too_large)
-  other = open_tab("/", browser: "colleague")
-  other.add_file("roof.json", "application/json", saved.body)
-  other.type(css("input[type=file]"), "roof.json")
+  other = open_elsewhere(saved)
   expect (totals(other)[1] == "$12,600") != was_warned
 }
 
 test "whatever a file's next id is, the buyer can go on adding needs" {
   next_id = each(8, Int(2).pow(31), Int(2).pow(53), Int(2).pow(62), Int.max_value() - 1)
-  tab = open_tab("/")
-  text = json.encode(roof()).replace(`"next_id":8`, "\"next_id\":{next_id}")
-  tab.add_file("roof.json", "application/json", text.bytes)
-  tab.type(css("input[type=file]"), "roof.json")
+  tab = open_elsewhere(json.encode(roof()).replace(`"next_id":8`, "\"next_id\":{next_id}"))
   expect next_id > Int(2).pow(53) or totals(tab)[1] == "$12,600"
   tab.click("Needs")
   for name in ["Skip hire", "Scaffold"] { enter(tab, "New need", name) }
   expect tab.is_visible("Name of Skip hire") and tab.is_visible("Name of Scaffold")
-}
-
-fn open_text(text: [u8]) -> BrowserTab {
-  tab = open_tab("/", browser: "colleague")
-  tab.add_file("quotes.json", "application/json", text)
-  tab.type(css("input[type=file]"), "quotes.json")
-  tab
 }
 
 // All that the map and Over time say.
@@ -186,9 +167,7 @@ test "a reload, another tab, a file, Undo and Redo all keep a rise, a stop and a
   tab.click("Redo")
   tab.reload()
   expect answers(tab) == after
-  tab.click("Save")
-  [saved] = tab.downloads() else panic("one file should have been saved")
-  expect answers(open_text(saved.body)) == after
+  expect answers(open_elsewhere(saved_file(tab))) == after
 }
 
 test "a file with a rise, a stop or a cover that's out of range isn't opened" {
@@ -207,7 +186,7 @@ test "a file with a rise, a stop or a cover that's out of range isn't opened" {
   )
   text = json.encode(sheet)
   expect text.contains(sound)
-  tab = open_text(text.replace(sound, broken).bytes)
+  tab = open_elsewhere(text.replace(sound, broken))
   expect tab.is_visible("That file isn't a comparison that this page can open.")
   expect tab.is_visible("Made-up example")
 }
@@ -218,9 +197,8 @@ const old_example: [u8] = embed "old_example.json"
 test "an old file gives the same answers, and is no larger when it's saved again" {
   sheet = json.decode<Sheet>(old_example)
   expect sheet == example.office() and json.encode(sheet).size <= old_example.replace("\n", "").size
-  tab = open_text(json.encode(roof()).bytes)
-  tab.add_file("old.json", "application/json", old_example)
-  tab.type(css("input[type=file]"), "old.json")
+  tab = open_elsewhere(json.encode(roof()))
+  choose_file(tab, old_example)
   tab.click("Replace")
   expect totals(tab) == ["$89,200 – $106,220", "$95,853.50 – $97,353.50"]
 }

@@ -1,6 +1,6 @@
 // A price that's entered for the months after a cover ends says nothing about the months before.
 import test_tabs { BrowserTab, css, open_tab, role }
-import ./driver { enter, headline, open_with, runs, totals }
+import ./driver { enter, headline, open_elsewhere, open_with, runs, saved_file, totals }
 import ./rules/quote { Estimate, Line }
 import ./rules/samples { care, installed, warranty }
 
@@ -28,11 +28,7 @@ fn open_with_later_sum() -> BrowserTab {
   first.click("Questions")
   first.click("Enter their price")
   enter(first, "Price", "3,600")
-  first.click("Save")
-  [saved] = first.downloads() else panic("one file should have been saved")
-  tab = open_tab("/", browser: "colleague")
-  tab.add_file("quotes.json", "application/json", saved.body)
-  tab.type(css("input[type=file]"), "quotes.json")
+  tab = open_elsewhere(saved_file(first))
   tab.click("Quotes")
   tab
 }

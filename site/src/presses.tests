@@ -1,28 +1,14 @@
 // A press that comes while a field is still being typed in.
 import json
-import test_tabs { BrowserTab, css, in_row, open_blank_tab, role, wait }
-import ./driver { enter, totals }
+import test_tabs { BrowserTab, css, in_row, role, wait }
+import ./driver { Device, enter, estimate_fields, open_at, open_on, tab_for, totals }
 import ./rules/example
 import ./rules/quote { Estimate, Line }
 import ./rules/samples { care, install, installed, support }
 import ./rules/sheet { Sheet }
+import ./steps { Step }
 
 with test_tabs
-
-table Device   | width: Int | height: Int | has_touch: Bool {
-  desktop      | 1280       | 900         | false
-  small_window | 360        | 700         | false
-  phone        | 360        | 700         | true
-}
-
-fn open_on(device: Device, sheet: Sheet) -> BrowserTab {
-  tab = open_blank_tab()
-  if device.has_touch { tab.add_touch_screen() }
-  tab.resize(device.width, device.height)
-  tab.visit("/")
-  tab.store(:local, "sheet", json.encode(sheet))
-  tab
-}
 
 // The pointer stays where it went down, as a person's does.
 fn press(tab: BrowserTab, device: Device, target: Str) {
@@ -32,8 +18,6 @@ fn press(tab: BrowserTab, device: Device, target: Str) {
   tab.pointer_up()
 }
 
-fn step(number: Int) -> Text { css("[role=tab]:nth-child({number})") }
-
 fn open_step(tab: BrowserTab) -> Text { tab.texts(css("[role=tab][aria-selected=true]")).join("") }
 
 // Birch is $18,600, and Ash leaves Support out.
@@ -41,7 +25,7 @@ fn quotes() -> Sheet { installed([care(1_200_00, :yearly)]) }
 
 test "a step opens at the first click after an estimate is typed" {
   tab = open_on(:desktop, quotes())
-  tab.click(step(3))
+  tab.click(tab_for(:gaps))
   tab.type("Low", "100")
   tab.type("High", "200")
   press(tab, :desktop, "Questions")
@@ -57,7 +41,7 @@ test "on a small screen, a gap's buttons and Next open at the first press" {
     ("Next: Side by side", css(".box.gap")),
   )
   tab = open_on(device, quotes())
-  tab.click(step(3))
+  tab.click(tab_for(:gaps))
   tab.type("Low", "1,000")
   tab.type("High", "2,000")
   press(tab, device, button)
@@ -77,29 +61,31 @@ test "a need is put back at the first press, and the name that was being typed i
 }
 
 // A step, what's typed there, and what's then pressed.
-data Typing { step: Int, fields: List<(Text, Text)>, control: Text }
+data Typing { step: Step, fields: List<(Text, Text)>, control: Text }
 
 fn typings() -> List<Typing> {
   long_name = "Birch, Larch and Sycamore Facilities Management Limited"
   estimate: List<(Text, Text)> = [("Low", "1,000,000.01"), ("High", "2,000,000.02")]
   half: List<(Text, Text)> = [("Low", "€5")]
   term: List<(Text, Text)> = [("Contract term in months", "120")]
+  nearer_term: List<(Text, Text)> = [("Contract term in months", "60")]
+  vendor: List<(Text, Text)> = [("Name of vendor B", long_name)]
   need: List<(Text, Text)> = [("Needs covered by Lump sum", "Support")]
   [
-    Typing { step: 1, fields: [("Name of Support", long_name)], control: "Remove Install" },
-    Typing { step: 1, fields: [("Title", "Barn")], control: "New comparison" },
-    Typing { step: 2, fields: [("Name of vendor B", long_name)], control: "Add a line for Ash" },
-    Typing { step: 2, fields: need, control: "Change Lump sum" },
-    Typing { step: 2, fields: need, control: "Remove Fitting" },
-    Typing { step: 2, fields: need, control: step(5) },
-    Typing { step: 3, fields: estimate, control: step(4) },
-    Typing { step: 3, fields: estimate, control: "Use Birch's price" },
-    Typing { step: 3, fields: half, control: "They've given a price" },
-    Typing { step: 3, fields: half, control: css(".next") },
-    Typing { step: 4, fields: term, control: css(".box.gap") },
-    Typing { step: 4, fields: term, control: css(".name", text: "Care plan") },
-    Typing { step: 5, fields: term, control: css(".next") },
-    Typing { step: 6, fields: [("Contract term in months", "60")], control: "Enter their price" },
+    Typing { step: :needs, fields: [("Name of Support", long_name)], control: "Remove Install" },
+    Typing { step: :needs, fields: [("Title", "Barn")], control: "New comparison" },
+    Typing { step: :quotes, fields: vendor, control: "Add a line for Ash" },
+    Typing { step: :quotes, fields: need, control: "Change Lump sum" },
+    Typing { step: :quotes, fields: need, control: "Remove Fitting" },
+    Typing { step: :quotes, fields: need, control: tab_for(:over_time) },
+    Typing { step: :gaps, fields: estimate, control: tab_for(:side_by_side) },
+    Typing { step: :gaps, fields: estimate, control: "Use Birch's price" },
+    Typing { step: :gaps, fields: half, control: "They've given a price" },
+    Typing { step: :gaps, fields: half, control: css(".next") },
+    Typing { step: :side_by_side, fields: term, control: css(".box.gap") },
+    Typing { step: :side_by_side, fields: term, control: css(".name", text: "Care plan") },
+    Typing { step: :over_time, fields: term, control: css(".next") },
+    Typing { step: :questions, fields: nearer_term, control: "Enter their price" },
   ]
 }
 
@@ -107,7 +93,7 @@ fn typings() -> List<Typing> {
 fn outcome(tab: BrowserTab, device: Device, typing: Typing, leaves_first: Bool) -> (Text, Text?) {
   tab.store(:local, "sheet", json.encode(installed([care(250_00, :monthly)])))
   tab.reload()
-  tab.click(step(typing.step))
+  tab.click(tab_for(typing.step))
   for (field, text) in typing.fields { tab.type(field, text) }
   if leaves_first { tab.click(css(".product")) }
   press(tab, device, typing.control)
@@ -124,11 +110,25 @@ test "a press does just what it would have if the field had been left first" {
   }
 }
 
+test "a press lands even if leaving a field saves an estimate and changes the verdict" {
+  set_time_limit(2m)
+  use_birch = "Use Birch's price"
+  (width, height) = each((360, 700), (360, 1400), (1280, 800))
+  tab = open_at(:gaps, quotes())
+  tab.resize(width, height)
+  tab.type("Low", "1,000,000.01")
+  tab.type("High", "2,000,000.02")
+  press(tab, :desktop, use_birch)
+  expect estimate_fields(tab) == ["1200", "1200", "yearly"] and tab.is_focused(use_birch)
+  tab.press("ctrl+z")
+  expect estimate_fields(tab) == ["1000000.01", "2000000.02", "once"]
+}
+
 test "a press lands on a button that saving the field takes away" {
   set_time_limit(2m)
   device = each(Device.desktop, Device.phone)
   tab = open_on(device, installed([care(250_00, :monthly)]))
-  tab.click(step(3))
+  tab.click(tab_for(:gaps))
   tab.type("Low", "100")
   tab.type("High", "200")
   press(tab, device, css(".next-question"))
@@ -142,7 +142,7 @@ test "a line is put back, and the estimate is kept, even though its gap then clo
   tab = open_on(device, quotes())
   tab.click("Quotes")
   tab.click("Remove Lump sum")
-  tab.click(step(3))
+  tab.click(tab_for(:gaps))
   tab.type(in_row("Install", "Low"), "100")
   tab.type(in_row("Install", "High"), "200")
   press(tab, device, "Put it back")
@@ -193,15 +193,15 @@ test "a press on a field, its label or its box moves the focus there" {
   set_time_limit(2m)
   device = each(Device.small_window, Device.phone)
   tab = open_on(device, quotes())
-  for (number, target, field) in [
-    (3, css(".gap-card input[name=high]"), "High"),
-    (3, css(".heading .input > span"), "Contract term in months"),
-    (2, css(".side-a .multi-select"), "Needs covered by Lump sum"),
+  for (step, repeats, target, field) in [
+    (Step.gaps, 3, css(".gap-card input[name=high]"), "High"),
+    (Step.gaps, 3, css(".heading .input > span"), "Contract term in months"),
+    (Step.quotes, 2, css(".side-a .multi-select"), "Needs covered by Lump sum"),
   ] {
-    tab.click(step(2))
-    tab.type("Name of vendor B", "Birch, Larch and Sycamore ".repeat(number))
-    if number == 3 {
-      tab.click(step(3))
+    tab.click(tab_for(:quotes))
+    tab.type("Name of vendor B", "Birch, Larch and Sycamore ".repeat(repeats))
+    if step == :gaps {
+      tab.click(tab_for(:gaps))
       tab.type("Low", "€{field.size}")
     }
 
@@ -212,14 +212,14 @@ test "a press on a field, its label or its box moves the focus there" {
 
 test "a need comes back with its name and its lines, whatever was being typed" {
   set_time_limit(2m)
-  (number, field, text, covered) = each(
-    (1, "Name of Install", "support", [support]),
-    (2, "Needs covered by Care plan", "Install", [support, install]),
+  (step, field, text, covered) = each(
+    (Step.needs, "Name of Install", "support", [support][..]),
+    (Step.quotes, "Needs covered by Care plan", "Install", [support, install][..]),
   )
   tab = open_on(:desktop, quotes())
   tab.click("Needs")
   tab.click("Remove Support")
-  tab.click(step(number))
+  tab.click(tab_for(step))
   tab.type(field, text)
   press(tab, :desktop, "Put it back")
   var expected = quotes()

@@ -1,7 +1,7 @@
 // A need's name that's typed for a line, but not picked from the list.
 import json
 import test_tabs { BrowserTab, css, role }
-import ./driver { enter, headline, open_with, totals }
+import ./driver { enter, headline, open_at, totals }
 import ./rules/quote { Estimate, Line }
 import ./rules/samples { care, install, installed, support }
 import ./rules/sheet { Sheet }
@@ -11,12 +11,10 @@ with test_tabs
 const cell = "Needs covered by Extra care"
 
 // Ash is $23,600, of which Support is estimated at $100 a month, and Birch is $24,000.
-fn open_quotes() -> BrowserTab {
+fn estimated() -> Sheet {
   var sheet = installed([care(250_00, :monthly)])
   sheet.set_estimate(:a, support, Estimate { low: 100_00, high: 100_00, billing: :monthly })
-  tab = open_with(sheet)
-  tab.click("Quotes")
-  tab
+  sheet
 }
 
 fn fill_form(tab: BrowserTab, typed: Str) {
@@ -32,7 +30,7 @@ fn need_count(tab: BrowserTab) -> Int {
 }
 
 test "a need's whole name counts as picked when the form is saved" {
-  tab = open_quotes()
+  tab = open_at(:quotes, estimated())
   fill_form(tab, "support")
   tab.click("Save line")
   expect totals(tab)[0] == "$23,000" and tab.has_text(css(".verdict"), "Ash saves you $1,000.")
@@ -42,7 +40,7 @@ test "a need's whole name counts as picked when the form is saved" {
 
 test "other text is refused by the form and cleared by the cell, where a whole name connects" {
   set_time_limit(2m)
-  tab = open_quotes()
+  tab = open_at(:quotes, estimated())
   fill_form(tab, "Supp")
   tab.click("Save line")
   expect tab.texts(css("dialog [role=alert]"))
@@ -67,12 +65,6 @@ fn unconnected() -> Sheet {
     installed([Line { side: :a, name: "Extra care", price: 3_000_00, need_ids: [install] }])
   sheet.add_need("Support, café")
   sheet
-}
-
-fn open_unconnected() -> BrowserTab {
-  tab = open_with(unconnected())
-  tab.click("Quotes")
-  tab
 }
 
 fn saved(tab: BrowserTab) -> Sheet { json.decode<Sheet>(tab.stored(:local, "sheet") else "") }
@@ -110,7 +102,7 @@ fn end_by(tab: BrowserTab, ending: Ending) {
 test "however the typing ends, a whole name is connected, and other text changes nothing" {
   set_time_limit(4m)
   ending = Ending.all[each(0..8)]
-  tab = open_unconnected()
+  tab = open_at(:quotes, unconnected())
   texts: List<(Text, List<Text>?)> = [
     (" sUPPORT ", ["Install", "Support"]),
     ("SUPPORT, CAFÉ", ["Install", "Support, café"]),
@@ -134,7 +126,7 @@ test "however the typing ends, a whole name is connected, and other text changes
 
 test "Escape picks nothing, then or later" {
   set_time_limit(2m)
-  tab = open_unconnected()
+  tab = open_at(:quotes, unconnected())
   tab.type(cell, "Support")
   tab.press("escape")
   expect tab.value(cell) == "" and tab.is_focused(cell)
@@ -149,7 +141,7 @@ test "Escape picks nothing, then or later" {
 
 test "text that only found a need isn't picked as well" {
   set_time_limit(2m)
-  tab = open_unconnected()
+  tab = open_at(:quotes, unconnected())
   is_in_form = each(false, true)
   if is_in_form { tab.click("Change Extra care") }
   tab.type(if is_in_form { "Pick a need" } else { cell }, "Support")
@@ -160,7 +152,7 @@ test "text that only found a need isn't picked as well" {
 }
 
 test "the browser asks before a reload drops a name that's being typed in a cell" {
-  tab = open_unconnected()
+  tab = open_at(:quotes, unconnected())
   tab.type(cell, "Support")
   tab.reload()
   expect tab.browser_messages() == ["Leave site?"]
@@ -168,7 +160,7 @@ test "the browser asks before a reload drops a name that's being typed in a cell
 
 test "removing another need from the line doesn't drop the name that's being typed" {
   set_time_limit(2m)
-  tab = open_unconnected()
+  tab = open_at(:quotes, unconnected())
   is_in_form = each(false, true)
   if is_in_form { tab.click("Change Extra care") }
   tab.type(if is_in_form { "Pick a need" } else { cell }, "Support")
@@ -181,8 +173,7 @@ test "removing another need from the line doesn't drop the name that's being typ
 test "a new need can have any name, and typing it again doesn't add it twice" {
   set_time_limit(2m)
   sheet = installed([care(250_00, :monthly)])
-  tab = open_with(sheet)
-  tab.click("Quotes")
+  tab = open_at(:quotes, sheet)
   tab.click("Add a line for Ash")
   tab.type("Description", "Extra care")
   tab.type("Price", "500")

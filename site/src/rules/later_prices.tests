@@ -1,8 +1,7 @@
 import json
 import ./answers { line_for }
 import ./billing { Billing }
-import ./quote { Cover }
-import ./samples { support, warranty }
+import ./samples { covering, warranty }
 import ./sheet { Sheet }
 
 // Enters a price for whatever months of Support Ash still leaves out over this term.
@@ -14,11 +13,6 @@ fn answer(edit sheet: Sheet, name: Str, term: Term, billing: Billing) {
 
 fn named(sheet: Sheet, name: Str) -> Line {
   sheet.lines.first_where(line => line.name == name) else panic("the line should be there")
-}
-
-fn covering(take line: Line, cover: Cover?) -> Line {
-  line.connect(support, cover)
-  line
 }
 
 // The months and the line that a refusal names.

@@ -55,25 +55,15 @@ pub fn hosting(rise: Rise) -> Sheet {
 pub const install = 1
 pub const support = 2
 
-// Ash's $20,000 includes support for a while, and Birch's quote is $24,000 over 36 months.
-pub fn warranty(last_month: Term, estimate: Estimate? = none) -> Sheet {
-  stated: List<StatedCover> = [StatedCover { need_id: support, cover: :until(last_month) }]
-  var sheet = comparison(
-    ["Install", "Support"],
-    [
-      Line { side: :a, name: "Lump sum", price: 20_000_00, need_ids: [install, support], stated },
-      Line { side: :b, name: "Fitting", price: 15_000_00, need_ids: [install] },
-      Line { side: :b, name: "Care plan", price: 250_00, billing: :monthly, need_ids: [support] },
-    ],
-  )
-
-  sheet.set_estimate(:a, support, estimate)
-  sheet
-}
-
 // Birch's line for support.
 pub fn care(price: Price, billing: Billing) -> Line {
   Line { side: :b, name: "Care plan", price, billing, need_ids: [support] }
+}
+
+// The line, connected to support for this long.
+pub fn covering(take line: Line, cover: Cover?) -> Line {
+  line.connect(support, cover)
+  line
 }
 
 // Ash charges $20,000 to install and Birch $15,000, and then come these lines. Ash leaves support
@@ -84,6 +74,13 @@ pub fn installed(lines: [Line], ash_until: Term? = none) -> Sheet {
   fitting = Line { side: :b, name: "Fitting", price: 15_000_00, need_ids: [install] }
   var sheet = comparison(["Install", "Support"], [lump_sum, fitting])
   sheet.add_lines(lines)
+  sheet
+}
+
+// Ash's $20,000 includes support for a while, and Birch's quote is $24,000 over 36 months.
+pub fn warranty(last_month: Term, estimate: Estimate? = none) -> Sheet {
+  var sheet = installed([care(250_00, :monthly)], ash_until: last_month)
+  sheet.set_estimate(:a, support, estimate)
   sheet
 }
 

@@ -1,6 +1,5 @@
 import ./billing { Term, max_cents }
-import ./quote { Cover }
-import ./samples { Entry, care, generated, install, installed, support }
+import ./samples { Entry, care, covering, generated, install, installed, support }
 
 fn for_support(lines: [Line], ash_until: Term? = none) -> Estimate? {
   sheet = installed(lines, ash_until: ash_until)
@@ -8,11 +7,6 @@ fn for_support(lines: [Line], ash_until: Term? = none) -> Estimate? {
 }
 
 fn monthly(low: Price, high: Price) -> Estimate { Estimate { low, high, billing: :monthly } }
-
-fn covering(take line: Line, cover: Cover) -> Line {
-  line.connect(support, cover)
-  line
-}
 
 test "lines that are billed alike give their sum, whichever months are left" {
   billing = Billing.all[each(0..4)]

@@ -1,15 +1,9 @@
 import json
 import test_tabs { BrowserTab, css, in_row, open_tab, role }
-import ../driver { enter, headline, open_with, runs, totals }
+import ../driver { enter, headline, open_at, open_with, runs, totals }
 import ../rules/samples { install, roof, roof_with_upkeep, warranty }
 
 with test_tabs
-
-fn open_gaps() -> BrowserTab {
-  tab = open_with(roof())
-  tab.click(css(".box.gap"))
-  tab
-}
 
 fn estimate(tab: BrowserTab, low: Str, high: Str) {
   tab.type("Low", low)
@@ -17,7 +11,8 @@ fn estimate(tab: BrowserTab, low: Str, high: Str) {
 }
 
 test "a gap on the map leads to its estimate, which settles the winner" {
-  tab = open_gaps()
+  tab = open_with(roof())
+  tab.click(css(".box.gap"))
   expect tab.is_focused("Low") and tab.is_visible("1 to price")
   expect tab.is_visible("Birch charges $3,600 for this alone, over 36 months.")
   estimate(tab, "80", "90")
@@ -35,14 +30,14 @@ test "an estimate that's free, upside down or unfinished isn't counted" {
     ("", "50", "Enter both"),
     ("5k", "9k", "Enter numbers"),
   )
-  tab = open_gaps()
+  tab = open_at(:gaps, roof())
   estimate(tab, low, high)
   expect tab.has_text(css(".gap-card [role=alert]"), reason)
   expect totals(tab)[0] == "More than $10,000"
 }
 
 test "the fields say when they aren't what's counted, and follow Undo" {
-  tab = open_gaps()
+  tab = open_at(:gaps, roof())
   estimate(tab, "80", "90")
   enter(tab, "Low", "95")
   expect tab.has_text(css(".gap-card"), "The totals still use $80 – $90.")
@@ -53,7 +48,7 @@ test "the fields say when they aren't what's counted, and follow Undo" {
 }
 
 test "a firm price takes the place of the estimate" {
-  tab = open_gaps()
+  tab = open_at(:gaps, roof())
   estimate(tab, "80", "90")
   tab.click("They've given a price")
   enter(tab, "Price", "500")
@@ -61,7 +56,7 @@ test "a firm price takes the place of the estimate" {
 }
 
 test "a gap can turn out to be in a line already" {
-  tab = open_gaps()
+  tab = open_at(:gaps, roof())
   tab.click("It's already in a line…")
   tab.click("New roof")
   expect totals(tab)[0] == "$10,000"
@@ -89,8 +84,7 @@ test "a discount is no guide to a price, and no place to put a gap" {
 }
 
 test "a monthly estimate that's cleared and typed again is still monthly" {
-  tab = open_with(roof_with_upkeep(Estimate { low: 80_00, high: 90_00, billing: :monthly }))
-  tab.click("Gaps")
+  tab = open_at(:gaps, roof_with_upkeep(Estimate { low: 80_00, high: 90_00, billing: :monthly }))
   estimate(tab, "", "")
   estimate(tab, "100", "120")
   expect totals(tab)[0] == "$13,600 – $14,320" and headline(tab) == "Birch is cheaper"
@@ -103,8 +97,7 @@ test "an estimate is what the buyer last put in each of its fields" (keyings: Ke
   set_time_limit(2m)
   var low: u8? = 1, high: u8? = 200, billing = Billing.yearly
   var expected: Estimate? = Estimate { low: 1_00, high: 200_00, billing }
-  tab = open_with(roof_with_upkeep(expected))
-  tab.click("Gaps")
+  tab = open_at(:gaps, roof_with_upkeep(expected))
   for keying in keyings {
     match keying {
       :low(dollars) => low = dollars
@@ -129,7 +122,7 @@ test "an estimate is what the buyer last put in each of its fields" (keyings: Ke
 }
 
 test "the browser asks before a reload loses an estimate that's being typed" {
-  tab = open_gaps()
+  tab = open_at(:gaps, roof())
   tab.type("Low", "80")
   tab.type("High", "90")
   tab.reload()
@@ -137,7 +130,7 @@ test "the browser asks before a reload loses an estimate that's being typed" {
 }
 
 test "an estimate in another currency is refused, and the last one still counts" {
-  tab = open_gaps()
+  tab = open_at(:gaps, roof())
   estimate(tab, "100", "200")
   enter(tab, "High", "€300")
   expect tab.texts(css(".gap-card strong")) == ["Adds $100 – $200"]
@@ -149,7 +142,7 @@ test "an estimate in another currency is refused, and the last one still counts"
 
 test "an estimate has to fit whichever currency is chosen" {
   (code, refused, taken) = each(("CAD", "US$300", "$300"), ("CHF", "$300", "300 CHF"))
-  tab = open_gaps()
+  tab = open_at(:gaps, roof())
   estimate(tab, "100", "200")
   tab.type("Currency", code)
   enter(tab, "High", refused)
@@ -160,7 +153,7 @@ test "an estimate has to fit whichever currency is chosen" {
 }
 
 test "half an estimate in another currency is refused, until that's the comparison's" {
-  tab = open_gaps()
+  tab = open_at(:gaps, roof())
   enter(tab, "Low", "€100")
   expect tab.has_text(css(".gap-card [role=alert]"), "This comparison is in USD.")
   tab.type("Currency", "EUR")
@@ -213,8 +206,7 @@ test "a price closes the months that are left, however it turns out to be paid" 
   (paid, total, on_37) =
     each(("One time", "$20,100", "$20,101 – $20,102"), ("Yearly", "$20,300", "$20,300"))
   sheet = warranty(6, estimate: Estimate { low: 1_00, high: 2_00, billing: estimated })
-  tab = open_with(sheet)
-  tab.click("Gaps")
+  tab = open_at(:gaps, sheet)
   tab.click("They've given a price")
   tab.type("Paid", paid)
   enter(tab, "Price", "100")

@@ -181,14 +181,14 @@ test "a need that's disconnected and connected again has no stated cover" {
   expect totals(tab)[0] == "$20,000" and tab.count(css(".cover")) == 0
 }
 
-test "opening a line with the new terms and saving it changes nothing" {
+test "opening a line with a rise, a stop or a cover and saving it changes nothing" {
   (sheet, name) = each((hosting(2.5), "Cloud"), (lease(), "Lease"), (warranty(12), "Lump sum"))
   tab = open_line(sheet, name)
   tab.click("Save line")
   expect not tab.is_visible("Save line") and tab.is_disabled("Undo")
 }
 
-test "the new terms and a refusal can be read on a phone" {
+test "a rise, a stop, a cover and a refusal can be read on a phone" {
   var sheet = warranty(12)
   sheet.save_line(Line { ..sheet.lines[0], billing: :yearly, free_months: 3, rise: 2.5, stop: 30 })
   tab = open_with(sheet)

@@ -1,14 +1,8 @@
 import test_tabs { BrowserTab, css }
-import ../driver { enter, headline, open_with, totals }
+import ../driver { enter, headline, open_at, totals }
 import ../rules/samples { roof, warranty }
 
 with test_tabs
-
-fn open_needs() -> BrowserTab {
-  tab = open_with(roof())
-  tab.click("Needs")
-  tab
-}
 
 fn mapped_needs(tab: BrowserTab) -> List<Text> {
   tab.click("Side by side")
@@ -16,7 +10,7 @@ fn mapped_needs(tab: BrowserTab) -> List<Text> {
 }
 
 test "a new need is a gap in both quotes" {
-  tab = open_needs()
+  tab = open_at(:needs, roof())
   enter(tab, "New need", " Scaffolding ")
   expect tab.value("New need") == ""
   expect totals(tab) == ["More than $10,000", "More than $12,600"]
@@ -25,7 +19,7 @@ test "a new need is a gap in both quotes" {
 }
 
 test "a name that's blank or taken is turned down" {
-  tab = open_needs()
+  tab = open_at(:needs, roof())
   enter(tab, "New need", "tiles")
   expect tab.is_visible("“tiles” is already on the list.")
   enter(tab, "Name of Gutters", "Upkeep")
@@ -35,7 +29,7 @@ test "a name that's blank or taken is turned down" {
 }
 
 test "removing a need keeps its lines' prices, and it can be put back" {
-  tab = open_needs()
+  tab = open_at(:needs, roof())
   tab.click("Remove Upkeep")
   expect totals(tab) == ["$10,000", "$12,600"] and headline(tab) == "Ash is cheaper"
   tab.click("Put it back")
@@ -43,7 +37,7 @@ test "removing a need keeps its lines' prices, and it can be put back" {
 }
 
 test "the offer to put a need back goes at the next change" {
-  tab = open_needs()
+  tab = open_at(:needs, roof())
   tab.click("Remove Upkeep")
   expect tab.is_visible("Put it back")
   enter(tab, "New need", "Skip hire")
@@ -51,7 +45,7 @@ test "the offer to put a need back goes at the next change" {
 }
 
 test "the groups follow the order of the needs" {
-  tab = open_needs()
+  tab = open_at(:needs, roof())
   tab.focus(css("[aria-label='Your needs'] li:last-child > button"))
   for key in ["space", "up", "up", "space"] { tab.press(key) }
   expect mapped_needs(tab) == ["Upkeep", "Tiles", "Gutters"]
@@ -59,7 +53,6 @@ test "the groups follow the order of the needs" {
 
 test "a need whose cover runs out within the term says when" {
   (last_month, words) = each((35, "Ash covers it until month 35"), (36, "Ash covers it"))
-  tab = open_with(warranty(last_month))
-  tab.click("Needs")
+  tab = open_at(:needs, warranty(last_month))
   expect tab.texts(css(".coverage.side-a")) == ["Ash covers it", words]
 }

@@ -1,27 +1,21 @@
 import json
-import test_tabs { BrowserTab, css, open_tab, role }
-import ../driver { enter, headline, open_with, totals }
+import test_tabs { css, open_tab, role }
+import ../driver { enter, headline, open_at, totals }
 import ../rules/quote { Estimate }
 import ../rules/samples { gutters, roof, roof_with_upkeep, tiles }
 import ../rules/sheet { Sheet }
 
 with test_tabs
 
-fn open_quotes() -> BrowserTab {
-  tab = open_with(roof())
-  tab.click("Quotes")
-  tab
-}
-
 test "each quote lists its own lines, and what they add up to" {
-  tab = open_quotes()
+  tab = open_at(:quotes, roof())
   expect tab.texts(css(".side-b td strong")) == ["$7,000", "$2,000", "$3,600"]
   expect tab.texts(css(".check strong"))
     == ["1 line, for $10,000 once", "3 lines, for $9,000 once and $100 a month"]
 }
 
 test "connecting a line closes a gap, and doesn't count the line again" {
-  tab = open_quotes()
+  tab = open_at(:quotes, roof())
   tab.type("Needs covered by New roof", "upk")
   tab.click(role(:option, "Upkeep"))
   enter(tab, "Name of vendor A", "Alder")
@@ -29,7 +23,7 @@ test "connecting a line closes a gap, and doesn't count the line again" {
 }
 
 test "a fee is added with its free months, and a new need, as one step" {
-  tab = open_quotes()
+  tab = open_at(:quotes, roof())
   tab.click("Add a line for Birch")
   tab.type("Description", "Inspections")
   tab.type("Price", "$1,000.25")
@@ -44,7 +38,7 @@ test "a fee is added with its free months, and a new need, as one step" {
 }
 
 test "a half-filled line isn't saved, and the next starts afresh" {
-  tab = open_quotes()
+  tab = open_at(:quotes, roof())
   tab.click("Add a line for Birch")
   tab.click("Save line")
   expect tab.is_visible("Say what the line is for.")
@@ -60,7 +54,7 @@ test "a half-filled line isn't saved, and the next starts afresh" {
 }
 
 test "a line can be changed, removed and put back" {
-  tab = open_quotes()
+  tab = open_at(:quotes, roof())
   tab.click("Change Care plan")
   expect tab.value("Price") == "100"
   enter(tab, "Price", "50")
@@ -79,7 +73,7 @@ test "opening a line and saving it changes nothing" {
 }
 
 test "a price that holds two sums isn't run together" {
-  tab = open_quotes()
+  tab = open_at(:quotes, roof())
   tab.click("Change Tiling")
   for typed in ["8 $390", "$100 $200", "5€50", "1USD2"] {
     enter(tab, "Price", typed)
@@ -93,8 +87,7 @@ test "a price that holds two sums isn't run together" {
 test "a need that's left with only a discount is a gap" {
   var sheet = roof_with_upkeep(Estimate { low: 1_000_00, high: 1_500_00 })
   sheet.save_line(Line { side: :b, name: "Discount", price: -500_00, need_ids: [tiles, gutters] })
-  tab = open_with(sheet)
-  tab.click("Quotes")
+  tab = open_at(:quotes, sheet)
   tab.click("Remove Guttering")
   expect totals(tab)[1] == "More than $10,100" and headline(tab) == "No winner yet"
 }
@@ -102,8 +95,7 @@ test "a need that's left with only a discount is a gap" {
 test "typing a need's whole name connects that need, and not a longer one" {
   var sheet = roof()
   for name in ["Phone support", "Support"] { sheet.add_need(name) }
-  tab = open_with(sheet)
-  tab.click("Quotes")
+  tab = open_at(:quotes, sheet)
   enter(tab, "Needs covered by New roof", "Support")
   tab.click("Next: Gaps")
   expect tab.texts(css(".side-a .gap-card h3")) == ["Upkeep", "Phone support"]
@@ -115,8 +107,7 @@ test "each need is picked by its own name, however the names nest and are ordere
   listed = each(names, names.reversed())
   var sheet = roof()
   for name in listed { sheet.add_need(name) }
-  tab = open_with(sheet)
-  tab.click("Quotes")
+  tab = open_at(:quotes, sheet)
   var wanted: List<Int> = [tiles, gutters]
   for _, name in reverse listed {
     enter(tab, "Needs covered by New roof", " {name.lower_ascii()} ")
