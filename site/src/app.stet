@@ -49,7 +49,7 @@ view Page() {
     </main>
     <LineDialog/>
     <dialog.ConfirmDialog/>
-    <toasts.ToastList/>
+    <toasts.ToastList data-toasts=""/>
     <tooltips.Tooltips/>
   </div>
 }

@@ -227,6 +227,18 @@ test "a need comes back with its name and its lines, whatever was being typed" {
   expect tab.stored(:local, "sheet") == json.encode(expected)
 }
 
+test "a line that's called “Put it back” puts nothing back" {
+  var sheet = quotes()
+  sheet.save_line(Line { ..sheet.lines[0], name: "Put it back" })
+  tab = open_on(:desktop, sheet)
+  tab.click("Needs")
+  tab.click("Remove Support")
+  tab.click("Side by side")
+  tab.type("Title", "Barn")
+  press(tab, :desktop, css(".name", text: "Put it back"))
+  expect tab.value("Description") == "Put it back" and tab.texts(css(".need")) == ["Install"]
+}
+
 test "nothing is put back by a press that slides off, and nothing twice by one that lands" {
   set_time_limit(2m)
   tab = open_on(:desktop, quotes())

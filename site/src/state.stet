@@ -8,10 +8,9 @@ import ./rules/questions { rank_questions }
 import ./rules/sheet { Sheet }
 import ./rules/verdict { judge }
 
-var history = History<Sheet>.new(max_steps: 200)
+pub const offer_label = "Put it back"
 
-// Whether "Put it back" has been pressed, and has yet to put anything back.
-var is_offer_taken = false
+var history = History<Sheet>.new(max_steps: 200)
 
 // Undoing past another tab's change would erase it, so that ends the history.
 live saved = storage.slot("sheet", example.office(), on.outside_change: forget_history())
@@ -26,9 +25,8 @@ pub live is_unreadable = @saved.is_unreadable
 pub live can_undo = @history.can_undo()
 pub live can_redo = @history.can_redo()
 
-// Changes the sheet, as one step for Undo. A change that fails leaves it as it was.
+// Changes the newest saved sheet, as one step for Undo. A change that fails leaves it as it was.
 pub fn change<E>(make_change: fn(edit Sheet) fails E) fails E {
-  if @is_offer_taken { undo() }
   var next = newest()
   before = copy next
   make_change(edit next)
@@ -51,16 +49,13 @@ pub fn redo() {
 pub action offer_undo(message: Text) {
   restart if running
 
-  if await toasts.show_with_button(message, "Put it back") { undo() }
+  if await toasts.show_with_button(message, offer_label) { undo() }
 }
 
-// A press on the offer first saves any field that's being typed in, and that change would end the
-// offer. So the change is told to put things back before it's made.
-pub fn take_offer() { @is_offer_taken = offer_undo.running }
-
-fn end_offer() {
-  @is_offer_taken = false
-  offer_undo.stop()
+// Does what the offer's button would, at once. That ends the offer, so its button then does
+// nothing.
+pub fn take_offer() {
+  if offer_undo.running { undo() }
 }
 
 fn newest() -> Sheet {
@@ -70,10 +65,10 @@ fn newest() -> Sheet {
 
 fn keep(next: Sheet) {
   @saved.set(next)
-  end_offer()
+  offer_undo.stop()
 }
 
 fn forget_history() {
   @history.clear()
-  end_offer()
+  offer_undo.stop()
 }

@@ -4,6 +4,7 @@ import unicode
 import extra/sortable { Sortable }
 import widgets/toasts
 import ../rules/quote { Need, Side }
+import ../rules/sheet { Sheet }
 import ../state
 import ./unsaved { AskBeforeLeaving, InPlaceField }
 import ./words { vendor }
@@ -12,7 +13,7 @@ pub view Needs() {
   var name = ""
 
   fn add() {
-    new_name = usable_name(@name, none) else return
+    new_name = usable_name(state.sheet, @name, none) else return
     state.change(sheet => sheet.add_need(new_name))
     @name = ""
   }
@@ -50,10 +51,10 @@ pub view Needs() {
 }
 
 // Returns the name without its spaces, or none if it's blank or another need has it.
-fn usable_name(typed: Str, own_id: Int?) -> Text? {
+fn usable_name(sheet: Sheet, typed: Str, own_id: Int?) -> Text? {
   name = unicode.trim(typed)
   if name.is_empty() { return none }
-  if state.sheet.need_named(name) is some(other) and other.id != own_id {
+  if sheet.need_named(name) is some(other) and other.id != own_id {
     toasts.show("“{name}” is already on the list.", kind: :warning)
     return none
   }
@@ -68,8 +69,10 @@ fn coverage(side: Side, need: Need) -> Text {
 
 view NeedRow(need: Need) {
   fn rename(typed: Str) {
-    // The name is checked inside the change, which may begin by putting a need back.
-    state.change(sheet => sheet.rename_need(need.id, usable_name(typed, need.id) else return))
+    state.change(sheet => {
+      name = usable_name(sheet, typed, need.id) else return
+      sheet.rename_need(need.id, name)
+    })
   }
 
   fn remove() {
