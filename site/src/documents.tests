@@ -34,6 +34,40 @@ test "a buyer goes from a blank page to a winner" {
   expect totals(tab) == ["$5,600 – $6,200", "$5,440"] and headline(tab) == "Vendor B is cheaper"
 }
 
+test "README.md's first comparison comes out as it says" {
+  set_time_limit(2m)
+  tab = open_tab("/")
+  tab.click("Start your own")
+  for need in ["Install", "Support"] {
+    tab.type("New need", need)
+    tab.click("Add need")
+  }
+
+  tab.click("Next: Quotes")
+  tab.type("Name of vendor A", "Ash")
+  tab.type("Name of vendor B", "Birch")
+  for (vendor, name, price, paid, need) in [
+    ("Ash", "Fit-out", "20000", "One time", "Install"),
+    ("Birch", "Fitting", "15000", "One time", "Install"),
+    ("Birch", "Care plan", "250", "Monthly", "Support"),
+  ] {
+    tab.click("Add a line for {vendor}")
+    tab.type("Description", name)
+    tab.type("Price", price)
+    tab.type("Paid", paid)
+    tab.type("Pick a need", need)
+    tab.click("Save line")
+  }
+
+  expect headline(tab) == "No winner yet" and totals(tab) == ["More than $20,000", "$24,000"]
+  tab.click("Next: Gaps")
+  tab.type("Paid", "Monthly")
+  tab.type("Low", "150")
+  enter(tab, "High", "200")
+  expect headline(tab) == "Birch is cheaper" and totals(tab) == ["$25,400 – $27,200", "$24,000"]
+  expect tab.has_text(css(".verdict"), "Birch saves you $1,400 – $3,200, if your estimates hold.")
+}
+
 test "a buyer's own work is replaced only if they agree, and Undo brings it back" {
   tab = open_with(roof())
   tab.click("New comparison")
